@@ -1,0 +1,14 @@
+# Notes
+
+## Open questions about the spec
+- **Where does a depth that isn't a number go?** The spec doesn't say. One bad splat shouldn't cost a
+  renderer its frame, so a NaN is kept, and counts as farther than every other depth.
+
+## Rules that must always hold
+1. Splats come out back to front: none is drawn before one that's farther away.
+2. Splats at equal depth never trade places.
+3. No splat is lost, repeated or changed.
+4. The order is the same for any number of threads, and is what a plain stable sort gives.
+5. The slices of a merge never overlap and leave no gaps, even when every depth is the same.
+6. Every merge is shared evenly, the last one too: its slices differ in size by one splat at most.
+7. A sort needs one scratch buffer the size of the input, and little else.
