@@ -1,0 +1,24 @@
+// The record that's sorted, and how a depth becomes its key.
+
+// Splats are put in ascending order of `key`, so the farthest has the smallest. The sort only
+// carries `number` along, and never compares it.
+pub data Splat { key: u32, number: u32 }
+
+// Makes a splat that's `depth` away from the camera.
+pub fn Splat.at_depth(depth: F32, number: u32) -> Splat { Splat { key: depth_key(depth), number } }
+
+// A greater depth gets a smaller key, and only equal depths get the same one. A NaN counts as
+// farther than any number.
+fn depth_key(depth: F32) -> u32 {
+  if depth.is_nan() { return 0 }
+
+  // Zero and minus zero are the same depth, so they have to tie although their bits differ.
+  ~(if depth == 0.0 { F32(0) } else { depth }).ordered_bits()
+}
+
+pub proof fn keys_follow_depths(a: F32, b: F32) {
+  require not a.is_nan(), not b.is_nan()
+
+  claim (a > b) == (Splat.at_depth(a, 0).key < Splat.at_depth(b, 1).key)
+  claim (a == b) == (Splat.at_depth(a, 0).key == Splat.at_depth(b, 1).key)
+}
