@@ -1,0 +1,17 @@
+import ./splat { Splat }
+
+// With so few keys, most splats tie with another.
+pub type FewKeys = u32 where it < 4
+
+// Numbers the splats in order from `first`, so that a test can tell tied ones apart.
+pub fn numbered(keys: [u32], first: Int = 0) -> List<Splat> {
+  List.filled_by(keys.size, i => Splat { key: keys[i], number: u32(first + i) })
+}
+
+// The model: the standard library's stable sort, on one thread.
+pub fn plain_sorted(splats: [Splat]) -> List<Splat> { splats.sorted_by(splat => splat.key) }
+
+// Returns two sorted runs. The left one's splats have the lower numbers.
+pub fn two_runs(left_keys: [u32], right_keys: [u32]) -> (List<Splat>, List<Splat>) {
+  (plain_sorted(numbered(left_keys)), plain_sorted(numbered(right_keys, left_keys.size)))
+}

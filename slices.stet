@@ -1,0 +1,76 @@
+// Cuts a merge into equal slices that can be filled independently.
+//
+// Picture a grid with the left run down one side and the right run along the other. A merge is a
+// path from one corner to the opposite one, and after d splats it's somewhere on the diagonal where
+// the counts taken from the two runs add up to d. A binary search finds that point without merging.
+
+import ./splat { Splat }
+
+// A point of the grid: how many splats have been taken from each run.
+pub data Cut { left: Size, right: Size }
+
+pub spec fn is_in_order(run: [Splat]) -> Bool {
+  every i in 0..run.size, j in i..run.size { run[i].key <= run[j].key }
+}
+
+// Says that a stable merge passes through a point. Nothing that's been taken belongs after
+// something that remains, and a tie goes to the left run.
+pub spec fn is_on_path(left: [Splat], right: [Splat], i: Int, j: Int) -> Bool {
+  0 <= i <= left.size
+    and 0 <= j <= right.size
+    and (i == 0 or j == right.size or left[i - 1].key <= right[j].key)
+    and (j == 0 or i == left.size or right[j - 1].key < left[i].key)
+}
+
+// Returns where each of `count` slices of `size` items starts, followed by where the last one ends.
+pub fn bounds(size: Size, count: Size) -> List<Int> {
+  require count >= 1
+
+  claim result.size == count + 1 and result[0] == 0 and result[count] == size
+  claim every k in 0..count { 0 <= result[k] <= result[k + 1] <= size }
+  claim every k in 0..count {
+    size / count <= result[k + 1] - result[k] <= size / count + 1
+  }
+
+  List.filled_by(count + 1, k => k * (size / count) + min(k, size % count))
+}
+
+// Returns the point that a stable merge has reached when it has written `diagonal` splats.
+pub fn cut_at(left: [Splat], right: [Splat], diagonal: Int) -> Cut {
+  require 0 <= diagonal <= left.size + right.size
+
+  claim result.left + result.right == diagonal
+  claim is_on_path(left, right, result.left, result.right)
+  claim terminates
+
+  var low = max(0, diagonal - right.size), high = min(diagonal, left.size)
+  while low < high {
+    invariant max(0, diagonal - right.size) <= low <= high <= min(diagonal, left.size)
+    invariant low == 0
+      or diagonal - low == right.size
+      or left[low - 1].key <= right[diagonal - low].key
+    invariant high == diagonal
+      or high == left.size
+      or right[diagonal - high - 1].key < left[high].key
+
+    middle = (low + high) / 2
+    if left[middle].key <= right[diagonal - middle - 1].key {
+      low = middle + 1
+    } else {
+      high = middle
+    }
+  }
+
+  Cut { left: low, right: diagonal - low }
+}
+
+// The cuts start at the front of both runs, end at the back of both, and never go backward in
+// either. So each splat is read by exactly one slice.
+pub proof fn cuts_never_cross(left: [Splat], right: [Splat], earlier: Size, later: Size) {
+  require is_in_order(left), is_in_order(right), earlier <= later <= left.size + right.size
+
+  claim cut_at(left, right, 0) == Cut { left: 0, right: 0 }
+  claim cut_at(left, right, left.size + right.size) == Cut { left: left.size, right: right.size }
+  claim cut_at(left, right, earlier).left <= cut_at(left, right, later).left
+  claim cut_at(left, right, earlier).right <= cut_at(left, right, later).right
+}
