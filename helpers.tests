@@ -1,3 +1,4 @@
+import random
 import ./splat { Splat }
 
 // With so few keys, most splats tie with another.
@@ -14,4 +15,10 @@ pub fn plain_sorted(splats: [Splat]) -> List<Splat> { splats.sorted_by(splat => 
 // Returns two sorted runs. The left one's splats have the lower numbers.
 pub fn two_runs(left_keys: [u32], right_keys: [u32]) -> (List<Splat>, List<Splat>) {
   (plain_sorted(numbered(left_keys)), plain_sorted(numbered(right_keys, left_keys.size)))
+}
+
+// Makes splats whose keys are `lowest` plus a random number of `bits` bits.
+pub fn random_splats(size: Int, bits: Int, lowest: u32 = 0, seed: Int = 1) -> List<Splat> {
+  var rng = random.new(seed)
+  numbered(List.filled_by(size, _ => lowest + u32(rng.below(1 << bits))))
 }

@@ -1,0 +1,67 @@
+// Stable merges of two sorted runs.
+
+import parallel
+import ./slices { bounds, cut_at }
+import ./splat { Splat }
+
+// Merges two sorted runs into `out`, which is cut into one slice for each thread.
+pub fn merge_shared(left: [Splat], right: [Splat], edit out: [Splat], threads: Size) {
+  require out.size == left.size + right.size, threads >= 1
+
+  diagonals = bounds(out.size, threads)
+  parallel.parts(edit out, diagonals, (k, edit slice) => {
+    start = cut_at(left, right, diagonals[k])
+    end = cut_at(left, right, diagonals[k + 1])
+    merge(left[start.left..end.left], right[start.right..end.right], edit slice)
+  })
+}
+
+// Merges on one thread, from both ends at once. Each step has to wait for the comparison before it,
+// so two independent chains of steps keep a core busier than one does.
+fn merge(left: [Splat], right: [Splat], edit out: [Splat]) {
+  require out.size == left.size + right.size
+
+  // What remains to be merged is left[i..i_end] and right[j..j_end].
+  var i = 0, j = 0, i_end = left.size, j_end = right.size
+  loop {
+    // Neither run can be used up in this many steps, so the steps don't test for it.
+    steps = min(i_end - i, j_end - j) / 2
+    if steps == 0 { break }
+
+    for _ in 0..steps {
+      place_first(left, right, edit out, edit i, edit j)
+      place_last(left, right, edit out, edit i_end, edit j_end)
+    }
+  }
+
+  while i < i_end and j < j_end { place_first(left, right, edit out, edit i, edit j) }
+  out[i + j..i_end + j].copy_from(left[i..i_end])
+  out[i_end + j..i_end + j_end].copy_from(right[j..j_end])
+}
+
+// Places the first of the splats that remain, which on a tie is the left run's. The comparison is
+// unpredictable, so it's used as a number and not for a branch.
+inline fn place_first(left: [Splat], right: [Splat], edit out: [Splat], edit i: Int, edit j: Int) {
+  a = left[i]
+  b = right[j]
+  is_right_first = b.key < a.key
+  out[i + j] = if is_right_first { b } else { a }
+  i += Int(not is_right_first)
+  j += Int(is_right_first)
+}
+
+// Places the last of the splats that remain, which on a tie is the right run's.
+inline fn place_last(
+  left: [Splat],
+  right: [Splat],
+  edit out: [Splat],
+  edit i_end: Int,
+  edit j_end: Int,
+) {
+  a = left[i_end - 1]
+  b = right[j_end - 1]
+  is_left_last = b.key < a.key
+  out[i_end + j_end - 1] = if is_left_last { a } else { b }
+  i_end -= Int(is_left_last)
+  j_end -= Int(not is_left_last)
+}

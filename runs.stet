@@ -1,0 +1,100 @@
+// Sorts one run on one thread, by a stable radix sort.
+
+import ./splat { Splat }
+
+// A pass looks at up to this many bits of each key. Three passes then cover a key, and the counts
+// of a pass fit in a core's fastest cache.
+const max_digit_bits = 11
+const max_buckets = 1 << max_digit_bits
+
+// Up to this size, setting up the counts costs more than an insertion sort does.
+const max_insertion_size = 48
+
+// The two buffers that a sort moves its splats between.
+pub type Buffer = input | scratch
+
+pub fn Buffer.other(self) -> Buffer {
+  if self is :input { :scratch } else { :input }
+}
+
+// Some bits of a key's distance above the run's lowest key. Real depths span a small part of the
+// keys' range, so that distance often needs fewer passes than the key itself would.
+data Digit { lowest_key: u32, shift: Int where 0 <= it < 32, mask: u32 where it < max_buckets }
+
+fn Digit.of(self, splat: Splat) -> Int { ((splat.key - @lowest_key) >> @shift) & @mask }
+
+// Sorts the splats of `input`, and leaves them in the buffer that `into` names. What the other
+// buffer then holds is unspecified.
+pub fn sort_run(edit input: [Splat], edit scratch: [Splat], into: Buffer) {
+  require scratch.size == input.size
+
+  var sorted_in = Buffer.input
+  if input.size <= max_insertion_size {
+    insertion_sort(edit input)
+  } else {
+    sorted_in = radix_sort(edit input, edit scratch)
+  }
+
+  if sorted_in == into { return }
+  if into is :scratch { scratch.copy_from(input) } else { input.copy_from(scratch) }
+}
+
+fn insertion_sort(edit splats: [Splat]) {
+  for i in 1..splats.size {
+    splat = splats[i]
+    var at = i
+    while at > 0 and splat.key < splats[at - 1].key {
+      splats[at] = splats[at - 1]
+      at -= 1
+    }
+
+    splats[at] = splat
+  }
+}
+
+// Sorts by each digit in turn, from the lowest, and returns the buffer that the splats end up in.
+fn radix_sort(edit input: [Splat], edit scratch: [Splat]) -> Buffer {
+  (lowest_key, highest_key) = key_range(input)
+  key_bits = (highest_key - lowest_key).bit_width()
+  if key_bits == 0 { return :input }
+
+  digit_bits = key_bits.ceil_div(key_bits.ceil_div(max_digit_bits))
+  var holder = Buffer.input
+  for shift in 0..key_bits by digit_bits {
+    digit = Digit { lowest_key, shift, mask: (u32(1) << digit_bits) - 1 }
+    if holder is :input {
+      distribute(input, edit scratch, digit)
+    } else {
+      distribute(scratch, edit input, digit)
+    }
+
+    holder = holder.other()
+  }
+
+  holder
+}
+
+simd fn key_range(splats: [Splat]) -> (u32, u32) {
+  var lowest = u32.max_value(), highest = u32(0)
+  for splat in splats {
+    lowest = min(lowest, splat.key)
+    highest = max(highest, splat.key)
+  }
+
+  (lowest, highest)
+}
+
+// Copies the splats into a bucket for each value of the digit, keeping their order within a bucket.
+fn distribute(from: [Splat], edit to: [Splat], digit: Digit) {
+  var next = [0; max_buckets]
+  for splat in from { next[digit.of(splat)] += 1 }
+
+  var start = 0
+  for bucket in 0..=Int(digit.mask) { start += replace(edit next[bucket], start) }
+
+  for splat in from {
+    bucket = digit.of(splat)
+    to[next[bucket]] = splat
+    next[bucket] += 1
+  }
+}
