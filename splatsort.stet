@@ -1,9 +1,88 @@
 // A stable parallel merge sort that puts translucent splats in back-to-front order.
+//
+//     var splats = List.filled_by(depths.size, i => Splat.at_depth(depths[i], u32(i)))
+//     splatsort.sort(edit splats, threads: cores.count())
 
 pub module
 
+import parallel
+import ./merging { merge_shared }
+import ./runs { Buffer, sort_run }
 import ./splat
 
 // A depth key and a splat's number, in eight bytes. Make one with `Splat.at_depth(depth, number)`,
 // or as `Splat { key, number }` with a key of your own that's smallest for the farthest splat.
 pub type Splat = splat.Splat
+
+// A slice with fewer splats than this takes about as long to hand to a thread as to fill.
+const min_slice_size = 8192
+
+// Sorts the splats back to front, and keeps those at equal depth in their original order. It uses
+// up to `threads` threads, and gives the same result for any number of them.
+pub fn sort(edit splats: [Splat], threads: Int) {
+  require threads >= 1
+
+  var scratch = new_scratch(splats.size)
+  sort_with_scratch(edit splats, edit scratch, threads)
+}
+
+// Makes a buffer with which `sort_with_scratch` can sort up to `size` splats.
+pub fn new_scratch(size: Size) -> List<Splat> { List.filled(size, Splat { key: 0, number: 0 }) }
+
+// Sorts as `sort` does, but with the caller's buffer, so that one can serve every frame. What the
+// buffer holds doesn't matter, and its first `splats.size` items may be overwritten.
+pub fn sort_with_scratch(edit splats: [Splat], edit scratch: [Splat], threads: Int) {
+  require threads >= 1, scratch.size >= splats.size
+
+  sort_on(edit splats, edit scratch[..splats.size], useful_threads(splats.size, threads))
+}
+
+// Returns how many of the threads are worth using. The smallest slices are those of the first
+// merges, which each join two of t runs and are cut t ways, so they hold 2 * size / t^2 splats.
+fn useful_threads(size: Size, threads: Int) -> Size {
+  require threads >= 1
+
+  (2 * size / min_slice_size).isqrt().clamp(1, threads)
+}
+
+// Sorts a run on each thread, and then merges neighboring runs in rounds until one is left.
+fn sort_on(edit splats: [Splat], edit scratch: [Splat], threads: Size) {
+  require scratch.size == splats.size, threads >= 1
+
+  if splats.is_empty() { return }
+  run_size = splats.size.ceil_div(threads)
+  run_count = splats.size.ceil_div(run_size)
+  rounds = (run_count - 1).bit_width()
+
+  // Each round moves the splats to the other buffer, and the last has to leave them in `splats`.
+  first_holder: Buffer = if rounds % 2 == 0 { :input } else { :scratch }
+  parallel.each_index(run_count, k => {
+    sort_run(
+      edit splats.chunk_up_to(k, run_size),
+      edit scratch.chunk_up_to(k, run_size),
+      first_holder,
+    )
+  })
+
+  var holder = first_holder
+  for round in 0..rounds {
+    match holder {
+      :input => merge_pairs(splats, edit scratch, run_size << round, threads)
+      :scratch => merge_pairs(scratch, edit splats, run_size << round, threads)
+    }
+
+    holder = holder.other()
+  }
+}
+
+// Merges each two neighboring runs into one, with all the threads sharing each merge. A last run
+// that has no partner is merged with an empty one, so that even copying it is shared.
+fn merge_pairs(from: [Splat], edit to: [Splat], run_size: Size, threads: Size) {
+  require to.size == from.size, run_size >= 1, threads >= 1
+
+  for start in 0..from.size by 2 * run_size {
+    middle = min(start + run_size, from.size)
+    end = min(middle + run_size, from.size)
+    merge_shared(from[start..middle], from[middle..end], edit to[start..end], threads)
+  }
+}
