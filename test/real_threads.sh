@@ -1,0 +1,10 @@
+#!/bin/sh
+# Parallel loops run in order in the other tests, so this is where threads really run together.
+set -e
+mkdir -p tmp
+stet build bench/main.stet -o tmp/bench
+
+# Each of these fails if any thread count gives something other than a plain stable sort's result.
+tmp/bench 20011
+tmp/bench 5000003
+tmp/bench 100000000 scattered
