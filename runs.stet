@@ -10,6 +10,11 @@ const max_buckets = 1 << max_digit_bits
 // Up to this size, setting up the counts costs more than an insertion sort does.
 const max_insertion_size = 48
 
+// Up to this size, a run and its scratch space stay in the processor's caches between passes.
+const max_cached_size = 1 << 19
+
+const splats_per_cache_line = 8
+
 // The two buffers that a sort moves its splats between.
 pub type Buffer = input | scratch
 
@@ -21,22 +26,60 @@ pub fn Buffer.other(self) -> Buffer {
 // keys' range, so that distance often needs fewer passes than the key itself would.
 data Digit { lowest_key: u32, shift: Int where 0 <= it < 32, mask: u32 where it < max_buckets }
 
+fn Digit.new(lowest_key: u32, shift: Int, bits: Int) -> Digit {
+  Digit { lowest_key, shift, mask: (u32(1) << bits) - 1 }
+}
+
+fn Digit.buckets(self) -> Int { Int(@mask) + 1 }
+
 fn Digit.of(self, splat: Splat) -> Int { ((splat.key - @lowest_key) >> @shift) & @mask }
 
 // Sorts the splats of `input`, and leaves them in the buffer that `into` names. What the other
-// buffer then holds is unspecified.
-pub fn sort_run(edit input: [Splat], edit scratch: [Splat], into: Buffer) {
+// buffer then holds is unspecified. Tests lower `max_cached`, so that short runs are split too.
+pub fn sort_run(
+  edit input: [Splat],
+  edit scratch: [Splat],
+  into: Buffer,
+  max_cached: Size = max_cached_size,
+) {
   require scratch.size == input.size
 
-  var sorted_in = Buffer.input
+  var holder = Buffer.input
   if input.size <= max_insertion_size {
     insertion_sort(edit input)
-  } else {
-    sorted_in = radix_sort(edit input, edit scratch)
+  } else if not input.is_sorted_by(splat => splat.key) {
+    (lowest_key, highest_key) = key_range(input)
+    key_bits = (highest_key - lowest_key).bit_width()
+    if input.size > max_cached and key_bits > max_digit_bits {
+      top_digit = Digit.new(lowest_key, key_bits - max_digit_bits, max_digit_bits)
+      split_and_sort(edit input, edit scratch, top_digit, into, max_cached)
+      return
+    }
+
+    holder = sort_by_digits(edit input, edit scratch, lowest_key, key_bits)
   }
 
-  if sorted_in == into { return }
+  if holder == into { return }
   if into is :scratch { scratch.copy_from(input) } else { input.copy_from(scratch) }
+}
+
+// Splits a long run by its top digit, and sorts each bucket as a run of its own. A bucket's keys
+// span one digit less, so a run is split at most twice.
+fn split_and_sort(
+  edit input: [Splat],
+  edit scratch: [Splat],
+  top_digit: Digit,
+  into: Buffer,
+  max_cached: Size,
+) {
+  ends = distribute(input, edit scratch, top_digit)
+
+  // The splats are now in `scratch`, so the two buffers trade roles.
+  var start = 0
+  for end in ends[..top_digit.buckets()] {
+    sort_run(edit scratch[start..end], edit input[start..end], into.other(), max_cached)
+    start = end
+  }
 }
 
 fn insertion_sort(edit splats: [Splat]) {
@@ -53,19 +96,21 @@ fn insertion_sort(edit splats: [Splat]) {
 }
 
 // Sorts by each digit in turn, from the lowest, and returns the buffer that the splats end up in.
-fn radix_sort(edit input: [Splat], edit scratch: [Splat]) -> Buffer {
-  (lowest_key, highest_key) = key_range(input)
-  key_bits = (highest_key - lowest_key).bit_width()
-  if key_bits == 0 { return :input }
+fn sort_by_digits(
+  edit input: [Splat],
+  edit scratch: [Splat],
+  lowest_key: u32,
+  key_bits: Int,
+) -> Buffer {
+  require 1 <= key_bits <= 32
 
   digit_bits = key_bits.ceil_div(key_bits.ceil_div(max_digit_bits))
   var holder = Buffer.input
   for shift in 0..key_bits by digit_bits {
-    digit = Digit { lowest_key, shift, mask: (u32(1) << digit_bits) - 1 }
-    if holder is :input {
-      distribute(input, edit scratch, digit)
-    } else {
-      distribute(scratch, edit input, digit)
+    digit = Digit.new(lowest_key, shift, digit_bits)
+    _ = match holder {
+      :input => distribute(input, edit scratch, digit)
+      :scratch => distribute(scratch, edit input, digit)
     }
 
     holder = holder.other()
@@ -85,16 +130,22 @@ simd fn key_range(splats: [Splat]) -> (u32, u32) {
 }
 
 // Copies the splats into a bucket for each value of the digit, keeping their order within a bucket.
-fn distribute(from: [Splat], edit to: [Splat], digit: Digit) {
+// Returns where each bucket ends.
+fn distribute(from: [Splat], edit to: [Splat], digit: Digit) -> [Int; max_buckets] {
   var next = [0; max_buckets]
   for splat in from { next[digit.of(splat)] += 1 }
 
   var start = 0
-  for bucket in 0..=Int(digit.mask) { start += replace(edit next[bucket], start) }
+  for bucket in 0..digit.buckets() { start += replace(edit next[bucket], start) }
 
   for splat in from {
     bucket = digit.of(splat)
     to[next[bucket]] = splat
     next[bucket] += 1
+
+    // The processor can't follow this many streams of writes by itself.
+    to.prefetch(next[bucket] + splats_per_cache_line)
   }
+
+  next
 }

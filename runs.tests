@@ -1,8 +1,9 @@
+import random
 import ./helpers { numbered, plain_sorted, random_splats }
 
-fn sorted_run(splats: [Splat], into: Buffer) -> List<Splat> {
+fn sorted_run(splats: [Splat], into: Buffer, max_cached: Size = max_cached_size) -> List<Splat> {
   var input = copy splats, scratch = List.filled(splats.size, Splat { key: 0, number: 0 })
-  sort_run(edit input, edit scratch, into)
+  sort_run(edit input, edit scratch, into, max_cached)
   if into is :input { input } else { scratch }
 }
 
@@ -21,5 +22,30 @@ test "keys of every width are sorted, at both ends of the keys' range" {
 
 test "runs on both sides of the insertion sort's limit are sorted" {
   splats = random_splats(each(0..max_insertion_size + 3), 4)
+  for into in Buffer.all { expect sorted_run(splats, into) == plain_sorted(splats) }
+}
+
+test "a run that's too long for the cache is split, once or twice" {
+  // Each cluster falls in one bucket of the wider ones, and the narrowest is full of ties.
+  clusters = [32, 20, 9, 3].flat_map(bits => random_splats(150, bits, seed: bits))
+  var keys = clusters.map(splat => splat.key)
+  var rng = random.new(1)
+  rng.shuffle(edit keys)
+
+  splats = numbered(keys)
+  max_cached = each(0, 200, 500)
+  for into in Buffer.all {
+    expect sorted_run(splats, into, max_cached) == plain_sorted(splats)
+  }
+}
+
+test "any run can be split" (keys: List<u32>, into: Buffer) {
+  splats = numbered(keys.repeat(9))
+  expect sorted_run(splats, into, max_cached: 0) == plain_sorted(splats)
+}
+
+test "a run that's in order, or is but for its last splat, is sorted" {
+  var splats = plain_sorted(random_splats(100, 5, lowest: 1))
+  if each(false, true) { splats.push(Splat { key: 0, number: 100 }) }
   for into in Buffer.all { expect sorted_run(splats, into) == plain_sorted(splats) }
 }
