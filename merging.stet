@@ -1,12 +1,16 @@
 // Stable merges of two sorted runs.
 
 import parallel
-import ./slices { bounds, cut_at }
+import ./merge_model { follows_path, path_gives_plain_merge, plain_merge }
+import ./slices { bounds, cut_at, is_in_order, is_on_path }
 import ./splat { Splat }
 
 // Merges two sorted runs into `out`, which is cut into one slice for each thread.
 pub fn merge_shared(left: [Splat], right: [Splat], edit out: [Splat], threads: Size) {
   require out.size == left.size + right.size, threads >= 1
+
+  spec is_sorted = is_in_order(left) and is_in_order(right)
+  claim if is_sorted { out == plain_merge(left, right) }
 
   diagonals = bounds(out.size, threads)
   parallel.parts(edit out, diagonals, (k, edit slice) => {
@@ -14,6 +18,10 @@ pub fn merge_shared(left: [Splat], right: [Splat], edit out: [Splat], threads: S
     end = cut_at(left, right, diagonals[k + 1])
     merge(left[start.left..end.left], right[start.right..end.right], edit slice)
   })
+
+  prove if is_sorted { out == plain_merge(left, right) } by {
+    path_gives_plain_merge(left, right, out, 0, 0)
+  }
 }
 
 // Merges on one thread, from both ends at once. Each step has to wait for the comparison before it,
@@ -21,22 +29,56 @@ pub fn merge_shared(left: [Splat], right: [Splat], edit out: [Splat], threads: S
 fn merge(left: [Splat], right: [Splat], edit out: [Splat]) {
   require out.size == left.size + right.size
 
+  spec is_sorted = is_in_order(left) and is_in_order(right)
+  claim if is_sorted { follows_path(left, right, out, 0, out.size) }
+  claim never panics
+  claim never allocates
+
   // What remains to be merged is left[i..i_end] and right[j..j_end].
   var i = 0, j = 0, i_end = left.size, j_end = right.size
   loop {
+    invariant 0 <= i <= i_end <= left.size, 0 <= j <= j_end <= right.size
+    invariant if is_sorted { has_merged_ends(left, right, out, i, j, i_end, j_end) }
+
     // Neither run can be used up in this many steps, so the steps don't test for it.
     steps = min(i_end - i, j_end - j) / 2
     if steps == 0 { break }
 
-    for _ in 0..steps {
+    for step in 0..steps {
+      invariant 0 <= i <= i_end <= left.size, 0 <= j <= j_end <= right.size
+      invariant if is_sorted { has_merged_ends(left, right, out, i, j, i_end, j_end) }
+      invariant 2 * (steps - step) <= min(i_end - i, j_end - j)
+
       place_first(left, right, edit out, edit i, edit j)
       place_last(left, right, edit out, edit i_end, edit j_end)
     }
   }
 
-  while i < i_end and j < j_end { place_first(left, right, edit out, edit i, edit j) }
+  while i < i_end and j < j_end {
+    invariant 0 <= i <= i_end <= left.size, 0 <= j <= j_end <= right.size
+    invariant if is_sorted { has_merged_ends(left, right, out, i, j, i_end, j_end) }
+
+    place_first(left, right, edit out, edit i, edit j)
+  }
+
   out[i + j..i_end + j].copy_from(left[i..i_end])
   out[i_end + j..i_end + j_end].copy_from(right[j..j_end])
+}
+
+// Says that both ends of a merge are on its path, and have filled `out` correctly so far.
+spec fn has_merged_ends(
+  left: [Splat],
+  right: [Splat],
+  out: [Splat],
+  i: Int,
+  j: Int,
+  i_end: Int,
+  j_end: Int,
+) -> Bool {
+  is_on_path(left, right, i, j)
+    and is_on_path(left, right, i_end, j_end)
+    and follows_path(left, right, out, 0, i + j)
+    and follows_path(left, right, out, i_end + j_end, out.size)
 }
 
 // Places the first of the splats that remain, which on a tie is the left run's. The comparison is

@@ -44,6 +44,8 @@ pub fn sort_run(
 ) {
   require scratch.size == input.size
 
+  claim never allocates
+
   var holder = Buffer.input
   if input.size <= max_insertion_size {
     insertion_sort(edit input)
@@ -52,6 +54,8 @@ pub fn sort_run(
     key_bits = (highest_key - lowest_key).bit_width()
     if input.size > max_cached and key_bits > max_digit_bits {
       top_digit = Digit.new(lowest_key, key_bits - max_digit_bits, max_digit_bits)
+
+      // allow(may-not-terminate): a bucket's keys span one digit less, so this nests at most twice.
       split_and_sort(edit input, edit scratch, top_digit, into, max_cached)
       return
     }
@@ -63,8 +67,7 @@ pub fn sort_run(
   if into is :scratch { scratch.copy_from(input) } else { input.copy_from(scratch) }
 }
 
-// Splits a long run by its top digit, and sorts each bucket as a run of its own. A bucket's keys
-// span one digit less, so a run is split at most twice.
+// Splits a long run by its top digit, and sorts each bucket as a run of its own.
 fn split_and_sort(
   edit input: [Splat],
   edit scratch: [Splat],

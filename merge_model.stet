@@ -1,0 +1,46 @@
+// What a merge has to produce. Only proofs use this file.
+
+import ./slices { is_in_order, is_on_path }
+import ./splat { Splat }
+
+// The textbook stable merge, in which a tie goes to the left run.
+pub spec fn plain_merge(left: [Splat], right: [Splat]) -> [Splat] {
+  decreases left.size + right.size
+
+  if left.size == 0 { return right }
+  if right.size == 0 { return left }
+  if left[0].key <= right[0].key {
+    [left[0]] + plain_merge(left[1..], right)
+  } else {
+    [right[0]] + plain_merge(left, right[1..])
+  }
+}
+
+// Says that each position in `from..to` holds the splat that's next where the merge's path crosses
+// that diagonal. Unlike `plain_merge`, it can describe one slice without those before it.
+pub spec fn follows_path(left: [Splat], right: [Splat], out: [Splat], from: Int, to: Int) -> Bool {
+  out.size == left.size + right.size and every i in 0..=left.size, j in 0..=right.size {
+    if from <= i + j < min(to, out.size) and is_on_path(left, right, i, j) {
+      out[i + j] == if is_left_next(left, right, i, j) { left[i] } else { right[j] }
+    }
+  }
+}
+
+spec fn is_left_next(left: [Splat], right: [Splat], i: Int, j: Int) -> Bool {
+  0 <= i < left.size and 0 <= j and (j >= right.size or left[i].key <= right[j].key)
+}
+
+// From any point of the path onward, following it gives the textbook merge of what remains.
+pub proof fn path_gives_plain_merge(left: [Splat], right: [Splat], out: [Splat], i: Int, j: Int) {
+  require is_in_order(left), is_in_order(right)
+  require follows_path(left, right, out, 0, out.size), is_on_path(left, right, i, j)
+  decreases out.size - i - j
+
+  claim out[i + j..] == plain_merge(left[i..], right[j..])
+
+  if is_left_next(left, right, i, j) {
+    path_gives_plain_merge(left, right, out, i + 1, j)
+  } else if j < right.size {
+    path_gives_plain_merge(left, right, out, i, j + 1)
+  }
+}
