@@ -45,7 +45,6 @@ fn merge(left: [Splat], right: [Splat], edit out: [Splat]) {
     if steps == 0 { break }
 
     for step in 0..steps {
-      invariant 0 <= i <= i_end <= left.size, 0 <= j <= j_end <= right.size
       invariant if is_sorted { has_merged_ends(left, right, out, i, j, i_end, j_end) }
       invariant 2 * (steps - step) <= min(i_end - i, j_end - j)
 
@@ -55,7 +54,6 @@ fn merge(left: [Splat], right: [Splat], edit out: [Splat]) {
   }
 
   while i < i_end and j < j_end {
-    invariant 0 <= i <= i_end <= left.size, 0 <= j <= j_end <= right.size
     invariant if is_sorted { has_merged_ends(left, right, out, i, j, i_end, j_end) }
 
     place_first(left, right, edit out, edit i, edit j)

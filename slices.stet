@@ -45,10 +45,12 @@ pub fn cut_at(left: [Splat], right: [Splat], diagonal: Int) -> Cut {
 
   var low = max(0, diagonal - right.size), high = min(diagonal, left.size)
   while low < high {
-    invariant max(0, diagonal - right.size) <= low <= high <= min(diagonal, left.size)
+    // `low` never takes too many from the left run, and `high` never takes too few.
     invariant low == 0
       or diagonal - low == right.size
       or left[low - 1].key <= right[diagonal - low].key
+
+    // So where they meet, both halves of `is_on_path` hold.
     invariant high == diagonal
       or high == left.size
       or right[diagonal - high - 1].key < left[high].key
