@@ -5,7 +5,8 @@ import ./merge_model { follows_path, path_gives_plain_merge, plain_merge }
 import ./slices { bounds, cut_at, is_in_order, is_on_path }
 import ./splat { Splat }
 
-// Merges two sorted runs into `out`, which is cut into one slice for each thread.
+// Merges two sorted runs into `out`, which is cut into one slice for each thread. If a run isn't
+// sorted, the cuts may cross, and then it panics.
 pub fn merge_shared(left: [Splat], right: [Splat], edit out: [Splat], threads: Size) {
   require out.size == left.size + right.size, threads >= 1
 

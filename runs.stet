@@ -44,6 +44,8 @@ pub fn sort_run(
 ) {
   require scratch.size == input.size
 
+  spec expected = (old input).sorted_by(splat => splat.key)
+  tested claim if into is :input { input == expected } else { scratch == expected }
   claim never allocates
 
   var holder = Buffer.input

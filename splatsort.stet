@@ -49,6 +49,8 @@ fn useful_threads(size: Size, threads: Int) -> Size {
 fn sort_on(edit splats: [Splat], edit scratch: [Splat], threads: Size) {
   require scratch.size == splats.size, threads >= 1
 
+  tested claim splats == (old splats).sorted_by(item => item.key)
+
   if splats.is_empty() { return }
   run_size = splats.size.ceil_div(threads)
   run_count = splats.size.ceil_div(run_size)
