@@ -12,3 +12,11 @@
 5. The slices of a merge never overlap and leave no gaps, even when every depth is the same.
 6. Every merge is shared evenly, the last one too: its slices differ in size by one splat at most.
 7. A sort needs one scratch buffer the size of the input, and little else.
+
+## Other rules
+- Zero and minus zero are the same depth. A negative depth is nearer than zero, and isn't dropped.
+- A splat's number is never compared, so numbers may repeat or be out of order.
+- A job of fewer than 16,384 splats runs on one thread. A larger one uses at most
+  sqrt(splats / 4096) threads, which is 15 for a million and 156 for a hundred million.
+- Asking for more threads than there are cores makes more runs and slices, and no more real threads.
+- Where the runtime runs parallel loops in order, as in a server's request, the sort uses one core.
