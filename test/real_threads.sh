@@ -8,3 +8,7 @@ stet build bench/main.stet -o tmp/bench
 tmp/bench 20011
 tmp/bench 5000003
 tmp/bench 100000000 scattered
+
+# So does this, if a frame of the renderer's load is out of order.
+stet build load/main.stet -o tmp/load
+tmp/load 3000001 3
