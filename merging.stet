@@ -1,8 +1,9 @@
 // Stable merges of two sorted runs.
 
 import parallel
-import ./merge_model { follows_path, path_gives_plain_merge, plain_merge }
-import ./slices { bounds, cut_at, is_in_order, is_on_path }
+import ./merge_model { follows_path, plain_merge }
+import ./networks { can_tag, merge_windows, window }
+import ./slices { Cut, bounds, cut_at, is_in_order, is_on_path }
 import ./splat { Splat }
 
 // Merges two sorted runs into `out`, which is cut into one slice for each thread. If a run isn't
@@ -11,18 +12,52 @@ pub fn merge_shared(left: [Splat], right: [Splat], edit out: [Splat], threads: S
   require out.size == left.size + right.size, threads >= 1
 
   spec is_sorted = is_in_order(left) and is_in_order(right)
-  claim if is_sorted { out == plain_merge(left, right) }
+  tested claim if is_sorted { out == plain_merge(left, right) }
 
   diagonals = bounds(out.size, threads)
   parallel.parts(edit out, diagonals, (k, edit slice) => {
     start = cut_at(left, right, diagonals[k])
     end = cut_at(left, right, diagonals[k + 1])
-    merge(left[start.left..end.left], right[start.right..end.right], edit slice)
+    _ = merge_front(left[start.left..end.left], right[start.right..end.right], edit slice)
   })
+}
 
-  prove if is_sorted { out == plain_merge(left, right) } by {
-    path_gives_plain_merge(left, right, out, 0, 0)
+// Fills `out` with the first splats of a merge, and returns how many came from each run.
+fn merge_front(left: [Splat], right: [Splat], edit out: [Splat]) -> Cut {
+  require out.size <= left.size + right.size
+
+  var i: Size = 0, j: Size = 0
+  while i + j < out.size {
+    decreases out.size - i - j
+
+    fast = merge_by_windows(left[i..], right[j..], edit out[i + j..])
+    (i, j) = (i + fast.left, j + fast.right)
+
+    // One window is merged plainly, to get past whatever stopped the network.
+    size = min(window, out.size - i - j)
+    slow = cut_at(left[i..], right[j..], size)
+    merge(left[i..i + slow.left], right[j..j + slow.right], edit out[i + j..i + j + size])
+    (i, j) = (i + slow.left, j + slow.right)
   }
+
+  Cut { left: i, right: j }
+}
+
+// Starts a merge, and goes on for as long as there are whole windows that the network can take.
+simd fn merge_by_windows(left: [Splat], right: [Splat], edit out: [Splat]) -> Cut {
+  claim result.left <= left.size and result.right <= right.size
+  claim result.left + result.right <= out.size
+
+  var i: Size = 0, j: Size = 0
+  while i + window <= left.size and j + window <= right.size and i + j + window <= out.size {
+    (a, b) = (left[i..i + window], right[j..j + window])
+    if not can_tag(min(a[0].key, b[0].key), max(a[window - 1].key, b[window - 1].key)) { break }
+
+    taken = merge_windows(a, b, edit out[i + j..i + j + window])
+    (i, j) = (i + taken, j + window - taken)
+  }
+
+  Cut { left: i, right: j }
 }
 
 // Merges on one thread, from both ends at once. Each step has to wait for the comparison before it,

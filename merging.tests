@@ -1,4 +1,4 @@
-import ./helpers { FewKeys, plain_sorted, two_runs }
+import ./helpers { FewKeys, plain_sorted, random_splats, two_runs }
 
 type Threads = Int where 1 <= it <= 20
 
@@ -32,4 +32,11 @@ test "long runs merge when one is before, tied with or after the other" {
   left = List.filled(each(1, 100), u32(1))
   right = List.filled(each(1, 77), u32(each(0, 1, 2)))
   expect merges_like_a_plain_sort(left, right, each(1, 3, 20))
+}
+
+test "runs of many windows merge, with ties and across the keys' top bits" (seed: u16) {
+  bits = each(2, 12, 28, 32)
+  keys = random_splats(700, bits, seed: seed).map(splat => splat.key)
+  middle = each(20, 350, 600)
+  expect merges_like_a_plain_sort(keys[..middle], keys[middle..], each(1, 3))
 }

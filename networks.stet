@@ -1,0 +1,100 @@
+// Puts a window of 32 splats in order with a bitonic network, which runs on vectors and has no
+// branches.
+//
+// A network isn't stable by itself, so it works on tags. A tag is a key's low bits followed by the
+// splat's place in the input, so no two are equal. That only orders keys whose top bits agree.
+
+import masks { Lane16, bitmask_x16 }
+import ./splat { Splat }
+
+const lanes = 16
+pub const window = 2 * lanes
+
+// A tag has room for a place in either of two windows.
+const place_bits = 6
+const tag_key_bits = 32 - place_bits
+
+// One vector. The compiler keeps it in a register as long as its helpers are `inline`.
+type Row = [u32; lanes]
+
+// Says that two keys, and so all those between them, can be told apart by their tags.
+pub fn can_tag(a: u32, b: u32) -> Bool { (a ^ b) >> tag_key_bits == 0 }
+
+// Fills `out` with the first splats of the stable merge of two sorted windows, and returns how many
+// of them came from the left one. `can_tag` has to hold for all of their keys.
+pub inline fn merge_windows(left: [Splat], right: [Splat], edit out: [Splat]) -> Int {
+  require left.size == window, right.size == window, out.size == window
+
+  // Pairing one window with the other's reverse, and keeping the lesser of each pair, leaves the
+  // first half of the merge, in an order that rises and then falls.
+  (a, b) = (row(k => left[k].key), row(k => left[lanes + k].key))
+  (c, d) = (row(k => right[window - 1 - k].key), row(k => right[lanes - 1 - k].key))
+  from_left =
+    bitmask_x16(k => a[k] <= c[k]).count_ones() + bitmask_x16(k => b[k] <= d[k]).count_ones()
+  var low = row(k => min(tag(a[k], k), tag(c[k], 2 * window - 1 - k)))
+  var high = row(k => min(tag(b[k], lanes + k), tag(d[k], window + lanes - 1 - k)))
+  sort_bitonic(edit low, edit high)
+
+  (lefts, rights) = (numbers_of(left), numbers_of(right))
+  neighbor = left[0].key
+  put(low, neighbor, pick_either(low, lefts, rights), edit out[..lanes])
+  put(high, neighbor, pick_either(high, lefts, rights), edit out[lanes..])
+  from_left
+}
+
+// Sorts 32 tags that rise and then fall.
+inline fn sort_bitonic(edit low: Row, edit high: Row) {
+  for _ in 0..5 {
+    both = exchanged(low, high)
+    low = row(k => both[(k >> 1) + lanes * (k & 1)])
+    high = row(k => both[lanes / 2 + (k >> 1) + lanes * (k & 1)])
+  }
+}
+
+// Returns the lesser tag of each lane, followed by the greater ones.
+inline fn exchanged(low: Row, high: Row) -> [u32; window] {
+  var both = [u32(0); window]
+  for k in 0..lanes { both[k] = min(low[k], high[k]) }
+  for k in 0..lanes { both[lanes + k] = max(low[k], high[k]) }
+  both
+}
+
+inline fn row(lane: fn(Lane16) -> u32) -> Row {
+  var made = [u32(0); lanes]
+  for k in 0..lanes { made[k] = lane(k) }
+  made
+}
+
+// The key's top bits are dropped on purpose, and `put` restores them.
+inline fn tag(key: u32, place: Int) -> u32 { (key <<% place_bits) | u32(place) }
+
+inline fn numbers_of(splats: [Splat]) -> [u32; window] {
+  require splats.size == window
+
+  var numbers = [u32(0); window]
+  for k in 0..window { numbers[k] = splats[k].number }
+  numbers
+}
+
+// Returns the number that's at each tag's place in a window.
+inline fn pick(tags: Row, numbers: [u32; window]) -> Row {
+  row(k => numbers[Int(tags[k] & (window - 1))])
+}
+
+inline fn pick_either(tags: Row, lefts: [u32; window], rights: [u32; window]) -> Row {
+  (a, b) = (pick(tags, lefts), pick(tags, rights))
+  row(k => if tags[k] & window == 0 { a[k] } else { b[k] })
+}
+
+// Writes a row of splats, whose keys have the same top bits as `neighbor`.
+inline fn put(tags: Row, neighbor: u32, numbers: Row, edit out: [Splat]) {
+  require out.size == lanes
+
+  keys = row(k => (tags[k] >> place_bits) | ((neighbor >> tag_key_bits) << tag_key_bits))
+
+  // These become vector stores, which assigning whole records doesn't.
+  for k in 0..lanes {
+    out[k].key = keys[k]
+    out[k].number = numbers[k]
+  }
+}
