@@ -17,6 +17,12 @@ pub fn two_runs(left_keys: [u32], right_keys: [u32]) -> (List<Splat>, List<Splat
   (plain_sorted(numbered(left_keys)), plain_sorted(numbered(right_keys, left_keys.size)))
 }
 
+// Cuts the keys into four runs at three places, which wrap around, and sorts each run.
+pub fn four_runs(keys: [u32], cuts: [u16; 3]) -> List<List<Splat>> {
+  bounds = [0] + cuts.map(cut => Int(cut) % (keys.size + 1)).sorted() + [keys.size]
+  List.filled_by(4, k => plain_sorted(numbered(keys[bounds[k]..bounds[k + 1]], bounds[k])))
+}
+
 // Makes splats whose keys are `lowest` plus a random number of `bits` bits.
 pub fn random_splats(size: Int, bits: Int, lowest: u32 = 0, seed: Int = 1) -> List<Splat> {
   var rng = random.new(seed)

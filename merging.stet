@@ -1,25 +1,88 @@
-// Stable merges of two sorted runs.
+// Stable merges of sorted runs.
 
 import parallel
 import ./merge_model { follows_path, plain_merge }
 import ./networks { can_tag, merge_windows, window }
-import ./slices { Cut, bounds, cut_at, is_in_order, is_on_path }
-import ./splat { Splat }
+import ./slices { Cut, Pair, bounds, cut_at, is_in_order, is_on_path, pair_cuts_at }
+import ./splat { Splat, prefetch_lines }
 
-// Merges two sorted runs into `out`, which is cut into one slice for each thread. If a run isn't
-// sorted, the cuts may cross, and then it panics.
-pub fn merge_shared(left: [Splat], right: [Splat], edit out: [Splat], threads: Size) {
-  require out.size == left.size + right.size, threads >= 1
+// A merge of four runs writes this many splats between looks at its two queues, and refills a queue
+// with this many. Both queues then stay in a core's fastest cache.
+const batch_size = 256
+const refill_size = 768
 
-  spec is_sorted = is_in_order(left) and is_in_order(right)
-  tested claim if is_sorted { out == plain_merge(left, right) }
+// How many splats ahead a merge asks for the memory that it will read and write.
+const prefetch_distance = 256
+
+// Merges four sorted runs into `out`, which is cut into one slice for each thread. Any of the runs
+// may be empty. If one isn't sorted, the cuts may cross, and then it panics.
+//
+// Merging is limited by the speed of memory, and four runs at once cross it half as often as two.
+pub fn merge_shared(left: Pair, right: Pair, edit out: [Splat], threads: Size) {
+  require out.size == left.size() + right.size(), threads >= 1
+
+  spec is_sorted = [left.left, left.right, right.left, right.right].all(run => is_in_order(run))
+  tested claim if is_sorted {
+    out == plain_merge(plain_merge(left.left, left.right), plain_merge(right.left, right.right))
+  }
 
   diagonals = bounds(out.size, threads)
   parallel.parts(edit out, diagonals, (k, edit slice) => {
-    start = cut_at(left, right, diagonals[k])
-    end = cut_at(left, right, diagonals[k + 1])
-    _ = merge_front(left[start.left..end.left], right[start.right..end.right], edit slice)
+    (left_start, right_start) = pair_cuts_at(left, right, diagonals[k])
+    (left_end, right_end) = pair_cuts_at(left, right, diagonals[k + 1])
+    merge_pairs(
+      left.between(left_start, left_end),
+      right.between(right_start, right_end),
+      edit slice,
+    )
   })
+}
+
+// Merges four runs on one thread. Each pair is merged a little at a time into a queue, and the two
+// queues are merged into `out`.
+fn merge_pairs(left: Pair, right: Pair, edit out: [Splat]) {
+  require out.size == left.size() + right.size()
+
+  claim never allocates
+
+  if left.size() == 0 or right.size() == 0 {
+    only = if left.size() == 0 { right } else { left }
+    _ = merge_front(only.left, only.right, edit out)
+    return
+  }
+
+  var lefts = Queue {}, rights = Queue {}
+  for start in 0..out.size by batch_size {
+    lefts.refill(left)
+    rights.refill(right)
+    end = min(start + batch_size, out.size)
+    taken = merge_front(lefts.waiting(), rights.waiting(), edit out[start..end])
+    lefts.start += taken.left
+    rights.start += taken.right
+  }
+}
+
+// The next splats of a pair's merge.
+type Queue {
+  splats: [Splat; batch_size + refill_size] =
+    [Splat { key: 0, number: 0 }; batch_size + refill_size],
+  start: Size = 0,
+  end: Size = 0,
+  merged: Cut = Cut { left: 0, right: 0 },
+}
+
+fn Queue.waiting(self) -> [Splat] { @splats[@start..@end] }
+
+// Sees that a batch of splats is waiting, or else all that the pair has left.
+fn Queue.refill(edit self, pair: Pair) {
+  waiting = @end - @start
+  if waiting >= batch_size { return }
+
+  rest = pair.between(@merged, Cut { left: pair.left.size, right: pair.right.size })
+  @splats.copy_items(@start, 0, waiting)
+  (@start, @end) = (0, waiting + min(refill_size, rest.size()))
+  taken = merge_front(rest.left, rest.right, edit @splats[waiting..@end])
+  @merged = Cut { left: @merged.left + taken.left, right: @merged.right + taken.right }
 }
 
 // Fills `out` with the first splats of a merge, and returns how many came from each run.
@@ -53,6 +116,9 @@ simd fn merge_by_windows(left: [Splat], right: [Splat], edit out: [Splat]) -> Cu
     (a, b) = (left[i..i + window], right[j..j + window])
     if not can_tag(min(a[0].key, b[0].key), max(a[window - 1].key, b[window - 1].key)) { break }
 
+    prefetch_lines(left, i + prefetch_distance, window)
+    prefetch_lines(right, j + prefetch_distance, window)
+    prefetch_lines(out, i + j + prefetch_distance, window)
     taken = merge_windows(a, b, edit out[i + j..i + j + window])
     (i, j) = (i + taken, j + window - taken)
   }

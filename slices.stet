@@ -76,3 +76,39 @@ pub proof fn cuts_never_cross(left: [Splat], right: [Splat], earlier: Size, late
   claim cut_at(left, right, earlier).left <= cut_at(left, right, later).left
   claim cut_at(left, right, earlier).right <= cut_at(left, right, later).right
 }
+
+// Two neighboring runs, which stand for their merge along one side of a larger grid.
+pub data Pair { left: [Splat], right: [Splat] }
+
+pub fn Pair.size(self) -> Int { @left.size + @right.size }
+
+pub fn Pair.between(self, start: Cut, end: Cut) -> Pair {
+  Pair { left: @left[start.left..end.left], right: @right[start.right..end.right] }
+}
+
+// Returns the key that the pair's merge would have at a position, without merging.
+fn Pair.key_at(self, position: Int) -> u32 {
+  require 0 <= position < @size()
+
+  cut = cut_at(@left, @right, position)
+  if cut.left == @left.size { return @right[cut.right].key }
+  if cut.right == @right.size { return @left[cut.left].key }
+  min(@left[cut.left].key, @right[cut.right].key)
+}
+
+// Like `cut_at`, for the merge of two pairs. Returns how far it has got in each of them.
+pub fn pair_cuts_at(left: Pair, right: Pair, diagonal: Int) -> (Cut, Cut) {
+  require 0 <= diagonal <= left.size() + right.size()
+
+  var low = max(0, diagonal - right.size()), high = min(diagonal, left.size())
+  while low < high {
+    middle = (low + high) / 2
+    if left.key_at(middle) <= right.key_at(diagonal - middle - 1) {
+      low = middle + 1
+    } else {
+      high = middle
+    }
+  }
+
+  (cut_at(left.left, left.right, low), cut_at(right.left, right.right, diagonal - low))
+}

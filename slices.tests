@@ -1,4 +1,4 @@
-import ./helpers { FewKeys, plain_sorted, two_runs }
+import ./helpers { FewKeys, four_runs, plain_sorted, two_runs }
 
 expect bounds(10, 4) == [0, 3, 6, 8, 10]
 expect bounds(2, 4) == [0, 1, 2, 2, 2]
@@ -10,6 +10,17 @@ test "a cut counts what a plain sort takes from each run" (a: List<FewKeys>, b: 
   for diagonal in 0..=all.size {
     from_left = all[..diagonal].count(splat => splat.number < left.size)
     expect cut_at(left, right, diagonal) == Cut { left: from_left, right: diagonal - from_left }
+  }
+}
+
+test "so do the cuts through four runs" (keys: List<FewKeys>, cuts: [u16; 3]) {
+  runs = four_runs(keys.map(key => u32(key)), cuts)
+  all = plain_sorted(runs.flatten())
+  (left, right) = (Pair { left: runs[0], right: runs[1] }, Pair { left: runs[2], right: runs[3] })
+  for diagonal in 0..=all.size {
+    (a, b) = pair_cuts_at(left, right, diagonal)
+    taken = runs.map(run => run.count(splat => all[..diagonal].has(splat)))
+    expect taken == [a.left, a.right, b.left, b.right]
   }
 }
 

@@ -22,3 +22,12 @@ pub proof fn keys_follow_depths(a: F32, b: F32) {
   claim (a > b) == (Splat.at_depth(a, 0).key < Splat.at_depth(b, 1).key)
   claim (a == b) == (Splat.at_depth(a, 0).key == Splat.at_depth(b, 1).key)
 }
+
+const splats_per_cache_line = 8
+
+// Asks for `count` splats to be brought into the cache. They needn't be inside the slice.
+pub inline fn prefetch_lines(splats: [Splat], start: Int, count: Int) {
+  for line in 0..count / splats_per_cache_line {
+    splats.prefetch(start + line * splats_per_cache_line)
+  }
+}

@@ -8,6 +8,7 @@ pub module
 import parallel
 import ./merging { merge_shared }
 import ./runs { Buffer, sort_run }
+import ./slices { Pair }
 import ./splat
 
 // A depth key and a splat's number, in eight bytes. Make one with `Splat.at_depth(depth, number)`,
@@ -54,7 +55,7 @@ fn sort_on(edit splats: [Splat], edit scratch: [Splat], threads: Size) {
   if splats.is_empty() { return }
   run_size = splats.size.ceil_div(threads)
   run_count = splats.size.ceil_div(run_size)
-  rounds = (run_count - 1).bit_width()
+  rounds = (run_count - 1).bit_width().ceil_div(2)
 
   // Each round moves the splats to the other buffer, and the last has to leave them in `splats`.
   first_holder: Buffer = if rounds % 2 == 0 { :input } else { :scratch }
@@ -69,22 +70,28 @@ fn sort_on(edit splats: [Splat], edit scratch: [Splat], threads: Size) {
   var holder = first_holder
   for round in 0..rounds {
     match holder {
-      :input => merge_pairs(splats, edit scratch, run_size << round, threads)
-      :scratch => merge_pairs(scratch, edit splats, run_size << round, threads)
+      :input => merge_fours(splats, edit scratch, run_size << (2 * round), threads)
+      :scratch => merge_fours(scratch, edit splats, run_size << (2 * round), threads)
     }
 
     holder = holder.other()
   }
 }
 
-// Merges each two neighboring runs into one, with all the threads sharing each merge. A last run
-// that has no partner is merged with an empty one, so that even copying it is shared.
-fn merge_pairs(from: [Splat], edit to: [Splat], run_size: Size, threads: Size) {
+// Merges each four neighboring runs into one, with all the threads sharing each merge. Missing runs
+// at the end count as empty, so that even copying a last run that's alone is shared.
+fn merge_fours(from: [Splat], edit to: [Splat], run_size: Size, threads: Size) {
   require to.size == from.size, run_size >= 1, threads >= 1
 
-  for start in 0..from.size by 2 * run_size {
-    middle = min(start + run_size, from.size)
-    end = min(middle + run_size, from.size)
-    merge_shared(from[start..middle], from[middle..end], edit to[start..end], threads)
+  for start in 0..from.size by 4 * run_size {
+    middle = min(start + 2 * run_size, from.size)
+    end = min(middle + 2 * run_size, from.size)
+    (left, right) = (pair_of(from[start..middle], run_size), pair_of(from[middle..end], run_size))
+    merge_shared(left, right, edit to[start..end], threads)
   }
+}
+
+fn pair_of(runs: [Splat], run_size: Size) -> Pair {
+  middle = min(run_size, runs.size)
+  Pair { left: runs[..middle], right: runs[middle..] }
 }
