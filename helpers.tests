@@ -28,3 +28,11 @@ pub fn random_splats(size: Int, bits: Int, lowest: u32 = 0, seed: Int = 1) -> Li
   var rng = random.new(seed)
   numbered(List.filled_by(size, _ => lowest + u32(rng.below(1 << bits))))
 }
+
+// Makes a cluster of `size` splats for each width of key. The narrow ones lie inside the wide ones.
+pub fn shuffled_clusters(widths: [Int], size: Int, seed: Int = 1) -> List<Splat> {
+  var rng = random.new(seed)
+  var keys = widths.flat_map(bits => List.filled_by(size, _ => u32(rng.below(1 << bits))))
+  rng.shuffle(edit keys)
+  numbered(keys)
+}

@@ -12,7 +12,7 @@ pub const window = 2 * lanes
 
 // A tag has room for a place in either of two windows.
 const place_bits = 6
-const tag_key_bits = 32 - place_bits
+pub const tag_key_bits = 32 - place_bits
 
 // One vector. The compiler keeps it in a register as long as its helpers are `inline`.
 type Row = [u32; lanes]
@@ -40,6 +40,57 @@ pub inline fn merge_windows(left: [Splat], right: [Splat], edit out: [Splat]) ->
   put(low, neighbor, pick_either(low, lefts, rights), edit out[..lanes])
   put(high, neighbor, pick_either(high, lefts, rights), edit out[lanes..])
   from_left
+}
+
+// Sorts a window into `out`, stably. `can_tag` has to hold for all of its keys.
+pub inline fn sort_window(splats: [Splat], edit out: [Splat]) {
+  require splats.size == window, out.size == window
+
+  var low = row(k => tag(splats[k].key, k))
+  var high = row(k => tag(splats[lanes + k].key, lanes + k))
+  for stage in 0..sorting_stages {
+    both = exchanged(low, high)
+    low = row(k => both[Int(sorting_shuffles[stage][k])])
+    high = row(k => both[Int(sorting_shuffles[stage][lanes + k])])
+  }
+
+  numbers = numbers_of(splats)
+  neighbor = splats[0].key
+  put(low, neighbor, pick(low, numbers), edit out[..lanes])
+  put(high, neighbor, pick(high, numbers), edit out[lanes..])
+}
+
+// In each stage of the sorting network, position `p` is compared with position `p ^ partner`.
+const partners = [1, 3, 1, 7, 2, 1, 15, 4, 2, 1, 31, 8, 4, 2, 1]
+const sorting_stages = 15
+
+type Place = u8 where it < window
+
+// For each stage, where each lane of the next one finds its tag. The last leaves them in order.
+const sorting_shuffles: [[Place; window]; sorting_stages] = shuffles_between_stages()
+
+fn shuffles_between_stages() -> [[Place; window]; sorting_stages] {
+  var shuffles = [[Place(0); window]; sorting_stages]
+  for stage in 0..sorting_stages {
+    now = layout(partners[stage])
+    next = if partners.get(stage + 1) is some(partner) {
+      layout(partner)
+    } else {
+      List.filled_by(window, p => p)
+    }
+
+    for k in 0..window {
+      shuffles[stage][k] = Place(now.find(next[k]) else panic("a layout has every position"))
+    }
+  }
+
+  shuffles
+}
+
+// Returns the position that's in each lane of the two rows, so that partners face each other.
+fn layout(partner: Int) -> List<Int> {
+  lesser = List.filled_by(window, p => p).filter(p => p < (p ^ partner))
+  lesser + lesser.map(p => p ^ partner)
 }
 
 // Sorts 32 tags that rise and then fall.

@@ -23,5 +23,12 @@ test "windows merge, whatever their keys' top bits are" (top: u8, seed: u16) {
   expect merges_like_a_plain_sort(keys[..window], keys[window..])
 }
 
+test "a window is sorted, with ties in their original order" (top: u8, seed: u16) {
+  splats = random_splats(window, each(1, 4, tag_key_bits), u32(top >> 2) << tag_key_bits, seed)
+  var out = copy splats
+  sort_window(splats, edit out)
+  expect out == plain_sorted(splats)
+}
+
 expect can_tag(0, (1 << tag_key_bits) - 1)
 expect not can_tag((1 << tag_key_bits) - 1, 1 << tag_key_bits)

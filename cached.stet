@@ -1,0 +1,156 @@
+// Sorts splats that fit in a core's cache. One counting pass by the keys' top digit leaves them in
+// groups of a few, and a sorting network then finishes several groups at a time.
+
+import ./networks { can_tag, sort_window, tag_key_bits, window }
+import ./splat { Splat }
+
+// A digit has up to this many bits, so that its counts fit in a core's fastest cache.
+const max_digit_bits = 13
+
+// A digit is chosen to leave groups of about 2 to this power splats, or half as many.
+const group_bits = 3
+
+// A large group is sorted by a digit of its own, and all such digits have 32 bits between them.
+pub const max_counts = 3 << max_digit_bits
+
+// Some bits of a key, above which all the keys that are being sorted agree.
+pub data Digit { shift: Int where 0 <= it < 32, mask: u32 where it < 1 << max_digit_bits }
+
+// Chooses the digit for `size` splats whose keys are from `lowest` to `highest`.
+pub fn Digit.new(size: Size, lowest: u32, highest: u32) -> Digit {
+  key_bits = (lowest ^ highest).bit_width()
+  wanted = max(size.bit_width() - group_bits, key_bits - tag_key_bits)
+  bits = min(wanted.clamp(1, max_digit_bits), key_bits)
+  Digit { shift: key_bits - bits, mask: (u32(1) << bits) - 1 }
+}
+
+pub fn Digit.groups(self) -> Int { Int(@mask) + 1 }
+
+fn Digit.of(self, splat: Splat) -> Int { (splat.key >> @shift) & @mask }
+
+// Sorts `splats` in place, with the help of `spare` and `counts`.
+pub fn sort_cached(edit splats: [Splat], edit spare: [Splat], edit counts: [u32]) {
+  require spare.size == splats.size
+
+  if splats.size < window { return insertion_sort(edit splats) }
+  (lowest, highest) = key_range(splats)
+  if lowest == highest { return }
+
+  digit = Digit(splats.size, lowest, highest)
+  counts[..digit.groups()].fill(0)
+  count(splats, digit, edit counts)
+  counts_to_starts(edit counts[..digit.groups()])
+  distribute(splats, digit, edit counts, edit spare)
+  sort_groups(edit spare, digit, edit counts, edit splats)
+}
+
+pub inline fn count(splats: [Splat], digit: Digit, edit counts: [u32]) {
+  require digit.mask < counts.size
+
+  for splat in splats { counts[digit.of(splat)] += 1 }
+}
+
+pub fn counts_to_starts(edit counts: [u32]) {
+  var start: u32 = 0
+  for edit size in counts { start += replace(edit size, start) }
+}
+
+// Copies each splat to the next place in its group, so that `next` ends up as the groups' ends.
+pub inline fn distribute(splats: [Splat], digit: Digit, edit next: [u32], edit to: [Splat]) {
+  require digit.mask < next.size
+
+  for splat in splats {
+    group = digit.of(splat)
+    at = next[group]
+
+    // Stores wait for their cache lines one after another, but prefetches overlap.
+    to.prefetch(at)
+    to[at] = splat
+    next[group] = at + 1
+  }
+}
+
+// Sorts the groups that `distribute` left in `grouped`, into `out`. `counts` starts with their
+// ends.
+pub fn sort_groups(edit grouped: [Splat], digit: Digit, edit counts: [u32], edit out: [Splat]) {
+  require out.size == grouped.size, digit.mask < counts.size
+
+  if digit.shift == 0 { return out.copy_from(grouped) }
+
+  var start: Size = 0
+  while start < out.size {
+    start = sort_small_groups(grouped, digit, counts, start, edit out)
+    if finish_last_window(edit grouped, start, edit out) { return }
+
+    // The group that stopped the network is too large for it, or is near an end of what it can
+    // take.
+    end = counts[digit.of(grouped[start])]
+    out[start..end].copy_from(grouped[start..end])
+    sort_cached(edit out[start..end], edit grouped[start..end], edit counts[digit.groups()..])
+    start = end
+  }
+}
+
+// Sorts the groups from `first` on, a window at a time, and returns the start of the first that it
+// didn't. A window's last group may be cut short, so the next window starts with that one again.
+simd fn sort_small_groups(
+  grouped: [Splat],
+  digit: Digit,
+  ends: [u32],
+  first: Size,
+  edit out: [Splat],
+) -> Size {
+  require out.size == grouped.size, digit.mask < ends.size
+
+  var start = first
+  while start + window < grouped.size {
+    splats = grouped[start..start + window]
+    cut_group = digit.of(grouped[start + window])
+    if cut_group == digit.of(splats[0]) or not can_tag(splats[0].key, splats[window - 1].key) {
+      break
+    }
+
+    sort_window(splats, edit out[start..start + window])
+    start = ends[cut_group - 1]
+  }
+
+  start
+}
+
+// If the groups from `start` on fit in the last window, sorts them along with the sorted splats
+// that fill it up, and returns true.
+simd fn finish_last_window(edit grouped: [Splat], start: Size, edit out: [Splat]) -> Bool {
+  require out.size == grouped.size, start <= out.size
+
+  first = out.size - window
+  if not 0 <= first <= start or not can_tag(grouped[first].key, grouped[out.size - 1].key) {
+    return false
+  }
+
+  grouped[first..start].copy_from(out[first..start])
+  sort_window(grouped[first..], edit out[first..])
+  true
+}
+
+fn insertion_sort(edit splats: [Splat]) {
+  for i in 1..splats.size {
+    splat = splats[i]
+    var at = i
+    while at > 0 and splat.key < splats[at - 1].key {
+      splats[at] = splats[at - 1]
+      at -= 1
+    }
+
+    splats[at] = splat
+  }
+}
+
+pub simd fn key_range(splats: [Splat]) -> (u32, u32) {
+  var lowest = u32.max_value(), highest = u32(0)
+  for splat in splats {
+    lowest = min(lowest, splat.key)
+    highest = max(highest, splat.key)
+  }
+
+  (lowest, highest)
+}
