@@ -7,7 +7,7 @@
 import masks { Lane16, bitmask_x16 }
 import ./splat { Splat }
 
-const lanes = 16
+pub const lanes = 16
 pub const window = 2 * lanes
 
 // A tag has room for a place in either of two windows.
@@ -15,7 +15,7 @@ const place_bits = 6
 pub const tag_key_bits = 32 - place_bits
 
 // One vector. The compiler keeps it in a register as long as its helpers are `inline`.
-type Row = [u32; lanes]
+pub type Row = [u32; lanes]
 
 // Says that two keys, and so all those between them, can be told apart by their tags.
 pub fn can_tag(a: u32, b: u32) -> Bool { (a ^ b) >> tag_key_bits == 0 }
@@ -110,7 +110,7 @@ inline fn exchanged(low: Row, high: Row) -> [u32; window] {
   both
 }
 
-inline fn row(lane: fn(Lane16) -> u32) -> Row {
+pub inline fn row(lane: fn(Lane16) -> u32) -> Row {
   var made = [u32(0); lanes]
   for k in 0..lanes { made[k] = lane(k) }
   made

@@ -1,38 +1,32 @@
-// Sorts one run on one thread, by a stable radix sort.
+// Sorts one run on one thread. A long run is dealt into buckets that fit in the core's cache, and
+// each of those is then sorted there, so that the run only crosses memory twice.
 
-import ./splat { Splat }
+import ./blocks { Chain, block_size, deal }
+import ./buckets { Buckets, Span, every_key, max_buckets }
+import ./cached { Digit, count, counts_to_starts, distribute, max_counts, sort_cached, sort_groups }
+import ./splat { Buffer, Splat, prefetch_lines }
 
-// A pass looks at up to this many bits of each key. Three passes then cover a key, and the counts
-// of a pass fit in a core's fastest cache.
-const max_digit_bits = 11
-const max_buckets = 1 << max_digit_bits
+// Up to this size, a run and its scratch space stay in a core's cache.
+const max_cached_size = 1 << 16
 
-// Up to this size, setting up the counts costs more than an insertion sort does.
-const max_insertion_size = 48
+const min_buckets = 128
+const bucket_size_goal = 4096
+const sample_size = 1024
 
-// Up to this size, a run and its scratch space stay in the processor's caches between passes.
-const max_cached_size = 1 << 19
+// The little memory that sorting a run needs, besides the two buffers.
+pub type Workspace { splats: List<Splat>, counts: List<u32>, links: List<u32> }
 
-const splats_per_cache_line = 8
-
-// The two buffers that a sort moves its splats between.
-pub type Buffer = input | scratch
-
-pub fn Buffer.other(self) -> Buffer {
-  if self is :input { :scratch } else { :input }
+pub fn Workspace.new(run_size: Size) -> Workspace {
+  Workspace {
+    splats: List.filled(bucket_count(run_size) * block_size, Splat { key: 0, number: 0 }),
+    counts: List.filled(max_counts, 0),
+    links: List.filled(run_size / block_size, 0),
+  }
 }
 
-// Some bits of a key's distance above the run's lowest key. Real depths span a small part of the
-// keys' range, so that distance often needs fewer passes than the key itself would.
-data Digit { lowest_key: u32, shift: Int where 0 <= it < 32, mask: u32 where it < max_buckets }
-
-fn Digit.new(lowest_key: u32, shift: Int, bits: Int) -> Digit {
-  Digit { lowest_key, shift, mask: (u32(1) << bits) - 1 }
+fn bucket_count(run_size: Size) -> Int {
+  (1 << (run_size / bucket_size_goal).bit_width()).clamp(min_buckets, max_buckets)
 }
-
-fn Digit.buckets(self) -> Int { Int(@mask) + 1 }
-
-fn Digit.of(self, splat: Splat) -> Int { ((splat.key - @lowest_key) >> @shift) & @mask }
 
 // Sorts the splats of `input`, and leaves them in the buffer that `into` names. What the other
 // buffer then holds is unspecified. Tests lower `max_cached`, so that short runs are split too.
@@ -46,111 +40,120 @@ pub fn sort_run(
 
   spec expected = (old input).sorted_by(splat => splat.key)
   tested claim if into is :input { input == expected } else { scratch == expected }
-  claim never allocates
 
-  var holder = Buffer.input
-  if input.size <= max_insertion_size {
-    insertion_sort(edit input)
-  } else if not input.is_sorted_by(splat => splat.key) {
-    (lowest_key, highest_key) = key_range(input)
-    key_bits = (highest_key - lowest_key).bit_width()
-    if input.size > max_cached and key_bits > max_digit_bits {
-      top_digit = Digit.new(lowest_key, key_bits - max_digit_bits, max_digit_bits)
-
-      // allow(may-not-terminate): a bucket's keys span one digit less, so this nests at most twice.
-      split_and_sort(edit input, edit scratch, top_digit, into, max_cached)
-      return
+  if not input.is_sorted_by(splat => splat.key) {
+    var work = Workspace(input.size)
+    if input.size > max_cached {
+      return sort_by_buckets(edit input, edit scratch, into, every_key, edit work)
     }
 
-    holder = sort_by_digits(edit input, edit scratch, lowest_key, key_bits)
+    sort_cached(edit input, edit scratch, edit work.counts)
   }
 
-  if holder == into { return }
-  if into is :scratch { scratch.copy_from(input) } else { input.copy_from(scratch) }
+  if into is :scratch { scratch.copy_from(input) }
 }
 
-// Splits a long run by its top digit, and sorts each bucket as a run of its own.
-fn split_and_sort(
+fn sort_by_buckets(
   edit input: [Splat],
   edit scratch: [Splat],
-  top_digit: Digit,
   into: Buffer,
-  max_cached: Size,
+  span: Span,
+  edit work: Workspace,
 ) {
-  ends = distribute(input, edit scratch, top_digit)
+  buckets = choose_buckets(input, span, edit work)
+  var chains = [Chain {}; max_buckets]
+  deal(
+    edit input,
+    edit scratch,
+    into.other(),
+    buckets,
+    edit work.splats,
+    edit work.links,
+    edit chains,
+  )
+  match into {
+    :input => sort_chains(edit scratch, buckets, chains, edit input, edit work)
+    :scratch => sort_chains(edit input, buckets, chains, edit scratch, edit work)
+  }
+}
 
-  // The splats are now in `scratch`, so the two buffers trade roles.
+fn choose_buckets(splats: [Splat], span: Span, edit work: Workspace) -> Buckets {
+  size = min(sample_size, splats.size)
+  for i in 0..size { work.splats[i] = splats[sampled(i, splats.size)] }
+  sort_cached(edit work.splats[..size], edit work.splats[size..2 * size], edit work.counts)
+  Buckets(work.splats[..size], span, bucket_count(splats.size))
+}
+
+// Returns where a sample's item comes from. The steps are uneven, so as not to fall in with a
+// grid's.
+fn sampled(i: Size, run_size: Size) -> Int {
+  stride = max(run_size / sample_size, 1)
+  i * stride + (i * i) % stride
+}
+
+fn sort_chains(
+  edit store: [Splat],
+  buckets: Buckets,
+  chains: [Chain],
+  edit out: [Splat],
+  edit work: Workspace,
+) {
   var start = 0
-  for end in ends[..top_digit.buckets()] {
-    sort_run(edit scratch[start..end], edit input[start..end], into.other(), max_cached)
+  buckets.each((bucket, span) => {
+    chain = chains[bucket]
+    edit part = out[start..start + chain.size()]
+    if span.lowest == span.highest or part.size > work.splats.size {
+      gather(store, chain, work.links, edit part)
+    } else if part.size > 0 {
+      sort_chain(store, chain, span, edit part, edit work)
+    }
+
+    start += chain.size()
+  })
+
+  start = 0
+  buckets.each((bucket, span) => {
+    end = start + chains[bucket].size()
+    if span.lowest < span.highest and end - start > work.splats.size {
+      // allow(may-not-terminate): a bucket has at most half of the span's keys.
+      sort_by_buckets(edit out[start..end], edit store[start..end], :input, span, edit work)
+    }
+
     start = end
-  }
+  })
 }
 
-fn insertion_sort(edit splats: [Splat]) {
-  for i in 1..splats.size {
-    splat = splats[i]
-    var at = i
-    while at > 0 and splat.key < splats[at - 1].key {
-      splats[at] = splats[at - 1]
-      at -= 1
-    }
-
-    splats[at] = splat
-  }
+fn gather(store: [Splat], chain: Chain, links: [u32], edit out: [Splat]) {
+  var at = 0
+  chain.each_piece(store, links, (piece, _) => {
+    out[at..at + piece.size].copy_from(piece)
+    at += piece.size
+  })
 }
 
-// Sorts by each digit in turn, from the lowest, and returns the buffer that the splats end up in.
-fn sort_by_digits(
-  edit input: [Splat],
-  edit scratch: [Splat],
-  lowest_key: u32,
-  key_bits: Int,
-) -> Buffer {
-  require 1 <= key_bits <= 32
-
-  digit_bits = key_bits.ceil_div(key_bits.ceil_div(max_digit_bits))
-  var holder = Buffer.input
-  for shift in 0..key_bits by digit_bits {
-    digit = Digit.new(lowest_key, shift, digit_bits)
-    _ = match holder {
-      :input => distribute(input, edit scratch, digit)
-      :scratch => distribute(scratch, edit input, digit)
-    }
-
-    holder = holder.other()
-  }
-
-  holder
+fn sort_chain(store: [Splat], chain: Chain, span: Span, edit out: [Splat], edit work: Workspace) {
+  digit = Digit(out.size, span.lowest, span.highest)
+  work.counts[..digit.groups()].fill(0)
+  count_chain(store, chain, work.links, digit, edit work.counts)
+  counts_to_starts(edit work.counts[..digit.groups()])
+  distribute_chain(store, chain, work.links, digit, edit work.counts, edit work.splats[..out.size])
+  sort_groups(edit work.splats[..out.size], digit, edit work.counts, edit out)
 }
 
-simd fn key_range(splats: [Splat]) -> (u32, u32) {
-  var lowest = u32.max_value(), highest = u32(0)
-  for splat in splats {
-    lowest = min(lowest, splat.key)
-    highest = max(highest, splat.key)
-  }
-
-  (lowest, highest)
+simd fn count_chain(store: [Splat], chain: Chain, links: [u32], digit: Digit, edit counts: [u32]) {
+  chain.each_piece(store, links, (piece, ahead) => {
+    prefetch_lines(store, ahead, block_size)
+    count(piece, digit, edit counts)
+  })
 }
 
-// Copies the splats into a bucket for each value of the digit, keeping their order within a bucket.
-// Returns where each bucket ends.
-fn distribute(from: [Splat], edit to: [Splat], digit: Digit) -> [Int; max_buckets] {
-  var next = [0; max_buckets]
-  for splat in from { next[digit.of(splat)] += 1 }
-
-  var start = 0
-  for bucket in 0..digit.buckets() { start += replace(edit next[bucket], start) }
-
-  for splat in from {
-    bucket = digit.of(splat)
-    to[next[bucket]] = splat
-    next[bucket] += 1
-
-    // The processor can't follow this many streams of writes by itself.
-    to.prefetch(next[bucket] + splats_per_cache_line)
-  }
-
-  next
+simd fn distribute_chain(
+  store: [Splat],
+  chain: Chain,
+  links: [u32],
+  digit: Digit,
+  edit next: [u32],
+  edit to: [Splat],
+) {
+  chain.each_piece(store, links, (piece, _) => distribute(piece, digit, edit next, edit to))
 }

@@ -1,5 +1,5 @@
-import random
-import ./helpers { numbered, plain_sorted, random_splats }
+import ./networks { window }
+import ./helpers { numbered, plain_sorted, random_splats, shuffled_clusters }
 
 fn sorted_run(splats: [Splat], into: Buffer, max_cached: Size = max_cached_size) -> List<Splat> {
   var input = copy splats, scratch = List.filled(splats.size, Splat { key: 0, number: 0 })
@@ -17,22 +17,19 @@ test "any run is sorted into either buffer" (keys: List<u32>, into: Buffer) {
 test "keys of every width are sorted, at both ends of the keys' range" {
   bits = each(0..33)
   splats = random_splats(300, bits, lowest: each(0, u32((1 << 32) - (1 << bits))))
-  for into in Buffer.all { expect sorted_run(splats, into) == plain_sorted(splats) }
+  max_cached = each(0, max_cached_size)
+  for into in Buffer.all {
+    expect sorted_run(splats, into, max_cached) == plain_sorted(splats)
+  }
 }
 
 test "runs on both sides of the insertion sort's limit are sorted" {
-  splats = random_splats(each(0..max_insertion_size + 3), 4)
+  splats = random_splats(each(0..window + 19), 4)
   for into in Buffer.all { expect sorted_run(splats, into) == plain_sorted(splats) }
 }
 
-test "a run that's too long for the cache is split, once or twice" {
-  // Each cluster falls in one bucket of the wider ones, and the narrowest is full of ties.
-  clusters = [32, 20, 9, 3].flat_map(bits => random_splats(150, bits, seed: bits))
-  var keys = clusters.map(splat => splat.key)
-  var rng = random.new(1)
-  rng.shuffle(edit keys)
-
-  splats = numbered(keys)
+test "a run that's too long for the cache is split into buckets" {
+  splats = shuffled_clusters([32, 20, 9, 3], 150)
   max_cached = each(0, 200, 500)
   for into in Buffer.all {
     expect sorted_run(splats, into, max_cached) == plain_sorted(splats)
@@ -48,4 +45,15 @@ test "a run that's in order, or is but for its last splat, is sorted" {
   var splats = plain_sorted(random_splats(100, 5, lowest: 1))
   if each(false, true) { splats.push(Splat { key: 0, number: 100 }) }
   for into in Buffer.all { expect sorted_run(splats, into) == plain_sorted(splats) }
+}
+
+test "buckets of many blocks are sorted, and so is one of a single depth" {
+  splats = shuffled_clusters([0, 1, 30, 30], 4000)
+  expect sorted_run(splats, each(Buffer.all), max_cached: 0) == plain_sorted(splats)
+}
+
+test "a run whose sample misses most of its depths is split again" {
+  var splats = random_splats(20_000, 12, lowest: each(1 << 20, u32.max_value() - 4095))
+  for i in 0..sample_size { splats[sampled(i, splats.size)].key = 7 }
+  expect sorted_run(splats, each(Buffer.all), max_cached: 0) == plain_sorted(splats)
 }

@@ -31,3 +31,10 @@ pub inline fn prefetch_lines(splats: [Splat], start: Int, count: Int) {
     splats.prefetch(start + line * splats_per_cache_line)
   }
 }
+
+// The two buffers that a sort moves its splats between.
+pub type Buffer = input | scratch
+
+pub fn Buffer.other(self) -> Buffer {
+  if self is :input { :scratch } else { :input }
+}

@@ -7,9 +7,9 @@ pub module
 
 import parallel
 import ./merging { merge_shared }
-import ./runs { Buffer, sort_run }
+import ./runs { sort_run }
 import ./slices { Pair }
-import ./splat
+import ./splat { Buffer }
 
 // A depth key and a splat's number, in eight bytes. Make one with `Splat.at_depth(depth, number)`,
 // or as `Splat { key, number }` with a key of your own that's smallest for the farthest splat.
