@@ -1,17 +1,20 @@
 // Deals a run's splats into buckets in one pass, without counting them first.
 //
-// Each bucket fills a block that stays in the cache. A full block is moved to the next free place
-// in a store, and chained to the bucket's last one. There are never more splats in the store than
-// have been read, so the store can be the run's own buffer.
+// Each bucket fills an open block, which stays in the cache. A full block is moved to the next free
+// place in a store, and chained to the bucket's last one. There are never more splats in the store
+// than have been read, so the store can be the run's own buffer.
 
-import ./buckets { Bucket, Buckets, max_buckets }
+import hint
+import ./buckets { Buckets, max_buckets }
 import ./networks { lanes, row }
-import ./splat { Buffer, Splat, prefetch_lines }
+import ./splat { Buffer, Splat, each_unrolled }
 
 pub const block_size = 128
 
 // The buckets of this many splats are worked out together, on vectors.
 const batch_size = 256
+
+type BucketId = u32 where it < max_buckets
 
 // Where a bucket's splats are in the store: some whole blocks, and then the rest.
 pub data Chain {
@@ -24,16 +27,20 @@ pub data Chain {
 
 pub fn Chain.size(self) -> Int { @blocks * block_size + @rest }
 
-// Calls `visit` with each piece of the bucket, in order. `links` has the block after each block.
-pub inline fn Chain.each_piece(self, store: [Splat], links: [u32], visit: fn([Splat], Int)) {
+// Calls `visit` with each piece of the bucket in order, and with a later piece for it to prefetch.
+// `links` has the block after each block, and a chain's last block links to itself.
+pub inline fn Chain.each_piece(self, store: [Splat], links: [Size], visit: fn([Splat], [Splat])) {
   var block = @first
   for _ in 0..@blocks {
     next = links[block]
-    visit(store.chunk(block, block_size), Int(links[next]) * block_size)
+    upcoming = links[next]
+    links.prefetch(upcoming)
+    visit(store.chunk(block, block_size), store.chunk(upcoming, block_size))
     block = next
   }
 
-  visit(store[@rest_start..@rest_start + @rest], 0)
+  rest = store[@rest_start..@rest_start + @rest]
+  visit(rest, rest)
 }
 
 // Deals `input` into the buffer that `store` names, and fills in each bucket's chain. `open` needs
@@ -44,32 +51,33 @@ pub fn deal(
   store: Buffer,
   buckets: Buckets,
   edit open: [Splat],
-  edit links: [u32],
+  edit links: [Size],
   edit chains: [Chain],
 ) {
-  var next = [u32(0); max_buckets], ids = [u32(0); batch_size], used = 0
+  require open.size <= max_buckets * block_size
+
+  var next = [u32(0); max_buckets], ids = [BucketId(0); batch_size], used: Size = 0
   for bucket in 0..buckets.count() { next[bucket] = u32(bucket * block_size) }
 
   for start in 0..input.size by batch_size {
     size = min(batch_size, input.size - start)
     find_buckets(input[start..start + size], buckets, edit ids)
-    prefetch_lines(input, start + 2 * batch_size, batch_size)
-    var done = 0
-    loop {
-      done += fill_blocks(input[start + done..start + size], ids[done..size], edit next, edit open)
-      if done == size { break }
+    each_unrolled(size, (i, starts_line) => {
+      if starts_line { input.prefetch(start + i + 2 * batch_size) }
 
-      bucket = ids[done]
-      done += 1
-      next[bucket] -= block_size - 1
-      edit to = if store is :input { input } else { scratch }
-      to.chunk(used, block_size).copy_from(open.chunk(bucket, block_size))
-      edit chain = chains[bucket]
-      if chain.blocks == 0 { chain.first = used } else { links[chain.last] = u32(used) }
-      chain.last = used
-      chain.blocks += 1
-      used += 1
-    }
+      bucket = ids[i]
+      at = next[bucket]
+      open.prefetch(at)
+      open[at] = input[start + i]
+      next[bucket] = at + 1
+      if (at + 1) & (block_size - 1) == 0 {
+        hint.cold_path()
+        next[bucket] -= block_size
+        edit to = if store is :input { input } else { scratch }
+        chains[bucket].add(open.chunk(bucket, block_size), used, edit to, edit links)
+        used += 1
+      }
+    })
   }
 
   edit to = if store is :input { input } else { scratch }
@@ -82,7 +90,17 @@ pub fn deal(
   }
 }
 
-simd fn find_buckets(splats: [Splat], buckets: Buckets, edit ids: [u32; batch_size]) {
+// Stores a full block as the store's block number `block`, at the end of this chain.
+fn Chain.add(edit self, full: [Splat], block: Size, edit store: [Splat], edit links: [Size]) {
+  hint.no_inline()
+  store.chunk(block, block_size).copy_from(full)
+  if @blocks == 0 { @first = block } else { links[@last] = block }
+  links[block] = block
+  @last = block
+  @blocks += 1
+}
+
+simd fn find_buckets(splats: [Splat], buckets: Buckets, edit ids: [BucketId; batch_size]) {
   require splats.size <= batch_size
 
   var at: Size = 0
@@ -93,26 +111,4 @@ simd fn find_buckets(splats: [Splat], buckets: Buckets, edit ids: [u32; batch_si
   }
 
   for i in at..splats.size { ids[i] = buckets.of_row([splats[i].key; lanes])[0] }
-}
-
-// Adds splats to their buckets' open blocks. Returns the index of one that filled its block, or
-// else how many there were.
-inline fn fill_blocks(
-  splats: [Splat],
-  ids: [u32],
-  edit next: [u32; max_buckets],
-  edit open: [Splat],
-) -> Size {
-  require ids.size == splats.size
-
-  for i, splat in splats {
-    bucket = ids[i]
-    at = next[bucket]
-    open.prefetch(at)
-    open[at] = splat
-    if at % block_size == block_size - 1 { return i }
-    next[bucket] = at + 1
-  }
-
-  splats.size
 }

@@ -2,16 +2,13 @@
 // groups of a few, and a sorting network then finishes several groups at a time.
 
 import ./networks { can_tag, sort_window, tag_key_bits, window }
-import ./splat { Splat }
+import ./splat { Splat, each_unrolled, prefetch_distance, prefetch_lines }
 
 // A digit has up to this many bits, so that its counts fit in a core's fastest cache.
 const max_digit_bits = 13
 
-// A digit is chosen to leave groups of about 2 to this power splats, or half as many.
-const group_bits = 3
-
-// A large group is sorted by a digit of its own, and all such digits have 32 bits between them.
-pub const max_counts = 3 << max_digit_bits
+// Past this many bits, a wider digit costs more in cache misses than its smaller groups save.
+const cheap_digit_bits = 11
 
 // Some bits of a key, above which all the keys that are being sorted agree.
 pub data Digit { shift: Int where 0 <= it < 32, mask: u32 where it < 1 << max_digit_bits }
@@ -19,14 +16,30 @@ pub data Digit { shift: Int where 0 <= it < 32, mask: u32 where it < 1 << max_di
 // Chooses the digit for `size` splats whose keys are from `lowest` to `highest`.
 pub fn Digit.new(size: Size, lowest: u32, highest: u32) -> Digit {
   key_bits = (lowest ^ highest).bit_width()
-  wanted = max(size.bit_width() - group_bits, key_bits - tag_key_bits)
-  bits = min(wanted.clamp(1, max_digit_bits), key_bits)
+
+  // The network needs a digit to cover the bits that its tags drop.
+  bits = min(max(wanted_bits(size), key_bits - tag_key_bits), key_bits)
   Digit { shift: key_bits - bits, mask: (u32(1) << bits) - 1 }
+}
+
+// Aims at groups of 4 to 8 splats, or 8 to 16 if there would be too many of those.
+fn wanted_bits(size: Size) -> Int {
+  bits = size.bit_width() - 3
+  (if bits > cheap_digit_bits { bits - 1 } else { bits }).clamp(1, max_digit_bits)
 }
 
 pub fn Digit.groups(self) -> Int { Int(@mask) + 1 }
 
 fn Digit.of(self, splat: Splat) -> Int { (splat.key >> @shift) & @mask }
+
+// Returns how many counts it takes to sort up to `size` splats. A large group is sorted by a digit
+// of its own, and all such digits have 32 bits between them.
+pub fn counts_needed(size: Size) -> Size {
+  if size < window { return 0 }
+
+  widest = max(wanted_bits(size), 32 - tag_key_bits)
+  Int(32).ceil_div(widest) << widest
+}
 
 // Sorts `splats` in place, with the help of `spare` and `counts`.
 pub fn sort_cached(edit splats: [Splat], edit spare: [Splat], edit counts: [u32]) {
@@ -38,16 +51,20 @@ pub fn sort_cached(edit splats: [Splat], edit spare: [Splat], edit counts: [u32]
 
   digit = Digit(splats.size, lowest, highest)
   counts[..digit.groups()].fill(0)
-  count(splats, digit, edit counts)
+  count(splats, digit, edit counts, upcoming: spare)
   counts_to_starts(edit counts[..digit.groups()])
   distribute(splats, digit, edit counts, edit spare)
   sort_groups(edit spare, digit, edit counts, edit splats)
 }
 
-pub inline fn count(splats: [Splat], digit: Digit, edit counts: [u32]) {
+// Adds up the sizes of the groups, and meanwhile fetches as many of the `upcoming` splats.
+pub inline fn count(splats: [Splat], digit: Digit, edit counts: [u32], upcoming: [Splat]) {
   require digit.mask < counts.size
 
-  for splat in splats { counts[digit.of(splat)] += 1 }
+  each_unrolled(splats.size, (i, starts_line) => {
+    if starts_line { upcoming.prefetch(i) }
+    counts[digit.of(splats[i])] += 1
+  })
 }
 
 pub fn counts_to_starts(edit counts: [u32]) {
@@ -59,7 +76,8 @@ pub fn counts_to_starts(edit counts: [u32]) {
 pub inline fn distribute(splats: [Splat], digit: Digit, edit next: [u32], edit to: [Splat]) {
   require digit.mask < next.size
 
-  for splat in splats {
+  each_unrolled(splats.size, (i, _) => {
+    splat = splats[i]
     group = digit.of(splat)
     at = next[group]
 
@@ -67,7 +85,7 @@ pub inline fn distribute(splats: [Splat], digit: Digit, edit next: [u32], edit t
     to.prefetch(at)
     to[at] = splat
     next[group] = at + 1
-  }
+  })
 }
 
 // Sorts the groups that `distribute` left in `grouped`, into `out`. `counts` starts with their
@@ -110,6 +128,7 @@ simd fn sort_small_groups(
       break
     }
 
+    prefetch_lines(out, start + prefetch_distance, window)
     sort_window(splats, edit out[start..start + window])
     start = ends[cut_group - 1]
   }

@@ -2,7 +2,7 @@ import ./helpers { numbered, plain_sorted, random_splats, shuffled_clusters }
 
 fn sorts_like_a_plain_sort(splats: [Splat]) -> Bool {
   var sorted = copy splats, spare = copy splats
-  var counts = List.filled(max_counts, u32(7))
+  var counts = List.filled(counts_needed(splats.size), u32(7))
   sort_cached(edit sorted, edit spare, edit counts)
   sorted == plain_sorted(splats)
 }

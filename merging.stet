@@ -4,15 +4,12 @@ import parallel
 import ./merge_model { follows_path, plain_merge }
 import ./networks { can_tag, merge_windows, window }
 import ./slices { Cut, Pair, bounds, cut_at, is_in_order, is_on_path, pair_cuts_at }
-import ./splat { Splat, prefetch_lines }
+import ./splat { Splat, prefetch_distance, prefetch_lines }
 
 // A merge of four runs writes this many splats between looks at its two queues, and refills a queue
 // with this many. Both queues then stay in a core's fastest cache.
 const batch_size = 256
 const refill_size = 768
-
-// How many splats ahead a merge asks for the memory that it will read and write.
-const prefetch_distance = 256
 
 // Merges four sorted runs into `out`, which is cut into one slice for each thread. Any of the runs
 // may be empty. If one isn't sorted, the cuts may cross, and then it panics.

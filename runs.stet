@@ -3,23 +3,29 @@
 
 import ./blocks { Chain, block_size, deal }
 import ./buckets { Buckets, Span, every_key, max_buckets }
-import ./cached { Digit, count, counts_to_starts, distribute, max_counts, sort_cached, sort_groups }
-import ./splat { Buffer, Splat, prefetch_lines }
+import ./cached {
+  Digit, count, counts_needed, counts_to_starts, distribute, sort_cached, sort_groups,
+}
+import ./splat { Buffer, Splat }
 
 // Up to this size, a run and its scratch space stay in a core's cache.
 const max_cached_size = 1 << 16
 
-const min_buckets = 128
+// A run gets a bucket for about this many splats, as far as the limits on buckets allow.
 const bucket_size_goal = 4096
+const min_buckets = 128
+
 const sample_size = 1024
 
 // The little memory that sorting a run needs, besides the two buffers.
-pub type Workspace { splats: List<Splat>, counts: List<u32>, links: List<u32> }
+// `splats` holds the sample, then the open blocks, and then each bucket as it's sorted.
+type Workspace { splats: List<Splat>, counts: List<u32>, links: List<Size> }
 
-pub fn Workspace.new(run_size: Size) -> Workspace {
+fn Workspace.new(run_size: Size) -> Workspace {
+  room = bucket_count(run_size) * block_size
   Workspace {
-    splats: List.filled(bucket_count(run_size) * block_size, Splat { key: 0, number: 0 }),
-    counts: List.filled(max_counts, 0),
+    splats: List.filled(room, Splat { key: 0, number: 0 }),
+    counts: List.filled(counts_needed(room), 0),
     links: List.filled(run_size / block_size, 0),
   }
 }
@@ -42,17 +48,19 @@ pub fn sort_run(
   tested claim if into is :input { input == expected } else { scratch == expected }
 
   if not input.is_sorted_by(splat => splat.key) {
-    var work = Workspace(input.size)
     if input.size > max_cached {
+      var work = Workspace(input.size)
       return sort_by_buckets(edit input, edit scratch, into, every_key, edit work)
     }
 
-    sort_cached(edit input, edit scratch, edit work.counts)
+    var counts = List.filled(counts_needed(input.size), u32(0))
+    sort_cached(edit input, edit scratch, edit counts)
   }
 
   if into is :scratch { scratch.copy_from(input) }
 }
 
+// Sorts a long run whose keys are all in `span`.
 fn sort_by_buckets(
   edit input: [Splat],
   edit scratch: [Splat],
@@ -60,6 +68,8 @@ fn sort_by_buckets(
   span: Span,
   edit work: Workspace,
 ) {
+  claim never allocates
+
   buckets = choose_buckets(input, span, edit work)
   var chains = [Chain {}; max_buckets]
   deal(
@@ -91,6 +101,7 @@ fn sampled(i: Size, run_size: Size) -> Int {
   i * stride + (i * i) % stride
 }
 
+// Sorts each bucket of `store` into its place in `out`.
 fn sort_chains(
   edit store: [Splat],
   buckets: Buckets,
@@ -111,11 +122,12 @@ fn sort_chains(
     start += chain.size()
   })
 
+  // Now that the store is free, a bucket that was too large for the workspace can be split again.
   start = 0
   buckets.each((bucket, span) => {
     end = start + chains[bucket].size()
     if span.lowest < span.highest and end - start > work.splats.size {
-      // allow(may-not-terminate): a bucket has at most half of the span's keys.
+      // allow(may-not-terminate): a bucket has at most two thirds of the span's keys.
       sort_by_buckets(edit out[start..end], edit store[start..end], :input, span, edit work)
     }
 
@@ -123,7 +135,7 @@ fn sort_chains(
   })
 }
 
-fn gather(store: [Splat], chain: Chain, links: [u32], edit out: [Splat]) {
+fn gather(store: [Splat], chain: Chain, links: [Size], edit out: [Splat]) {
   var at = 0
   chain.each_piece(store, links, (piece, _) => {
     out[at..at + piece.size].copy_from(piece)
@@ -140,17 +152,15 @@ fn sort_chain(store: [Splat], chain: Chain, span: Span, edit out: [Splat], edit 
   sort_groups(edit work.splats[..out.size], digit, edit work.counts, edit out)
 }
 
-simd fn count_chain(store: [Splat], chain: Chain, links: [u32], digit: Digit, edit counts: [u32]) {
-  chain.each_piece(store, links, (piece, ahead) => {
-    prefetch_lines(store, ahead, block_size)
-    count(piece, digit, edit counts)
-  })
+// These two aren't vectorized, but `simd` lets them use the newer shift instructions.
+simd fn count_chain(store: [Splat], chain: Chain, links: [Size], digit: Digit, edit counts: [u32]) {
+  chain.each_piece(store, links, (piece, upcoming) => count(piece, digit, edit counts, upcoming))
 }
 
 simd fn distribute_chain(
   store: [Splat],
   chain: Chain,
-  links: [u32],
+  links: [Size],
   digit: Digit,
   edit next: [u32],
   edit to: [Splat],

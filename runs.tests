@@ -53,7 +53,7 @@ test "buckets of many blocks are sorted, and so is one of a single depth" {
 }
 
 test "a run whose sample misses most of its depths is split again" {
-  var splats = random_splats(20_000, 12, lowest: each(1 << 20, u32.max_value() - 4095))
+  var splats = random_splats(20_000, each(3, 12), lowest: each(1 << 20, u32.max_value() - 4095))
   for i in 0..sample_size { splats[sampled(i, splats.size)].key = 7 }
   expect sorted_run(splats, each(Buffer.all), max_cached: 0) == plain_sorted(splats)
 }
