@@ -100,6 +100,8 @@ fn Pair.key_at(self, position: Int) -> u32 {
 pub fn pair_cuts_at(left: Pair, right: Pair, diagonal: Int) -> (Cut, Cut) {
   require 0 <= diagonal <= left.size() + right.size()
 
+  claim result.0.left + result.0.right + result.1.left + result.1.right == diagonal
+
   var low = max(0, diagonal - right.size()), high = min(diagonal, left.size())
   while low < high {
     middle = (low + high) / 2

@@ -39,7 +39,8 @@ pub fn sort_with_scratch(edit splats: [Splat], edit scratch: [Splat], threads: I
 }
 
 // Returns how many of the threads are worth using. The smallest slices are those of the first
-// merges, which each join two of t runs and are cut t ways, so they hold 2 * size / t^2 splats.
+// merges, which join two or more of t runs and are cut t ways, so they hold about 2 * size / t^2
+// splats or more.
 fn useful_threads(size: Size, threads: Int) -> Size {
   require threads >= 1
 
