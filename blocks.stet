@@ -4,10 +4,9 @@
 // place in a store, and chained to the bucket's last one. There are never more splats in the store
 // than have been read, so the store can be the run's own buffer.
 
-import hint
 import ./buckets { Buckets, max_buckets }
 import ./networks { lanes, row }
-import ./splat { Buffer, Splat, each_unrolled }
+import ./splat { Buffer, Splat }
 
 pub const block_size = 128
 
@@ -62,22 +61,17 @@ pub fn deal(
   for start in 0..input.size by batch_size {
     size = min(batch_size, input.size - start)
     find_buckets(input[start..start + size], buckets, edit ids)
-    each_unrolled(size, (i, starts_line) => {
-      if starts_line { input.prefetch(start + i + 2 * batch_size) }
+    var done: Size = 0
+    loop {
+      done += fill_blocks(input[start + done..start + size], ids[done..size], edit next, edit open)
+      if done == size { break }
 
-      bucket = ids[i]
-      at = next[bucket]
-      open.prefetch(at)
-      open[at] = input[start + i]
-      next[bucket] = at + 1
-      if (at + 1) & (block_size - 1) == 0 {
-        hint.cold_path()
-        next[bucket] -= block_size
-        edit to = if store is :input { input } else { scratch }
-        chains[bucket].add(open.chunk(bucket, block_size), used, edit to, edit links)
-        used += 1
-      }
-    })
+      bucket = ids[done]
+      next[bucket] -= block_size
+      edit to = if store is :input { input } else { scratch }
+      chains[bucket].add(open.chunk(bucket, block_size), used, edit to, edit links)
+      (used, done) = (used + 1, done + 1)
+    }
   }
 
   edit to = if store is :input { input } else { scratch }
@@ -92,7 +86,6 @@ pub fn deal(
 
 // Stores a full block as the store's block number `block`, at the end of this chain.
 fn Chain.add(edit self, full: [Splat], block: Size, edit store: [Splat], edit links: [Size]) {
-  hint.no_inline()
   store.chunk(block, block_size).copy_from(full)
   if @blocks == 0 { @first = block } else { links[@last] = block }
   links[block] = block
@@ -111,4 +104,47 @@ simd fn find_buckets(splats: [Splat], buckets: Buckets, edit ids: [BucketId; bat
   }
 
   for i in at..splats.size { ids[i] = buckets.of_row([splats[i].key; lanes])[0] }
+}
+
+// Adds splats to their buckets' open blocks. Returns the index of the first that filled its block,
+// or else how many there were. Leaving the loop for that keeps its variables in registers.
+inline fn fill_blocks(
+  splats: [Splat],
+  ids: [BucketId],
+  edit next: [u32; max_buckets],
+  edit open: [Splat],
+) -> Size {
+  require ids.size == splats.size, open.size <= max_buckets * block_size
+
+  var i: Size = 0
+  while i + 4 <= splats.size {
+    splats.prefetch(i + 2 * batch_size)
+    if place(splats[i], ids[i], edit next, edit open) { return i }
+    if place(splats[i + 1], ids[i + 1], edit next, edit open) { return i + 1 }
+    if place(splats[i + 2], ids[i + 2], edit next, edit open) { return i + 2 }
+    if place(splats[i + 3], ids[i + 3], edit next, edit open) { return i + 3 }
+    i += 4
+  }
+
+  for j in i..splats.size {
+    if place(splats[j], ids[j], edit next, edit open) { return j }
+  }
+
+  splats.size
+}
+
+// Returns whether the splat filled its block.
+inline fn place(
+  splat: Splat,
+  bucket: BucketId,
+  edit next: [u32; max_buckets],
+  edit open: [Splat],
+) -> Bool {
+  at = next[bucket]
+
+  // Stores wait for their cache lines one after another, but prefetches overlap.
+  open.prefetch(at)
+  open[at] = splat
+  next[bucket] = at + 1
+  (at + 1) & (block_size - 1) == 0
 }

@@ -88,8 +88,7 @@ pub inline fn distribute(splats: [Splat], digit: Digit, edit next: [u32], edit t
   })
 }
 
-// Sorts the groups that `distribute` left in `grouped`, into `out`. `counts` starts with their
-// ends.
+// Sorts the groups that `distribute` made into `out`. `counts` starts with the groups' ends.
 pub fn sort_groups(edit grouped: [Splat], digit: Digit, edit counts: [u32], edit out: [Splat]) {
   require out.size == grouped.size, digit.mask < counts.size
 
@@ -100,10 +99,11 @@ pub fn sort_groups(edit grouped: [Splat], digit: Digit, edit counts: [u32], edit
     start = sort_small_groups(grouped, digit, counts, start, edit out)
     if finish_last_window(edit grouped, start, edit out) { return }
 
-    // The group that stopped the network is too large for it, or is near an end of what it can
-    // take.
+    // The next group is too large for the network, or isn't in a window that it can take.
     end = counts[digit.of(grouped[start])]
     out[start..end].copy_from(grouped[start..end])
+
+    // allow(may-not-terminate): a group's keys differ in fewer bits than all of these did.
     sort_cached(edit out[start..end], edit grouped[start..end], edit counts[digit.groups()..])
     start = end
   }
@@ -164,7 +164,7 @@ fn insertion_sort(edit splats: [Splat]) {
   }
 }
 
-pub simd fn key_range(splats: [Splat]) -> (u32, u32) {
+simd fn key_range(splats: [Splat]) -> (u32, u32) {
   var lowest = u32.max_value(), highest = u32(0)
   for splat in splats {
     lowest = min(lowest, splat.key)
