@@ -1,3 +1,5 @@
+import random
+import sim
 import ./networks { window }
 import ./helpers { numbered, plain_sorted, random_splats, shuffled_clusters }
 
@@ -56,4 +58,29 @@ test "a run whose sample misses most of its depths is split again" {
   var splats = random_splats(20_000, each(3, 12), lowest: each(1 << 20, u32.max_value() - 4095))
   for i in 0..sample_size { splats[sampled(i, splats.size)].key = 7 }
   expect sorted_run(splats, each(Buffer.all), max_cached: 0) == plain_sorted(splats)
+}
+
+// Makes a few objects, each with its own size, spread and spacing of keys, and often near a power
+// of two. They're stored one after another, or else shuffled.
+fn any_scene() -> List<Splat> {
+  var keys = List<u32>(), rng = random.new(Sim.below(1 << 30))
+  for _ in 0..1 + Sim.below(6) {
+    spread = 1 << Sim.below(33)
+    step = 1 << sim.one_of([0, 0, 3, 13])
+    middle = sim.one_of([Sim.below(1 << 32), 1 << Sim.below(33)])
+    lowest = (middle - spread / 2).clamp(0, (1 << 32) - spread)
+    for _ in 0..Sim.below(sim.one_of([3, 70, 700])) {
+      keys.push(u32(lowest + rng.below(spread) / step * step))
+    }
+  }
+
+  if Sim.below(2) == 0 { rng.shuffle(edit keys) }
+  numbered(keys)
+}
+
+test "generated scenes are sorted, with and without buckets" (into: Buffer, _variety: u8) {
+  splats = any_scene()
+  expected = plain_sorted(splats)
+  expect sorted_run(splats, into) == expected
+  expect sorted_run(splats, into, max_cached: 0) == expected
 }

@@ -8,7 +8,15 @@ import splatsort { Splat }
 
 const thread_counts = [1, 2, 3, 4, 7, 16, 64]
 
-type Shape = scattered | any_key | few_depths | same_depth | in_order | reversed | clustered
+type Shape =
+  | scattered
+  | any_key
+  | few_depths
+  | same_depth
+  | in_order
+  | reversed
+  | clustered
+  | objects
 
 fn made_up(shape: Shape, size: u32) -> List<Splat> {
   var rng = random.new(1)
@@ -26,6 +34,13 @@ fn made_up(shape: Shape, size: u32) -> List<Splat> {
       :clustered => {
         depth = if rng.below(1000) == 0 { rng.float() * 1e12 } else { 1000.0 + rng.float() * 50.0 }
         Splat.at_depth(F32(depth), number)
+      }
+
+      // Each object of 5,000 splats has a width of key of its own, and starts at a power of two.
+      :objects => {
+        object = i / 5000
+        key = (1 << (object * 7 % 31)) + rng.below(1 << (object % 32))
+        Splat { key: u32(key), number }
       }
     }
   })

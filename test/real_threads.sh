@@ -12,3 +12,7 @@ tmp/bench 100000000 scattered
 # So does this, if a frame of the renderer's load is out of order.
 stet build load/main.stet -o tmp/load
 tmp/load 3000001 3
+
+# The networks have other machine code on processors without AVX-512.
+stet build bench/main.stet --no-avx512 -o tmp/bench_avx2
+tmp/bench_avx2 1000003
