@@ -3,6 +3,8 @@
 ## Open questions about the spec
 - **Where does a depth that isn't a number go?** The spec doesn't say. One bad splat shouldn't cost a
   renderer its frame, so a NaN is kept, and counts as farther than every other depth.
+- **May one merge join more than two runs?** The spec doesn't say. A merge here joins up to four,
+  with a pair of runs along each side of its grid, and that whole merge is cut into equal slices.
 
 ## Rules that must always hold
 1. Splats come out back to front: none is drawn before one that's farther away.
