@@ -1,6 +1,7 @@
 // What a merge has to produce. Only proofs use this file.
 
-import ./slices { is_in_order, is_on_path }
+import ./order { is_in_order }
+import ./slices { is_on_path }
 import ./splat { Splat }
 
 // The textbook stable merge, in which a tie goes to the left run.

@@ -3,7 +3,8 @@
 import parallel
 import ./merge_model { follows_path, plain_merge }
 import ./networks { can_tag, merge_windows, window }
-import ./slices { Cut, Pair, bounds, cut_at, is_in_order, is_on_path, pair_cuts_at }
+import ./order { is_in_order }
+import ./slices { Cut, Pair, bounds, cut_at, is_on_path, pair_cuts_at }
 import ./splat { Splat, prefetch_distance, prefetch_lines }
 
 // A merge of four runs writes this many splats between looks at its two queues, and refills a queue

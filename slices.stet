@@ -4,14 +4,11 @@
 // path from one corner to the opposite one, and after d splats it's somewhere on the diagonal where
 // the counts taken from the two runs add up to d. A binary search finds that point without merging.
 
+import ./order { is_in_order }
 import ./splat { Splat }
 
 // A point of the grid: how many splats have been taken from each run.
 pub data Cut { left: Size, right: Size }
-
-pub spec fn is_in_order(run: [Splat]) -> Bool {
-  every i in 0..run.size, j in i..run.size { run[i].key <= run[j].key }
-}
 
 // Says that a stable merge passes through a point. Nothing that's been taken belongs after
 // something that remains, and a tie goes to the left run.

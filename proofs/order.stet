@@ -1,0 +1,153 @@
+// Lemmas about stable order.
+
+part of order
+
+pub proof fn with_key_joins(a: [Splat], b: [Splat]) {
+  claim every key: u32 { with_key(a + b, key) == with_key(a, key) + with_key(b, key) }
+}
+
+pub proof fn ties_join(a: [Splat], b: [Splat], c: [Splat], d: [Splat]) {
+  require has_same_ties(a, c), has_same_ties(b, d)
+
+  claim has_same_ties(a + b, c + d)
+
+  with_key_joins(a, b)
+  with_key_joins(c, d)
+}
+
+pub proof fn ties_have_same_splats(a: [Splat], b: [Splat]) {
+  require has_same_ties(a, b)
+
+  claim every splat in a { b.has(splat) }
+
+  prove every splat in a { b.has(splat) } by {
+    prove with_key(a, splat.key).has(splat)
+    prove with_key(b, splat.key).has(splat)
+  }
+}
+
+pub proof fn only_one_stable_sort(a: [Splat], b: [Splat]) {
+  require is_in_order(a), is_in_order(b), has_same_ties(a, b)
+  decreases a.size
+
+  claim a == b
+
+  if a.size > 0 {
+    ties_have_same_splats(a, b)
+    ties_have_same_splats(b, a)
+    prove b.has(a[0]) and a.has(b[0])
+    prove a[0].key == b[0].key
+    with_key_joins([a[0]], a[1..])
+    with_key_joins([b[0]], b[1..])
+    prove a == [a[0]] + a[1..] and b == [b[0]] + b[1..]
+    prove with_key(a, a[0].key)[0] == a[0]
+    prove with_key(b, a[0].key)[0] == b[0]
+    prove a[0] == b[0]
+    prove every key: u32 { with_key(a[1..], key) == with_key(b[1..], key) } by {
+      prove with_key([a[0]], key) + with_key(a[1..], key)
+        == with_key([a[0]], key) + with_key(b[1..], key)
+    }
+
+    only_one_stable_sort(a[1..], b[1..])
+  }
+}
+
+// Says that `places` has where each of `sorted` is in `original`, and that they rise by key and
+// then by place.
+pub spec fn is_ranked(sorted: [Splat], original: [Splat], places: [Int]) -> Bool {
+  places.size == sorted.size
+    and (every i in 0..sorted.size {
+      0 <= places[i] < original.size and sorted[i] == original[places[i]]
+    })
+    and every i in 0..sorted.size, j in i + 1..sorted.size {
+      sorted[i].key < sorted[j].key or (sorted[i].key == sorted[j].key and places[i] < places[j])
+    }
+}
+
+// No place can be used twice, so a ranked list that's as long as the original has all of it.
+pub proof fn ranked_is_stable(sorted: [Splat], original: [Splat], places: [Int]) {
+  require is_ranked(sorted, original, places)
+  decreases original.size
+
+  claim sorted.size <= original.size
+  claim if sorted.size == original.size { is_stable_sort(sorted, original) }
+
+  last = original.size - 1
+  if original.size == 0 {
+    prove if sorted.size > 0 { places[0] < 0 }
+  } else if places.find(last) is some(at) {
+    (before, after) = (sorted[..at], sorted[at + 1..])
+    ranked_without_last(sorted, original, places, at)
+    ranked_is_stable(before + after, original[..last], places[..at] + places[at + 1..])
+    if sorted.size == original.size {
+      prove every splat in after { splat.key != sorted[at].key }
+      moves_past_other_keys(before, sorted[at], after)
+      ties_join(before + after, [sorted[at]], original[..last], [original[last]])
+      prove sorted == before + [sorted[at]] + after
+      prove original == original[..last] + [original[last]]
+    }
+  } else {
+    ranked_is_stable(sorted, original[..last], places)
+  }
+}
+
+proof fn ranked_without_last(sorted: [Splat], original: [Splat], places: [Int], at: Int) {
+  require is_ranked(sorted, original, places), 0 <= at < sorted.size
+  require places[at] == original.size - 1
+
+  claim is_ranked(
+    sorted[..at] + sorted[at + 1..],
+    original[..original.size - 1],
+    places[..at] + places[at + 1..],
+  )
+
+  prove every i in 0..sorted.size { i == at or places[i] != places[at] }
+}
+
+pub proof fn moves_past_other_keys(before: [Splat], moved: Splat, after: [Splat]) {
+  require every splat in after { splat.key != moved.key }
+
+  claim has_same_ties(before + [moved] + after, before + after + [moved])
+
+  prove with_key(after, moved.key) == []
+  prove every key: u32 {
+    with_key(before + [moved] + after, key) == with_key(before + after + [moved], key)
+  } by {
+    cases key == moved.key
+  }
+}
+
+proof fn standard_sort_is_stable(original: [Splat]) {
+  claim is_stable_sort(original.sorted_by(splat => splat.key), original)
+
+  places = places_in_order(original)
+  ranked = places.map(place => original[place])
+  prove is_ranked(ranked, original, places)
+  ranked_is_stable(ranked, original, places)
+  keeps_ties_by_indexes(ranked, original, places, (a, b) => a.key < b.key)
+  stable_sorts_agree(
+    ranked,
+    original.sorted_by(splat => splat.key),
+    original,
+    (a, b) => a.key < b.key,
+  )
+}
+
+// The splats' places, in the order of their keys and then of the places themselves.
+spec fn places_in_order(splats: [Splat]) -> [Int] {
+  decreases splats.size
+
+  claim result.size == splats.size
+  claim every place in result { 0 <= place < splats.size }
+  claim every place in 0..splats.size { result.count_of(place) == 1 }
+  claim every i in 0..result.size, j in i + 1..result.size {
+    splats[result[i]].key < splats[result[j]].key
+      or (splats[result[i]].key == splats[result[j]].key and result[i] < result[j])
+  }
+
+  if splats.size == 0 { return [] }
+  last = splats.size - 1
+  earlier = places_in_order(splats[..last])
+  at = earlier.find_where(place => splats[place].key > splats[last].key) else last
+  earlier[..at] + [last] + earlier[at..]
+}
