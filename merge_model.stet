@@ -1,12 +1,16 @@
 // What a merge has to produce. Only proofs use this file.
 
-import ./order { is_in_order }
+part proofs/merge_model
+
+import ./order { has_same_ties, is_in_order, is_stable_sort, with_key, with_key_joins }
 import ./slices { is_on_path }
 import ./splat { Splat }
 
 // The textbook stable merge, in which a tie goes to the left run.
 pub spec fn plain_merge(left: [Splat], right: [Splat]) -> [Splat] {
   decreases left.size + right.size
+
+  claim result.size == left.size + right.size
 
   if left.size == 0 { return right }
   if right.size == 0 { return left }

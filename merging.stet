@@ -76,7 +76,7 @@ fn Queue.refill(edit self, pair: Pair) {
   waiting = @end - @start
   if waiting >= batch_size { return }
 
-  rest = pair.between(@merged, Cut { left: pair.left.size, right: pair.right.size })
+  rest = pair.between(@merged, pair.end())
   @splats.copy_items(@start, 0, waiting)
   (@start, @end) = (0, waiting + min(refill_size, rest.size()))
   taken = merge_front(rest.left, rest.right, edit @splats[waiting..@end])

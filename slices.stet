@@ -4,11 +4,14 @@
 // path from one corner to the opposite one, and after d splats it's somewhere on the diagonal where
 // the counts taken from the two runs add up to d. A binary search finds that point without merging.
 
+import ./merge_model { merge_is_stable, merge_splits, path_never_turns_back, plain_merge }
 import ./order { is_in_order }
 import ./splat { Splat }
 
 // A point of the grid: how many splats have been taken from each run.
 pub data Cut { left: Size, right: Size }
+
+pub spec fn Cut.taken(self) -> Int { @left + @right }
 
 // Says that a stable merge passes through a point. Nothing that's been taken belongs after
 // something that remains, and a tie goes to the left run.
@@ -79,6 +82,15 @@ pub data Pair { left: [Splat], right: [Splat] }
 
 pub fn Pair.size(self) -> Int { @left.size + @right.size }
 
+pub fn Pair.end(self) -> Cut { Cut { left: @left.size, right: @right.size } }
+
+pub spec fn Pair.is_sorted(self) -> Bool { is_in_order(@left) and is_in_order(@right) }
+
+pub spec fn Pair.merged(self) -> [Splat] { plain_merge(@left, @right) }
+
+// Says that the pair's merge passes through a cut.
+pub spec fn Pair.passes(self, cut: Cut) -> Bool { is_on_path(@left, @right, cut.left, cut.right) }
+
 pub fn Pair.between(self, start: Cut, end: Cut) -> Pair {
   Pair { left: @left[start.left..end.left], right: @right[start.right..end.right] }
 }
@@ -87,7 +99,15 @@ pub fn Pair.between(self, start: Cut, end: Cut) -> Pair {
 fn Pair.key_at(self, position: Int) -> u32 {
   require 0 <= position < @size()
 
+  claim if @is_sorted() { result == @merged()[position].key }
+
   cut = cut_at(@left, @right, position)
+  prove if @is_sorted() {
+    @merged()[position] == plain_merge(@left[cut.left..], @right[cut.right..])[0]
+  } by {
+    merge_splits(@left, @right, cut.left, cut.right)
+  }
+
   if cut.left == @left.size { return @right[cut.right].key }
   if cut.right == @right.size { return @left[cut.left].key }
   min(@left[cut.left].key, @right[cut.right].key)
@@ -97,10 +117,24 @@ fn Pair.key_at(self, position: Int) -> u32 {
 pub fn pair_cuts_at(left: Pair, right: Pair, diagonal: Int) -> (Cut, Cut) {
   require 0 <= diagonal <= left.size() + right.size()
 
-  claim result.0.left + result.0.right + result.1.left + result.1.right == diagonal
+  spec is_sorted = left.is_sorted() and right.is_sorted()
+  claim result.0.taken() + result.1.taken() == diagonal
+  claim left.passes(result.0) and right.passes(result.1)
+  claim if is_sorted {
+    is_on_path(left.merged(), right.merged(), result.0.taken(), result.1.taken())
+  }
 
   var low = max(0, diagonal - right.size()), high = min(diagonal, left.size())
   while low < high {
+    // These are `cut_at`'s invariants, on the grid of the two pairs' merges.
+    invariant if is_sorted and low > 0 and diagonal - low < right.size() {
+      left.merged()[low - 1].key <= right.merged()[diagonal - low].key
+    }
+
+    invariant if is_sorted and high < diagonal and high < left.size() {
+      right.merged()[diagonal - high - 1].key < left.merged()[high].key
+    }
+
     middle = (low + high) / 2
     if left.key_at(middle) <= right.key_at(diagonal - middle - 1) {
       low = middle + 1
@@ -110,4 +144,29 @@ pub fn pair_cuts_at(left: Pair, right: Pair, diagonal: Int) -> (Cut, Cut) {
   }
 
   (cut_at(left.left, left.right, low), cut_at(right.left, right.right, diagonal - low))
+}
+
+// The cuts through four runs start at the front of each, end at the back of each, and never go
+// backward in any. So each splat is read by exactly one slice, however many depths are the same.
+pub proof fn pair_cuts_never_cross(left: Pair, right: Pair, earlier: Size, later: Size) {
+  require left.is_sorted(), right.is_sorted(), earlier <= later <= left.size() + right.size()
+
+  spec front = Cut { left: 0, right: 0 }
+  spec a = pair_cuts_at(left, right, earlier)
+  spec b = pair_cuts_at(left, right, later)
+  claim pair_cuts_at(left, right, 0) == (front, front)
+  claim pair_cuts_at(left, right, left.size() + right.size()) == (left.end(), right.end())
+  claim a.0.left <= b.0.left and a.0.right <= b.0.right
+  claim a.1.left <= b.1.left and a.1.right <= b.1.right
+
+  merge_is_stable(left.left, left.right)
+  merge_is_stable(right.left, right.right)
+  path_never_turns_back(
+    left.merged(),
+    right.merged(),
+    a.0.taken(),
+    a.1.taken(),
+    b.0.taken(),
+    b.1.taken(),
+  )
 }
