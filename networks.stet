@@ -4,7 +4,10 @@
 // A network isn't stable by itself, so it works on tags. A tag is a key's low bits followed by the
 // splat's place in the input, so no two are equal. That only orders keys whose top bits agree.
 
+part proofs/networks
+
 import masks { Lane16, bitmask_x16 }
+import ./order { is_in_order, is_ranked, is_stable_sort, ranked_is_stable }
 import ./splat { Splat }
 
 pub const lanes = 16
@@ -18,7 +21,17 @@ pub const tag_key_bits = 32 - place_bits
 pub type Row = [u32; lanes]
 
 // Says that two keys, and so all those between them, can be told apart by their tags.
-pub fn can_tag(a: u32, b: u32) -> Bool { (a ^ b) >> tag_key_bits == 0 }
+pub fn can_tag(a: u32, b: u32) -> Bool {
+  claim result == (top_bits(a) == top_bits(b))
+
+  (a ^ b) >> tag_key_bits == 0
+}
+
+pub spec fn share_top_bits(splats: [Splat]) -> Bool {
+  every splat in splats { top_bits(splat.key) == top_bits(splats[0].key) }
+}
+
+pub spec fn top_bits(key: u32) -> u32 { key >> tag_key_bits }
 
 // Fills `out` with the first splats of the stable merge of two sorted windows, and returns how many
 // of them came from the left one. `can_tag` has to hold for all of their keys.
@@ -46,18 +59,37 @@ pub inline fn merge_windows(left: [Splat], right: [Splat], edit out: [Splat]) ->
 pub inline fn sort_window(splats: [Splat], edit out: [Splat]) {
   require splats.size == window, out.size == window
 
+  claim if share_top_bits(splats) { is_stable_sort(out, splats) }
+
   var low = row(k => tag(splats[k].key, k))
   var high = row(k => tag(splats[lanes + k].key, lanes + k))
-  for stage in 0..sorting_stages {
-    both = exchanged(low, high)
-    low = row(k => both[Int(sorting_shuffles[stage][k])])
-    high = row(k => both[Int(sorting_shuffles[stage][lanes + k])])
-  }
+  spec unsorted = joined(low, high)
+  prove every k in 0..window { unsorted[k] == tag(splats[k].key, k) }
+  sort_tags(edit low, edit high)
 
   numbers = numbers_of(splats)
   neighbor = splats[0].key
   put(low, neighbor, pick(low, numbers), edit out[..lanes])
   put(high, neighbor, pick(high, numbers), edit out[lanes..])
+  prove if share_top_bits(splats) { is_stable_sort(out, splats) } by {
+    tags_sort_window(splats, unsorted, joined(low, high), out)
+  }
+}
+
+inline fn sort_tags(edit low: Row, edit high: Row) {
+  spec first = joined(old low, old high)
+  claim is_run_of(:sorting, sorting_stages, first, joined(low, high))
+
+  proof run_starts(:sorting, first)
+  for stage in 0..sorting_stages {
+    invariant is_run_of(:sorting, stage, first, joined(low, high))
+
+    spec before = joined(low, high)
+    both = exchanged(low, high)
+    low = row(k => both[Int(sorting_shuffles[stage][k])])
+    high = row(k => both[Int(sorting_shuffles[stage][lanes + k])])
+    proof run_goes_on(:sorting, stage, first, before, joined(low, high))
+  }
 }
 
 // In each stage of the sorting network, position `p` is compared with position `p ^ partner`.
@@ -104,6 +136,8 @@ inline fn sort_bitonic(edit low: Row, edit high: Row) {
 
 // Returns the lesser tag of each lane, followed by the greater ones.
 inline fn exchanged(low: Row, high: Row) -> [u32; window] {
+  claim every k in 0..window { result[k] == exchanged_at(joined(low, high), k) }
+
   var both = [u32(0); window]
   for k in 0..lanes { both[k] = min(low[k], high[k]) }
   for k in 0..lanes { both[lanes + k] = max(low[k], high[k]) }
@@ -121,6 +155,8 @@ inline fn tag(key: u32, place: Int) -> u32 { (key <<% place_bits) | u32(place) }
 
 inline fn numbers_of(splats: [Splat]) -> [u32; window] {
   require splats.size == window
+
+  claim every k in 0..window { result[k] == splats[k].number }
 
   var numbers = [u32(0); window]
   for k in 0..window { numbers[k] = splats[k].number }
@@ -140,6 +176,10 @@ inline fn pick_either(tags: Row, lefts: [u32; window], rights: [u32; window]) ->
 // Writes a row of splats, whose keys have the same top bits as `neighbor`.
 inline fn put(tags: Row, neighbor: u32, numbers: Row, edit out: [Splat]) {
   require out.size == lanes
+
+  claim every k in 0..lanes {
+    out[k] == Splat { key: untagged(tags[k], neighbor), number: numbers[k] }
+  }
 
   keys = row(k => (tags[k] >> place_bits) | ((neighbor >> tag_key_bits) << tag_key_bits))
 
