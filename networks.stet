@@ -8,6 +8,7 @@ part proofs/networks
 
 import masks { Lane16, bitmask_x16 }
 import ./order { is_in_order, is_ranked, is_stable_sort, ranked_is_stable }
+import ./slices { is_on_path }
 import ./splat { Splat }
 
 pub const lanes = 16
@@ -38,20 +39,39 @@ pub spec fn top_bits(key: u32) -> u32 { key >> tag_key_bits }
 pub inline fn merge_windows(left: [Splat], right: [Splat], edit out: [Splat]) -> Int {
   require left.size == window, right.size == window, out.size == window
 
+  spec can_merge = is_in_order(left) and is_in_order(right) and share_top_bits(left + right)
+  claim 0 <= result <= window
+  claim if can_merge { is_on_path(left, right, result, window - result) }
+  claim if can_merge {
+    is_stable_sort(out, left[..result] + right[..window - result])
+  }
+
   // Pairing one window with the other's reverse, and keeping the lesser of each pair, leaves the
   // first half of the merge, in an order that rises and then falls.
   (a, b) = (row(k => left[k].key), row(k => left[lanes + k].key))
   (c, d) = (row(k => right[window - 1 - k].key), row(k => right[lanes - 1 - k].key))
-  from_left =
-    bitmask_x16(k => a[k] <= c[k]).count_ones() + bitmask_x16(k => b[k] <= d[k]).count_ones()
+  (low_wins, high_wins) = (bitmask_x16(k => a[k] <= c[k]), bitmask_x16(k => b[k] <= d[k]))
+  from_left = low_wins.count_ones() + high_wins.count_ones()
+  prove if can_merge { is_won_up_to(left, right, from_left) } by {
+    wins_come_first(left, right, low_wins, high_wins)
+  }
+
   var low = row(k => min(tag(a[k], k), tag(c[k], 2 * window - 1 - k)))
   var high = row(k => min(tag(b[k], lanes + k), tag(d[k], window + lanes - 1 - k)))
+  spec unsorted = joined(low, high)
+  prove every k in 0..window { unsorted[k] == lesser_tag(left, right, k) }
   sort_bitonic(edit low, edit high)
 
   (lefts, rights) = (numbers_of(left), numbers_of(right))
   neighbor = left[0].key
   put(low, neighbor, pick_either(low, lefts, rights), edit out[..lanes])
   put(high, neighbor, pick_either(high, lefts, rights), edit out[lanes..])
+  prove if can_merge {
+    is_stable_sort(out, left[..from_left] + right[..window - from_left])
+  } by {
+    tags_merge_windows(left, right, from_left, unsorted, joined(low, high), out)
+  }
+
   from_left
 }
 
@@ -95,6 +115,7 @@ inline fn sort_tags(edit low: Row, edit high: Row) {
 // In each stage of the sorting network, position `p` is compared with position `p ^ partner`.
 const partners = [1, 3, 1, 7, 2, 1, 15, 4, 2, 1, 31, 8, 4, 2, 1]
 const sorting_stages = 15
+const merging_stages = 5
 
 type Place = u8 where it < window
 
@@ -127,10 +148,18 @@ fn layout(partner: Int) -> List<Int> {
 
 // Sorts 32 tags that rise and then fall.
 inline fn sort_bitonic(edit low: Row, edit high: Row) {
-  for _ in 0..5 {
+  spec first = joined(old low, old high)
+  claim is_run_of(:merging, merging_stages, first, joined(low, high))
+
+  proof run_starts(:merging, first)
+  for stage in 0..merging_stages {
+    invariant is_run_of(:merging, stage, first, joined(low, high))
+
+    spec before = joined(low, high)
     both = exchanged(low, high)
     low = row(k => both[(k >> 1) + lanes * (k & 1)])
     high = row(k => both[lanes / 2 + (k >> 1) + lanes * (k & 1)])
+    proof run_goes_on(:merging, stage, first, before, joined(low, high))
   }
 }
 
@@ -169,6 +198,10 @@ inline fn pick(tags: Row, numbers: [u32; window]) -> Row {
 }
 
 inline fn pick_either(tags: Row, lefts: [u32; window], rights: [u32; window]) -> Row {
+  claim every k in 0..lanes {
+    result[k] == (if tags[k] & window == 0 { lefts } else { rights })[Int(tags[k] & (window - 1))]
+  }
+
   (a, b) = (pick(tags, lefts), pick(tags, rights))
   row(k => if tags[k] & window == 0 { a[k] } else { b[k] })
 }

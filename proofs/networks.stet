@@ -266,3 +266,200 @@ proof fn tags_sort_window(splats: [Splat], first: [u32], tags: [u32], out: [Spla
 
   ranked_is_stable(out, splats, places)
 }
+
+// Says that the left window's first `count` splats, and no others, come before the ones that they
+// face in the right window's reverse.
+spec fn is_won_up_to(left: [Splat], right: [Splat], count: Int) -> Bool {
+  left.size == window
+    and right.size == window
+    and 0 <= count <= window
+    and every k in 0..window { (left[k].key <= right[window - 1 - k].key) == (k < count) }
+}
+
+proof fn wins_come_first(left: [Splat], right: [Splat], low: u16, high: u16) {
+  require left.size == window, right.size == window, is_in_order(left), is_in_order(right)
+  require every k in 0..lanes {
+    has_bit(u64(low), k) == (left[k].key <= right[window - 1 - k].key)
+  }
+
+  require every k in 0..lanes {
+    has_bit(u64(high), k) == (left[lanes + k].key <= right[lanes - 1 - k].key)
+  }
+
+  claim is_won_up_to(left, right, low.count_ones() + high.count_ones())
+
+  prove every k in 0..window {
+    is_won(low, high, k) == (left[k].key <= right[window - 1 - k].key)
+  }
+
+  prove every k in 0..window {
+    is_won(low, high, k) == (k < low.count_ones() + high.count_ones())
+  } by {
+    first_bits_are_counted(low, high, k)
+  }
+}
+
+spec fn is_won(low: u16, high: u16, k: Int) -> Bool {
+  require 0 <= k < window
+
+  if k < lanes { has_bit(u64(low), k) } else { has_bit(u64(high), k - lanes) }
+}
+
+proof fn first_bits_are_counted(low: u16, high: u16, k: Int) {
+  require 0 <= k < window
+  require every j in 1..32 { not is_won(low, high, j) or is_won(low, high, j - 1) }
+
+  claim is_won(low, high, k) == (k < low.count_ones() + high.count_ones()) by bits
+}
+
+spec fn lesser_tag(left: [Splat], right: [Splat], k: Int) -> u32 {
+  require left.size == window, right.size == window, 0 <= k < window
+
+  min(tag(left[k].key, k), tag(right[window - 1 - k].key, 2 * window - 1 - k))
+}
+
+proof fn bitonic_marks_are_together(marks: u32, peak: Int) {
+  require 0 <= peak <= window
+  require every k in 1..32 {
+    (k >= peak or not has_bit32(marks, k - 1) or has_bit32(marks, k))
+      and (k <= peak or not has_bit32(marks, k) or has_bit32(marks, k - 1))
+  }
+
+  claim marks == marks_inside(gap_before(marks), gap_after(marks)) by bits
+}
+
+// One unbroken run of marks. Two small numbers are far easier to check bit by bit than 32 marks.
+spec fn marks_inside(before: u8, after: u8) -> u32 {
+  (u32(0xffff_ffff) <<% Int(before & 31)) & (u32(0xffff_ffff) >> Int(after & 31))
+}
+
+spec fn gap_before(marks: u32) -> u8 { u8(min(marks.trailing_zeros(), 31)) }
+
+spec fn gap_after(marks: u32) -> u8 { u8(min(marks.leading_zeros(), 31)) }
+
+proof fn bitonic_marks_are_sorted(before: u8, after: u8) {
+  claim are_last(marks_after(:merging, merging_stages, marks_inside(before, after))) by bits
+}
+
+proof fn bitonic_tags_are_sorted(first: [u32], peak: Int, tags: [u32]) {
+  require first.size == window, are_distinct(first), 0 <= peak <= window
+  require every k in 1..window {
+    (k >= peak or first[k - 1] < first[k]) and (k <= peak or first[k] < first[k - 1])
+  }
+
+  require is_run_of(:merging, merging_stages, first, tags)
+
+  claim tags.size == window and is_rising(tags)
+  claim every k in 0..window { first.has(tags[k]) }
+
+  prove every limit: u32 {
+    are_last(marks_after(:merging, merging_stages, marks_of(first, limit)))
+  } by {
+    marks = marks_of(first, limit)
+    bitonic_marks_are_together(marks, peak)
+    bitonic_marks_are_sorted(gap_before(marks), gap_after(marks))
+  }
+
+  sorted_marks_sort_tags(:merging, merging_stages, first, tags)
+}
+
+// Says that a tag stands for one of the first `count` splats of the left window, or of the first
+// `window - count` of the right one. `both` has one window after the other.
+spec fn is_taken(both: [Splat], count: Int, lane_tag: u32) -> Bool {
+  place = place_of(lane_tag)
+  both.size == 2 * window
+    and (place < count or window <= place < 2 * window - count)
+    and lane_tag == tag(both[place].key, place)
+}
+
+proof fn lesser_tags_are_bitonic(left: [Splat], right: [Splat], count: Int, first: [u32]) {
+  require is_in_order(left), is_in_order(right), share_top_bits(left + right)
+  require is_won_up_to(left, right, count), first.size == window
+  require every k in 0..window { first[k] == lesser_tag(left, right, k) }
+
+  claim every k in 0..window { is_taken(left + right, count, first[k]) }
+  claim are_distinct(first)
+  claim every k in 1..window {
+    (k >= count or first[k - 1] < first[k]) and (k <= count or first[k] < first[k - 1])
+  }
+
+  both = left + right
+  prove every k in 0..window {
+    place_of(first[k]) == (if k < count { k } else { 2 * window - 1 - k })
+      and is_taken(both, count, first[k])
+  } by {
+    facing = 2 * window - 1 - k
+    prove both[k] == left[k] and both[facing] == right[window - 1 - k]
+    tags_compare(both[facing].key, facing, both[k].key, k)
+    tag_reads_back(both[k].key, k, 0)
+    tag_reads_back(both[facing].key, facing, 0)
+  }
+
+  prove every k in 1..window {
+    (k >= count or first[k - 1] < first[k]) and (k <= count or first[k] < first[k - 1])
+  } by {
+    (p, q) = (place_of(first[k - 1]), place_of(first[k]))
+    tags_compare(both[p].key, p, both[q].key, q)
+    tags_compare(both[q].key, q, both[p].key, p)
+  }
+}
+
+proof fn tags_merge_windows(
+  left: [Splat],
+  right: [Splat],
+  count: Int,
+  first: [u32],
+  tags: [u32],
+  out: [Splat],
+) {
+  require is_in_order(left), is_in_order(right), share_top_bits(left + right)
+  require is_won_up_to(left, right, count),
+    first.size == window,
+    tags.size == window,
+    out.size == window
+  require every k in 0..window { first[k] == lesser_tag(left, right, k) }
+  require is_run_of(:merging, merging_stages, first, tags)
+  require every k in 0..window {
+    out[k].key == untagged(tags[k], left[0].key)
+      and out[k].number
+        == (if tags[k] & window == 0 { left } else { right })[Int(tags[k] & (window - 1))].number
+  }
+
+  claim is_stable_sort(out, left[..count] + right[..window - count])
+
+  lesser_tags_are_bitonic(left, right, count, first)
+  bitonic_tags_are_sorted(first, count, tags)
+  both = left + right
+  prove every k in 0..window { is_taken(both, count, tags[k]) }
+  prove every k in 0..window { out[k] == both[place_of(tags[k])] } by {
+    tag_reads_back(both[place_of(tags[k])].key, place_of(tags[k]), left[0].key)
+  }
+
+  taken_tags_merge(left, right, count, tags, out)
+}
+
+proof fn taken_tags_merge(left: [Splat], right: [Splat], count: Int, tags: [u32], out: [Splat]) {
+  require left.size == window, right.size == window, tags.size == window, out.size == window
+  require 0 <= count <= window, share_top_bits(left + right), is_rising(tags)
+  require every k in 0..window {
+    is_taken(left + right, count, tags[k]) and out[k] == (left + right)[place_of(tags[k])]
+  }
+
+  claim is_stable_sort(out, left[..count] + right[..window - count])
+
+  taken = left[..count] + right[..window - count]
+  places = tags.map(tag => if place_of(tag) < window {
+    place_of(tag)
+  } else {
+    place_of(tag) - window + count
+  })
+
+  prove every k in 0..window { 0 <= places[k] < window and out[k] == taken[places[k]] }
+  prove every i in 0..window, j in i + 1..window {
+    out[i].key < out[j].key or (out[i].key == out[j].key and places[i] < places[j])
+  } by {
+    tags_compare(out[i].key, place_of(tags[i]), out[j].key, place_of(tags[j]))
+  }
+
+  ranked_is_stable(out, taken, places)
+}
