@@ -2,7 +2,7 @@
 
 part proofs/merge_model
 
-import ./order { has_same_ties, is_in_order, is_stable_sort, with_key, with_key_joins }
+import ./order { is_in_order, is_stable_sort, only_one_stable_sort, with_key, with_key_joins }
 import ./slices { is_on_path }
 import ./splat { Splat }
 
@@ -19,6 +19,11 @@ pub spec fn plain_merge(left: [Splat], right: [Splat]) -> [Splat] {
   } else {
     [right[0]] + plain_merge(left, right[1..])
   }
+}
+
+// Says that `out` is how the merge starts, and that it takes `i` and `j` splats from the two runs.
+pub spec fn is_front(left: [Splat], right: [Splat], i: Int, j: Int, out: [Splat]) -> Bool {
+  is_on_path(left, right, i, j) and out == plain_merge(left[..i], right[..j])
 }
 
 // Says that each position in `from..to` holds the splat that's next where the merge's path crosses

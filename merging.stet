@@ -1,9 +1,14 @@
 // Stable merges of sorted runs.
 
+part proofs/merging
+
 import parallel
-import ./merge_model { follows_path, plain_merge }
-import ./networks { can_tag, merge_windows, window }
-import ./order { is_in_order }
+import ./merge_model {
+  follows_path, front_goes_on, front_is_local, is_front, merge_between, merge_is_stable,
+  merge_splits, path_gives_plain_merge, plain_merge, stable_sort_is_merge,
+}
+import ./networks { can_tag, merge_windows, share_top_bits, top_bits, top_bits_rise, window }
+import ./order { is_in_order, is_stable_sort }
 import ./slices { Cut, Pair, bounds, cut_at, is_on_path, pair_cuts_at }
 import ./splat { Splat, prefetch_distance, prefetch_lines }
 
@@ -87,37 +92,89 @@ fn Queue.refill(edit self, pair: Pair) {
 fn merge_front(left: [Splat], right: [Splat], edit out: [Splat]) -> Cut {
   require out.size <= left.size + right.size
 
+  spec is_sorted = is_in_order(left) and is_in_order(right)
+  claim result.taken() == out.size and result.left <= left.size and result.right <= right.size
+  claim if is_sorted { is_front(left, right, result.left, result.right, out) }
+
   var i: Size = 0, j: Size = 0
   while i + j < out.size {
     decreases out.size - i - j
+    invariant i <= left.size, j <= right.size, i + j <= out.size
+    invariant if is_sorted { is_front(left, right, i, j, out[..i + j]) }
 
+    spec before = out[..i + j]
     fast = merge_by_windows(left[i..], right[j..], edit out[i + j..])
+    prove if is_sorted {
+      is_front(left, right, i + fast.left, j + fast.right, before + out[i + j..][..fast.taken()])
+    } by {
+      front_goes_on(left, right, i, j, fast.left, fast.right, before, out[i + j..][..fast.taken()])
+    }
+
+    prove out[..i + j + fast.taken()] == before + out[i + j..][..fast.taken()]
     (i, j) = (i + fast.left, j + fast.right)
 
     // One window is merged plainly, to get past whatever stopped the network.
     size = min(window, out.size - i - j)
-    slow = cut_at(left[i..], right[j..], size)
-    merge(left[i..i + slow.left], right[j..j + slow.right], edit out[i + j..i + j + size])
+    spec done = out[..i + j]
+    slow = merge_plainly(left[i..], right[j..], edit out[i + j..i + j + size])
+    prove if is_sorted {
+      is_front(left, right, i + slow.left, j + slow.right, done + out[i + j..i + j + size])
+    } by {
+      front_goes_on(left, right, i, j, slow.left, slow.right, done, out[i + j..i + j + size])
+    }
+
+    prove out[..i + j + size] == done + out[i + j..i + j + size]
     (i, j) = (i + slow.left, j + slow.right)
   }
 
   Cut { left: i, right: j }
 }
 
+// Does what `merge_front` does, without the network.
+inline fn merge_plainly(left: [Splat], right: [Splat], edit out: [Splat]) -> Cut {
+  require out.size <= left.size + right.size
+
+  spec is_sorted = is_in_order(left) and is_in_order(right)
+  claim result.taken() == out.size and result.left <= left.size and result.right <= right.size
+  claim if is_sorted { is_front(left, right, result.left, result.right, out) }
+
+  cut = cut_at(left, right, out.size)
+  (a, b) = (left[..cut.left], right[..cut.right])
+  merge(a, b, edit out)
+  prove if is_sorted { out == plain_merge(a, b) } by { path_gives_plain_merge(a, b, out, 0, 0) }
+  cut
+}
+
 // Starts a merge, and goes on for as long as there are whole windows that the network can take.
 simd fn merge_by_windows(left: [Splat], right: [Splat], edit out: [Splat]) -> Cut {
+  spec is_sorted = is_in_order(left) and is_in_order(right)
   claim result.left <= left.size and result.right <= right.size
   claim result.left + result.right <= out.size
+  claim if is_sorted {
+    is_front(left, right, result.left, result.right, out[..result.taken()])
+  }
 
   var i: Size = 0, j: Size = 0
   while i + window <= left.size and j + window <= right.size and i + j + window <= out.size {
+    invariant i <= left.size, j <= right.size, i + j <= out.size
+    invariant if is_sorted { is_front(left, right, i, j, out[..i + j]) }
+
     (a, b) = (left[i..i + window], right[j..j + window])
     if not can_tag(min(a[0].key, b[0].key), max(a[window - 1].key, b[window - 1].key)) { break }
 
     prefetch_lines(left, i + prefetch_distance, window)
     prefetch_lines(right, j + prefetch_distance, window)
     prefetch_lines(out, i + j + prefetch_distance, window)
+    prove if is_sorted { share_top_bits(a + b) } by { ends_decide_tagging(a, b) }
+    spec before = out[..i + j]
     taken = merge_windows(a, b, edit out[i + j..i + j + window])
+    prove if is_sorted {
+      is_front(left, right, i + taken, j + window - taken, before + out[i + j..i + j + window])
+    } by {
+      window_goes_on(left, right, i, j, taken, before, out[i + j..i + j + window])
+    }
+
+    prove out[..i + j + window] == before + out[i + j..i + j + window]
     (i, j) = (i + taken, j + window - taken)
   }
 

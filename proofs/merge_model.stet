@@ -83,3 +83,68 @@ pub proof fn path_never_turns_back(left: [Splat], right: [Splat], i: Int, j: Int
 
   claim i <= m and j <= n
 }
+
+// Between two points of its path, a merge only depends on the splats between them.
+pub proof fn merge_between(left: [Splat], right: [Splat], i: Int, j: Int, m: Int, n: Int) {
+  require is_in_order(left), is_in_order(right), i + j <= m + n
+  require is_on_path(left, right, i, j), is_on_path(left, right, m, n)
+
+  claim i <= m
+    and j <= n
+    and plain_merge(left[i..m], right[j..n]) == plain_merge(left, right)[i + j..m + n]
+
+  path_never_turns_back(left, right, i, j, m, n)
+  merge_splits(left, right, m, n)
+  merge_splits(left[..m], right[..n], i, j)
+  prove left[..m][i..] == left[i..m] and right[..n][j..] == right[j..n]
+}
+
+// A merge can stop anywhere, and go on as a merge of what remains.
+pub proof fn front_goes_on(
+  left: [Splat],
+  right: [Splat],
+  i: Int,
+  j: Int,
+  m: Int,
+  n: Int,
+  done: [Splat],
+  more: [Splat],
+) {
+  require is_in_order(left), is_in_order(right), 0 <= i <= left.size, 0 <= j <= right.size
+  require is_front(left, right, i, j, done), is_front(left[i..], right[j..], m, n, more)
+
+  claim is_front(left, right, i + m, j + n, done + more)
+
+  prove is_on_path(left, right, i + m, j + n)
+
+  merge_splits(left[..i + m], right[..j + n], i, j)
+  prove left[..i + m][..i] == left[..i] and right[..j + n][..j] == right[..j]
+  prove left[..i + m][i..] == left[i..][..m] and right[..j + n][j..] == right[j..][..n]
+}
+
+// The first splats of a merge only depend on as many splats of each run.
+pub proof fn front_is_local(
+  left: [Splat],
+  right: [Splat],
+  a: Int,
+  b: Int,
+  i: Int,
+  j: Int,
+  out: [Splat],
+) {
+  require min(i + j, left.size) <= a <= left.size, min(i + j, right.size) <= b <= right.size
+  require 0 <= a, 0 <= b, is_front(left[..a], right[..b], i, j, out)
+
+  claim is_front(left, right, i, j, out)
+
+  prove left[..a][..i] == left[..i] and right[..b][..j] == right[..j]
+}
+
+pub proof fn stable_sort_is_merge(left: [Splat], right: [Splat], out: [Splat]) {
+  require is_in_order(left), is_in_order(right), is_stable_sort(out, left + right)
+
+  claim out == plain_merge(left, right)
+
+  merge_is_stable(left, right)
+  only_one_stable_sort(out, plain_merge(left, right))
+}

@@ -463,3 +463,8 @@ proof fn taken_tags_merge(left: [Splat], right: [Splat], count: Int, tags: [u32]
 
   ranked_is_stable(out, taken, places)
 }
+
+pub proof fn top_bits_rise(a: u32, b: u32) {
+  about top_bits(a), top_bits(b)
+  claim if a <= b { top_bits(a) <= top_bits(b) }
+}
