@@ -24,13 +24,17 @@ const refill_size = 768
 pub fn merge_shared(left: Pair, right: Pair, edit out: [Splat], threads: Size) {
   require out.size == left.size() + right.size(), threads >= 1
 
-  spec is_sorted = [left.left, left.right, right.left, right.right].all(run => is_in_order(run))
-  tested claim if is_sorted {
+  spec is_sorted = left.is_sorted() and right.is_sorted()
+  claim if is_sorted {
     out == plain_merge(plain_merge(left.left, left.right), plain_merge(right.left, right.right))
   }
 
   diagonals = bounds(out.size, threads)
   parallel.parts(edit out, diagonals, (k, edit slice) => {
+    invariant if is_sorted {
+      out[..diagonals[k]] == merge_of_pairs(left, right)[..diagonals[k]]
+    }
+
     (left_start, right_start) = pair_cuts_at(left, right, diagonals[k])
     (left_end, right_end) = pair_cuts_at(left, right, diagonals[k + 1])
     merge_pairs(
@@ -38,6 +42,11 @@ pub fn merge_shared(left: Pair, right: Pair, edit out: [Splat], threads: Size) {
       right.between(right_start, right_end),
       edit slice,
     )
+    prove if is_sorted {
+      slice == merge_of_pairs(left, right)[diagonals[k]..diagonals[k + 1]]
+    } by {
+      slice_is_merged(left, right, left_start, right_start, left_end, right_end)
+    }
   })
 }
 
@@ -46,22 +55,48 @@ pub fn merge_shared(left: Pair, right: Pair, edit out: [Splat], threads: Size) {
 fn merge_pairs(left: Pair, right: Pair, edit out: [Splat]) {
   require out.size == left.size() + right.size()
 
+  spec is_sorted = left.is_sorted() and right.is_sorted()
+  claim if is_sorted { out == merge_of_pairs(left, right) }
   claim never allocates
 
   if left.size() == 0 or right.size() == 0 {
     only = if left.size() == 0 { right } else { left }
     _ = merge_front(only.left, only.right, edit out)
+    prove if is_sorted { out == only.merged() }
     return
   }
 
   var lefts = Queue {}, rights = Queue {}
-  for start in 0..out.size by batch_size {
+  var start: Size = 0
+  while start < out.size {
+    invariant start <= out.size
+    invariant if is_sorted { lefts.follows(left) and rights.follows(right) }
+    invariant if is_sorted {
+      is_front(left.merged(), right.merged(), lefts.used(), rights.used(), out[..start])
+    }
+
     lefts.refill(left)
     rights.refill(right)
     end = min(start + batch_size, out.size)
+    spec done = out[..start]
     taken = merge_front(lefts.waiting(), rights.waiting(), edit out[start..end])
+    prove if is_sorted {
+      is_front(
+        left.merged(),
+        right.merged(),
+        lefts.used() + taken.left,
+        rights.used() + taken.right,
+        done + out[start..end],
+      )
+    } by {
+      batch_goes_on(left, right, lefts, rights, taken, done, out[start..end])
+    }
+
+    prove out[..end] == done + out[start..end]
+
     lefts.start += taken.left
     rights.start += taken.right
+    start = end
   }
 }
 
@@ -76,8 +111,25 @@ type Queue {
 
 fn Queue.waiting(self) -> [Splat] { @splats[@start..@end] }
 
+// How many splats have left the queue.
+spec fn Queue.used(self) -> Int { @merged.taken() - (@end - @start) }
+
+// Says that the waiting splats are the next ones of the pair's merge.
+spec fn Queue.follows(self, pair: Pair) -> Bool {
+  @start <= @end <= @splats.size
+    and 0 <= @used()
+    and pair.passes(@merged)
+    and @splats[@start..@end] == pair.merged()[@used()..@merged.taken()]
+}
+
 // Sees that a batch of splats is waiting, or else all that the pair has left.
 fn Queue.refill(edit self, pair: Pair) {
+  claim if pair.is_sorted() and (old self).follows(pair) {
+    @follows(pair)
+      and @used() == (old self).used()
+      and @end - @start >= min(batch_size, pair.size() - @used())
+  }
+
   waiting = @end - @start
   if waiting >= batch_size { return }
 
@@ -85,6 +137,16 @@ fn Queue.refill(edit self, pair: Pair) {
   @splats.copy_items(@start, 0, waiting)
   (@start, @end) = (0, waiting + min(refill_size, rest.size()))
   taken = merge_front(rest.left, rest.right, edit @splats[waiting..@end])
+  prove if pair.is_sorted() and (old self).follows(pair) {
+    is_on_path(pair.left, pair.right, @merged.left + taken.left, @merged.right + taken.right)
+      and @splats[waiting..@end] == pair.merged()[@merged.taken()..@merged.taken() + taken.taken()]
+  } by {
+    front_of_rest(pair, @merged, taken, @splats[waiting..@end])
+  }
+
+  prove @splats[..waiting] == (old self).splats[old @start..old @end]
+  prove @splats[..@end] == @splats[..waiting] + @splats[waiting..@end]
+
   @merged = Cut { left: @merged.left + taken.left, right: @merged.right + taken.right }
 }
 

@@ -40,3 +40,115 @@ proof fn window_goes_on(
   front_is_local(left[i..], right[j..], window, window, taken, window - taken, more)
   front_goes_on(left, right, i, j, taken, window - taken, done, more)
 }
+
+spec fn merge_of_pairs(left: Pair, right: Pair) -> [Splat] {
+  plain_merge(left.merged(), right.merged())
+}
+
+proof fn front_of_rest(pair: Pair, from: Cut, taken: Cut, out: [Splat]) {
+  require pair.is_sorted(), pair.passes(from)
+  require is_front(pair.left[from.left..], pair.right[from.right..], taken.left, taken.right, out)
+
+  spec i = from.left + taken.left
+  spec j = from.right + taken.right
+  claim is_on_path(pair.left, pair.right, i, j) and out == pair.merged()[from.taken()..i + j]
+
+  prove is_on_path(pair.left, pair.right, i, j)
+  merge_between(pair.left, pair.right, from.left, from.right, i, j)
+  prove pair.left[from.left..][..taken.left] == pair.left[from.left..i]
+  prove pair.right[from.right..][..taken.right] == pair.right[from.right..j]
+}
+
+proof fn batch_goes_on(
+  left: Pair,
+  right: Pair,
+  lefts: Queue,
+  rights: Queue,
+  taken: Cut,
+  done: [Splat],
+  more: [Splat],
+) {
+  require left.is_sorted(), right.is_sorted(), lefts.follows(left), rights.follows(right)
+  require is_front(left.merged(), right.merged(), lefts.used(), rights.used(), done)
+  require lefts.end - lefts.start >= min(taken.taken(), left.size() - lefts.used())
+  require rights.end - rights.start >= min(taken.taken(), right.size() - rights.used())
+  require if is_in_order(lefts.waiting()) and is_in_order(rights.waiting()) {
+    is_front(lefts.waiting(), rights.waiting(), taken.left, taken.right, more)
+  }
+
+  claim is_front(
+    left.merged(),
+    right.merged(),
+    lefts.used() + taken.left,
+    rights.used() + taken.right,
+    done + more,
+  )
+
+  merge_is_stable(left.left, left.right)
+  merge_is_stable(right.left, right.right)
+  (a, b) = (left.merged()[lefts.used()..], right.merged()[rights.used()..])
+  prove a[..lefts.end - lefts.start] == lefts.waiting() and is_in_order(lefts.waiting())
+  prove b[..rights.end - rights.start] == rights.waiting() and is_in_order(rights.waiting())
+  front_is_local(
+    a,
+    b,
+    lefts.end - lefts.start,
+    rights.end - rights.start,
+    taken.left,
+    taken.right,
+    more,
+  )
+  front_goes_on(
+    left.merged(),
+    right.merged(),
+    lefts.used(),
+    rights.used(),
+    taken.left,
+    taken.right,
+    done,
+    more,
+  )
+}
+
+// Merging what lies between two cuts gives that stretch of the whole merge.
+proof fn slice_is_merged(
+  left: Pair,
+  right: Pair,
+  left_start: Cut,
+  right_start: Cut,
+  left_end: Cut,
+  right_end: Cut,
+) {
+  spec start = left_start.taken() + right_start.taken()
+  spec end = left_end.taken() + right_end.taken()
+
+  require left.is_sorted(), right.is_sorted(), start <= end
+  require left.passes(left_start),
+    left.passes(left_end),
+    right.passes(right_start),
+    right.passes(right_end)
+  require is_on_path(left.merged(), right.merged(), left_start.taken(), right_start.taken())
+  require is_on_path(left.merged(), right.merged(), left_end.taken(), right_end.taken())
+
+  claim left.between(left_start, left_end).is_sorted()
+    and right.between(right_start, right_end).is_sorted()
+  claim merge_of_pairs(left.between(left_start, left_end), right.between(right_start, right_end))
+    == merge_of_pairs(left, right)[start..end]
+
+  merge_is_stable(left.left, left.right)
+  merge_is_stable(right.left, right.right)
+  merge_between(
+    left.merged(),
+    right.merged(),
+    left_start.taken(),
+    right_start.taken(),
+    left_end.taken(),
+    right_end.taken(),
+  )
+  merge_between(
+    left.left, left.right, left_start.left, left_start.right, left_end.left, left_end.right,
+  )
+  merge_between(
+    right.left, right.right, right_start.left, right_start.right, right_end.left, right_end.right,
+  )
+}
