@@ -3,7 +3,10 @@
 // Depths crowd into small parts of the keys' range, so a sample first cuts it into ranges of equal
 // population. Each range is then cut into buckets of equal width. A poor sample only costs time.
 
+part proofs/buckets
+
 import ./networks { Row, lanes, row }
+import ./order { is_in_order }
 import ./splat { Splat }
 
 const range_count = 32
@@ -14,6 +17,12 @@ pub type Bucket = Int where 0 <= it < max_buckets
 
 // The keys from `lowest` to `highest`, and both of those.
 pub data Span { lowest: u32, highest: u32 }
+
+pub spec fn Span.has(self, key: Int) -> Bool { @lowest <= key <= @highest }
+
+pub spec fn Span.has_all(self, splats: [Splat]) -> Bool {
+  every splat in splats { @has(splat.key) }
+}
 
 pub const every_key = Span { lowest: 0, highest: u32.max_value() }
 
@@ -30,6 +39,9 @@ pub type Buckets {
 pub fn Buckets.new(sample: [Splat], span: Span, count: Int) -> Buckets {
   require sample.size >= 1
 
+  spec is_fair = is_in_order(sample) and span.has_all(sample)
+  claim if is_fair { result.divides(span) }
+
   var buckets = Buckets {
     starts: [span.lowest; range_count],
     shifts: [0; range_count],
@@ -40,7 +52,20 @@ pub fn Buckets.new(sample: [Splat], span: Span, count: Int) -> Buckets {
   // The first and last ranges take what lies outside the sample, so that they don't widen the rest.
   var previous: u32? = none
   for r in 1..range_count {
+    invariant buckets.starts[0] == span.lowest
+    invariant if is_fair {
+      (every i in 0..r, j in i..r { buckets.starts[i] <= buckets.starts[j] <= span.highest })
+        and if previous is some(last) {
+          r >= 2
+            and last == sample[chosen(r - 1, sample.size)].key
+            and buckets.starts[r - 1] <= last + 1
+        } else {
+          r == 1
+        }
+    }
+
     key = sample[(r - 1) * (sample.size - 1) / (range_count - 2)].key
+    prove r == 1 or chosen(r - 1, sample.size) <= chosen(r, sample.size)
 
     // A key that's chosen twice is a common one, and gets a range to itself.
     is_common = previous == key and key < span.highest
@@ -49,13 +74,31 @@ pub fn Buckets.new(sample: [Splat], span: Span, count: Int) -> Buckets {
   }
 
   for r in 0..range_count {
-    Span { lowest, highest } = buckets.range(r) else continue
-    var shift = 0
-    while (highest >> shift) - (lowest >> shift) >= 1 << buckets.bits { shift += 1 }
-    buckets.shifts[r] = u32(shift)
+    invariant every done in 0..r { buckets.is_cut(done) }
+
+    range = buckets.range(r) else continue
+    buckets.shifts[r] = u32(narrowest_shift(range, buckets.bits))
   }
 
   buckets
+}
+
+// Returns the least shift that cuts a range into at most `1 << bits` buckets.
+fn narrowest_shift(range: Span, bits: Int) -> Int {
+  require 2 <= bits <= max_bucket_bits
+
+  claim cuts_well(range, bits, result)
+  claim terminates
+
+  var shift = 0
+  while (range.highest >> shift) - (range.lowest >> shift) >= 1 << bits {
+    decreases 32 - shift
+    invariant 0 <= shift < 32, shift == 0 or range.lowest >> shift < range.highest >> shift
+
+    shift += 1
+  }
+
+  shift
 }
 
 pub fn Buckets.count(self) -> Int { range_count << @bits }
@@ -69,9 +112,13 @@ fn Buckets.range(self, r: Int) -> Span? {
 // Returns the bucket of each of a row of keys. A range's buckets are numbered by the key's own
 // bits, so they may start in the middle and go around.
 pub inline fn Buckets.of_row(self, keys: Row) -> Row {
+  claim every k in 0..lanes { result[k] == @of(keys[k]) }
+
   (starts, shifts) = (@starts, @shifts)
   var ranges = row(k => if starts[16] <= keys[k] { u32(16) } else { 0 })
   for level in 0..4 {
+    invariant every k in 0..lanes { ranges[k] == @searched(keys[k], level) }
+
     tried = row(k => ranges[k] | (u32(8) >> level))
     tried_starts = row(k => starts[Int(tried[k] & 31)])
     ranges = row(k => if tried_starts[k] <= keys[k] { tried[k] } else { ranges[k] })
@@ -85,16 +132,39 @@ pub inline fn Buckets.of_row(self, keys: Row) -> Row {
 
 // Visits each bucket that has any keys, from the lowest keys up.
 pub inline fn Buckets.each(self, visit: fn(Bucket, Span)) {
-  for r in 0..range_count {
-    Span { lowest, highest } = @range(r) else continue
-    shift = Int(@shifts[r])
-    for step in Int(lowest >> shift)..=Int(highest >> shift) {
-      span = Span {
-        lowest: u32(max(step << shift, lowest)),
-        highest: u32(min(((step + 1) << shift) - 1, highest)),
-      }
-
-      visit((r << @bits) | (step & ((1 << @bits) - 1)), span)
-    }
+  var key = Int(@starts[0])
+  while key <= @highest {
+    (bucket, span) = @around(u32(key))
+    visit(bucket, span)
+    key = Int(span.highest) + 1
   }
+}
+
+// Returns a key's bucket, and all the keys that share it.
+pub fn Buckets.around(self, key: u32) -> (Bucket, Span) {
+  claim result.0 == @of(key) and result.1 == @span_of(key)
+
+  var r: u32 = if @starts[16] <= key { 16 } else { 0 }
+  for level in 0..4 {
+    invariant r == @searched(key, level)
+
+    tried = r | (u32(8) >> level)
+    if @starts[Int(tried & 31)] <= key { r = tried }
+  }
+
+  range =
+    @range(Int(r & 31)) else panic("the last range that starts at or before a key isn't empty")
+  shift = Int(@shifts[Int(r & 31)] & 31)
+  (
+    ((r & 31) << @bits) | ((key >> shift) & ((u32(1) << @bits) - 1)),
+    block_around(key, shift, range),
+  )
+}
+
+// Returns the keys of a range that agree with `key` above their lowest `shift` bits.
+fn block_around(key: u32, shift: Int, range: Span) -> Span {
+  require 0 <= shift < 32
+
+  low_bits = (u32(1) << shift) - 1
+  Span { lowest: max(key & ~low_bits, range.lowest), highest: min(key | low_bits, range.highest) }
 }
