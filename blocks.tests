@@ -14,7 +14,11 @@ test "each chain has its bucket's splats in their original order, whatever the l
   stored = if store is :input { input } else { scratch }
   buckets.each((bucket, span) => {
     var found = List<Splat>()
-    chains[bucket].each_piece(stored, links, (piece, _) => found.extend(piece))
+    chains[bucket].each_piece(stored, links, (at, piece, _) => {
+      expect at == found.size
+      found.extend(piece)
+    })
+
     expect found == splats.filter(splat => span.lowest <= splat.key <= span.highest)
   })
 }

@@ -103,6 +103,11 @@ fn narrowest_shift(range: Span, bits: Int) -> Int {
 
 pub fn Buckets.count(self) -> Int { range_count << @bits }
 
+// The splats that belong in a bucket, in the order that they have.
+pub spec fn Buckets.pick(self, splats: [Splat], bucket: Int) -> [Splat] {
+  splats.filter(splat => @of(splat.key) == bucket)
+}
+
 fn Buckets.range(self, r: Int) -> Span? {
   lowest = @starts[r]
   if r == range_count - 1 { return Span { lowest, highest: @highest } }

@@ -136,11 +136,7 @@ fn sort_chains(
 }
 
 fn gather(store: [Splat], chain: Chain, links: [Size], edit out: [Splat]) {
-  var at = 0
-  chain.each_piece(store, links, (piece, _) => {
-    out[at..at + piece.size].copy_from(piece)
-    at += piece.size
-  })
+  chain.each_piece(store, links, (at, piece, _) => out[at..at + piece.size].copy_from(piece))
 }
 
 fn sort_chain(store: [Splat], chain: Chain, span: Span, edit out: [Splat], edit work: Workspace) {
@@ -154,7 +150,7 @@ fn sort_chain(store: [Splat], chain: Chain, span: Span, edit out: [Splat], edit 
 
 // These two aren't vectorized, but `simd` lets them use the newer shift instructions.
 simd fn count_chain(store: [Splat], chain: Chain, links: [Size], digit: Digit, edit counts: [u32]) {
-  chain.each_piece(store, links, (piece, upcoming) => count(piece, digit, edit counts, upcoming))
+  chain.each_piece(store, links, (_, piece, upcoming) => count(piece, digit, edit counts, upcoming))
 }
 
 simd fn distribute_chain(
@@ -165,5 +161,5 @@ simd fn distribute_chain(
   edit next: [u32],
   edit to: [Splat],
 ) {
-  chain.each_piece(store, links, (piece, _) => distribute(piece, digit, edit next, edit to))
+  chain.each_piece(store, links, (_, piece, _) => distribute(piece, digit, edit next, edit to))
 }

@@ -73,3 +73,7 @@ pub type Buffer = input | scratch
 pub fn Buffer.other(self) -> Buffer {
   if self is :input { :scratch } else { :input }
 }
+
+pub spec fn Buffer.contents(self, input: [Splat], scratch: [Splat]) -> [Splat] {
+  if self is :input { input } else { scratch }
+}
