@@ -1,7 +1,10 @@
 // Sorts splats that fit in a core's cache. One counting pass by the keys' top digit leaves them in
 // groups of a few, and a sorting network then finishes several groups at a time.
 
+part proofs/digits
+
 import ./networks { can_tag, sort_window, tag_key_bits, window }
+import ./order { has_same_ties, with_key, with_key_joins }
 import ./splat { Splat, each_unrolled, prefetch_distance, prefetch_lines }
 
 // A digit has up to this many bits, so that its counts fit in a core's fastest cache.
@@ -53,7 +56,7 @@ pub fn sort_cached(edit splats: [Splat], edit spare: [Splat], edit counts: [u32]
   counts[..digit.groups()].fill(0)
   count(splats, digit, edit counts, upcoming: spare)
   counts_to_starts(edit counts[..digit.groups()])
-  distribute(splats, digit, edit counts, edit spare)
+  distribute(splats, digit, edit counts, edit spare, proof_only(splats), done: 0)
   sort_groups(edit spare, digit, edit counts, edit splats)
 }
 
@@ -61,22 +64,47 @@ pub fn sort_cached(edit splats: [Splat], edit spare: [Splat], edit counts: [u32]
 pub inline fn count(splats: [Splat], digit: Digit, edit counts: [u32], upcoming: [Splat]) {
   require digit.mask < counts.size
 
+  claim every g in 0..digit.groups() { counts[g] == old counts[g] + digit.group(splats, g).size }
+
   each_unrolled(splats.size, (i, starts_line) => {
+    invariant every g in 0..digit.groups() {
+      counts[g] == old counts[g] + digit.group(splats[..i], g).size
+    }
+
+    proof one_more_in_group(digit, splats, i)
     if starts_line { upcoming.prefetch(i) }
     counts[digit.of(splats[i])] += 1
   })
 }
 
 pub fn counts_to_starts(edit counts: [u32]) {
+  claim every g in 0..counts.size { counts[g] == (old counts)[..g].sum() }
+
   var start: u32 = 0
   for edit size in counts { start += replace(edit size, start) }
 }
 
 // Copies each splat to the next place in its group, so that `next` ends up as the groups' ends.
-pub inline fn distribute(splats: [Splat], digit: Digit, edit next: [u32], edit to: [Splat]) {
+// These splats are a piece of `whole`, and `done` of those come before them.
+pub inline fn distribute(
+  splats: [Splat],
+  digit: Digit,
+  edit next: [u32],
+  edit to: [Splat],
+  whole: ProofOnly<List<Splat>>,
+  done: Int,
+) {
   require digit.mask < next.size
 
+  spec is_ready = 0 <= done <= whole.size - splats.size
+    and splats == whole[done..done + splats.size]
+    and digit.has_distributed(whole, done, old next, old to)
+  claim if is_ready { digit.has_distributed(whole, done + splats.size, next, to) }
+
   each_unrolled(splats.size, (i, _) => {
+    invariant if is_ready { digit.has_distributed(whole, done + i, next, to) }
+
+    proof if is_ready { one_more_is_distributed(digit, whole, done + i, next, to) }
     splat = splats[i]
     group = digit.of(splat)
     at = next[group]

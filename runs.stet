@@ -150,7 +150,27 @@ fn sort_chain(store: [Splat], chain: Chain, span: Span, edit out: [Splat], edit 
 
 // These two aren't vectorized, but `simd` lets them use the newer shift instructions.
 simd fn count_chain(store: [Splat], chain: Chain, links: [Size], digit: Digit, edit counts: [u32]) {
-  chain.each_piece(store, links, (_, piece, upcoming) => count(piece, digit, edit counts, upcoming))
+  require digit.mask < counts.size
+
+  claim if chain.is_stored(store, links) {
+    every g in 0..digit.groups() {
+      counts[g] == old counts[g] + digit.group(chain.splats, g).size
+    }
+  }
+
+  chain.each_piece(store, links, (at, piece, upcoming) => {
+    invariant if chain.is_stored(store, links) and at <= chain.splats.size {
+      every g in 0..digit.groups() {
+        counts[g] == old counts[g] + digit.group(chain.splats[..at], g).size
+      }
+    }
+
+    prove if chain.is_stored(store, links) {
+      chain.splats[..at + piece.size] == chain.splats[..at] + piece
+    }
+
+    count(piece, digit, edit counts, upcoming)
+  })
 }
 
 simd fn distribute_chain(
@@ -161,5 +181,15 @@ simd fn distribute_chain(
   edit next: [u32],
   edit to: [Splat],
 ) {
-  chain.each_piece(store, links, (_, piece, _) => distribute(piece, digit, edit next, edit to))
+  spec is_ready =
+    chain.is_stored(store, links) and digit.has_distributed(chain.splats, 0, old next, old to)
+  claim if is_ready {
+    digit.has_distributed(chain.splats, chain.splats.size, next, to)
+  }
+
+  chain.each_piece(store, links, (at, piece, _) => {
+    invariant if is_ready { digit.has_distributed(chain.splats, at, next, to) }
+
+    distribute(piece, digit, edit next, edit to, chain.splats, at)
+  })
 }

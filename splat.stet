@@ -50,7 +50,7 @@ pub inline fn prefetch_lines(splats: [Splat], start: Int, count: Int) {
 
 // Calls `visit` with each index up to `count`, and tells it once in each cache line's worth.
 // Prefetches that are spread out like this overlap with the work, where a burst of them stalls.
-pub inline fn each_unrolled(count: Size, visit: fn(Size, Bool)) {
+pub inline fn each_unrolled(count: Size, visit: fn(Int, Bool)) {
   var at: Size = 0
   while at + splats_per_cache_line <= count {
     visit(at, true)
