@@ -1,10 +1,15 @@
 // Sorts splats that fit in a core's cache. One counting pass by the keys' top digit leaves them in
 // groups of a few, and a sorting network then finishes several groups at a time.
 
-part proofs/digits
+part proofs/digits, proofs/groups
 
-import ./networks { can_tag, sort_window, tag_key_bits, window }
-import ./order { has_same_ties, with_key, with_key_joins }
+import ./networks {
+  can_tag, share_top_bits, sort_window, tag_key_bits, top_bits, top_bits_rise, window,
+}
+import ./order {
+  has_same_ties, is_behind, is_in_order, is_stable_sort, moves_past_other_keys, sort_splits,
+  sorts_join, ties_have_same_splats, ties_join, with_key, with_key_joins,
+}
 import ./splat { Splat, each_unrolled, prefetch_distance, prefetch_lines }
 
 // A digit has up to this many bits, so that its counts fit in a core's fastest cache.
@@ -18,6 +23,9 @@ pub data Digit { shift: Int where 0 <= it < 32, mask: u32 where it < 1 << max_di
 
 // Chooses the digit for `size` splats whose keys are from `lowest` to `highest`.
 pub fn Digit.new(size: Size, lowest: u32, highest: u32) -> Digit {
+  claim result.covers(lowest, highest)
+  claim lowest == highest or result.shift < (lowest ^ highest).bit_width()
+
   key_bits = (lowest ^ highest).bit_width()
 
   // The network needs a digit to cover the bits that its tags drop.
@@ -45,18 +53,31 @@ pub fn counts_needed(size: Size) -> Size {
 }
 
 // Sorts `splats` in place, with the help of `spare` and `counts`.
+// allow(deep-input): its `decreases` is proved, and is at most 64.
 pub fn sort_cached(edit splats: [Splat], edit spare: [Splat], edit counts: [u32]) {
   require spare.size == splats.size
+  decreases 2 * key_width(splats)
+
+  claim is_stable_sort(splats, old splats)
+  claim terminates
 
   if splats.size < window { return insertion_sort(edit splats) }
   (lowest, highest) = key_range(splats)
   if lowest == highest { return }
 
   digit = Digit(splats.size, lowest, highest)
+  proof {
+    digit_suits_all(digit, splats, lowest, highest)
+    width_covers_ends(splats, lowest, highest)
+  }
+
   counts[..digit.groups()].fill(0)
   count(splats, digit, edit counts, upcoming: spare)
+  spec sizes = counts[..digit.groups()]
   counts_to_starts(edit counts[..digit.groups()])
+  proof nothing_is_distributed(digit, splats, sizes, counts, spare)
   distribute(splats, digit, edit counts, edit spare, proof_only(splats), done: 0)
+  proof distributed_is_ready(digit, splats, counts, spare)
   sort_groups(edit spare, digit, edit counts, edit splats)
 }
 
@@ -119,22 +140,48 @@ pub inline fn distribute(
 // Sorts the groups that `distribute` made into `out`. `counts` starts with the groups' ends.
 pub fn sort_groups(edit grouped: [Splat], digit: Digit, edit counts: [u32], edit out: [Splat]) {
   require out.size == grouped.size, digit.mask < counts.size
+  proved require digit.is_ready(grouped, counts[..digit.groups()])
+  decreases 2 * digit.shift + 1
 
+  spec original = old grouped
+  spec ends = (old counts)[..digit.groups()]
+  claim is_stable_sort(out, original)
+
+  proof nothing_is_sorted(digit, original, ends)
   if digit.shift == 0 { return out.copy_from(grouped) }
 
   var start: Size = 0
   while start < out.size {
-    start = sort_small_groups(grouped, digit, counts, start, edit out)
-    if finish_last_window(edit grouped, start, edit out) { return }
+    decreases out.size - start
+    invariant start <= out.size, digit.has_sorted(original, out[..start])
+    invariant grouped[start..] == original[start..], counts[..digit.groups()] == ends
+
+    start = sort_small_groups(grouped, digit, counts, start, edit out, proof_only(original))
+    if finish_last_window(
+      edit grouped,
+      start,
+      edit out,
+      proof_only(digit),
+      proof_only(original),
+      proof_only(ends),
+    ) {
+      return
+    }
 
     // The next group is too large for the network, or isn't in a window that it can take.
+    proof next_group(digit, original, ends, out[..start])
     end = counts[digit.of(grouped[start])]
+    prove end == ends[digit.of(original[start])]
     out[start..end].copy_from(grouped[start..end])
-
-    // allow(may-not-terminate): a group's keys differ in fewer bits than all of these did.
+    prove out[start..end] == original[start..end]
+    spec done = out[..start]
     sort_cached(edit out[start..end], edit grouped[start..end], edit counts[digit.groups()..])
+    proof groups_are_sorted(digit, original, ends, done, out[start..end])
+    prove out[..end] == done + out[start..end]
     start = end
   }
+
+  proof unfold digit.has_sorted(original, out[..start])
 }
 
 // Sorts the groups from `first` on, a window at a time, and returns the start of the first that it
@@ -145,11 +192,20 @@ simd fn sort_small_groups(
   ends: [u32],
   first: Size,
   edit out: [Splat],
+  original: ProofOnly<[Splat]>,
 ) -> Size {
   require out.size == grouped.size, digit.mask < ends.size
+  proved require first < out.size, original.size == out.size, grouped[first..] == original[first..]
+  proved require digit.is_ready(original, ends[..digit.groups()]),
+    digit.has_sorted(original, out[..first])
+
+  claim first <= result < out.size and digit.has_sorted(original, out[..result])
 
   var start = first
   while start + window < grouped.size {
+    decreases out.size - start
+    invariant first <= start < out.size, digit.has_sorted(original, out[..start])
+
     splats = grouped[start..start + window]
     cut_group = digit.of(grouped[start + window])
     if cut_group == digit.of(splats[0]) or not can_tag(splats[0].key, splats[window - 1].key) {
@@ -157,8 +213,19 @@ simd fn sort_small_groups(
     }
 
     prefetch_lines(out, start + prefetch_distance, window)
+    spec done = out[..start]
+    prove splats == original[start..start + window]
+      and grouped[start + window] == original[start + window]
     sort_window(splats, edit out[start..start + window])
+    proof window_is_sorted(
+      digit,
+      original,
+      ends[..digit.groups()],
+      done,
+      out[start..start + window],
+    )
     start = ends[cut_group - 1]
+    prove out[..start] == done + out[done.size..done.size + window][..start - done.size]
   }
 
   start
@@ -166,35 +233,78 @@ simd fn sort_small_groups(
 
 // If the groups from `start` on fit in the last window, sorts them along with the sorted splats
 // that fill it up, and returns true.
-simd fn finish_last_window(edit grouped: [Splat], start: Size, edit out: [Splat]) -> Bool {
+simd fn finish_last_window(
+  edit grouped: [Splat],
+  start: Size,
+  edit out: [Splat],
+  digit: ProofOnly<Digit>,
+  original: ProofOnly<[Splat]>,
+  ends: ProofOnly<[u32]>,
+) -> Bool {
   require out.size == grouped.size, start <= out.size
+  proved require start < out.size, original.size == out.size, grouped[start..] == original[start..]
+  proved require digit.is_ready(original, ends), digit.has_sorted(original, out[..start])
 
-  first = out.size - window
-  if not 0 <= first <= start or not can_tag(grouped[first].key, grouped[out.size - 1].key) {
-    return false
+  claim if result {
+    is_stable_sort(out, original)
+  } else {
+    out == old out and grouped[start..] == original[start..]
   }
 
+  first = out.size - window
+  if not 0 <= first <= start { return false }
+
   grouped[first..start].copy_from(out[first..start])
+  if not can_tag(grouped[first].key, grouped[out.size - 1].key) { return false }
+
+  spec done = out[..start]
+  prove grouped[first..] == done[first..] + original[start..]
+  proof last_window_can_be_tagged(digit, original, ends, done, grouped[first..])
   sort_window(grouped[first..], edit out[first..])
+  proof last_window_is_sorted(digit, original, done, first, out[first..])
+  prove out == done[..first] + out[first..]
   true
 }
 
 fn insertion_sort(edit splats: [Splat]) {
+  claim is_stable_sort(splats, old splats)
+
   for i in 1..splats.size {
+    invariant is_in_order(splats[..min(i, splats.size)]), has_same_ties(splats, old splats)
+
+    spec before = splats[..]
     splat = splats[i]
     var at = i
     while at > 0 and splat.key < splats[at - 1].key {
+      invariant 0 <= at <= i, every k in at..i { splat.key < before[k].key }
+      invariant every k in 0..splats.size {
+        splats[k] == if at < k <= i { before[k - 1] } else { before[k] }
+      }
+
       splats[at] = splats[at - 1]
       at -= 1
     }
 
     splats[at] = splat
+    proof inserting_keeps_ties(before, splats, at, i)
   }
 }
 
 simd fn key_range(splats: [Splat]) -> (u32, u32) {
+  claim every splat in splats { result.0 <= splat.key <= result.1 }
+  claim if splats.size > 0 {
+    splats.any(splat => splat.key == result.0) and splats.any(splat => splat.key == result.1)
+  }
+
   var lowest = u32.max_value(), highest = u32(0)
-  for splat in splats {
+  for i, splat in splats {
+    invariant every seen in splats[..i] { lowest <= seen.key <= highest }
+    invariant if i == 0 {
+      lowest == u32.max_value() and highest == 0
+    } else {
+      splats.any(seen => seen.key == lowest) and splats.any(seen => seen.key == highest)
+    }
+
     lowest = min(lowest, splat.key)
     highest = max(highest, splat.key)
   }

@@ -122,8 +122,7 @@ proof fn standard_sort_is_stable(original: [Splat]) {
 
   places = places_in_order(original)
   ranked = places.map(place => original[place])
-  prove is_ranked(ranked, original, places)
-  ranked_is_stable(ranked, original, places)
+  ranking_sorts(original)
   keeps_ties_by_indexes(ranked, original, places, (a, b) => a.key < b.key)
   stable_sorts_agree(
     ranked,
@@ -131,6 +130,15 @@ proof fn standard_sort_is_stable(original: [Splat]) {
     original,
     (a, b) => a.key < b.key,
   )
+}
+
+proof fn ranking_sorts(original: [Splat]) {
+  spec places = places_in_order(original)
+  spec ranked = places.map(place => original[place])
+  claim is_ranked(ranked, original, places) and is_stable_sort(ranked, original)
+
+  prove is_ranked(ranked, original, places)
+  ranked_is_stable(ranked, original, places)
 }
 
 // The splats' places, in the order of their keys and then of the places themselves.
@@ -150,4 +158,34 @@ spec fn places_in_order(splats: [Splat]) -> [Int] {
   earlier = places_in_order(splats[..last])
   at = earlier.find_where(place => splats[place].key > splats[last].key) else last
   earlier[..at] + [last] + earlier[at..]
+}
+
+// Says that each of the first splats is farther than each of the second.
+pub spec fn is_behind(far: [Splat], near: [Splat]) -> Bool {
+  every i in 0..far.size, j in 0..near.size { far[i].key < near[j].key }
+}
+
+pub proof fn sorts_join(a: [Splat], b: [Splat], far: [Splat], near: [Splat]) {
+  require is_stable_sort(a, far), is_stable_sort(b, near), is_behind(far, near)
+
+  claim is_stable_sort(a + b, far + near)
+
+  ties_join(a, b, far, near)
+  ties_have_same_splats(a, far)
+  ties_have_same_splats(b, near)
+  prove is_behind(a, b)
+}
+
+pub proof fn sort_splits(sorted: [Splat], far: [Splat], near: [Splat]) {
+  require is_stable_sort(sorted, far + near), is_behind(far, near)
+
+  claim is_stable_sort(sorted[..far.size], far)
+
+  a = places_in_order(far).map(place => far[place])
+  b = places_in_order(near).map(place => near[place])
+  ranking_sorts(far)
+  ranking_sorts(near)
+  sorts_join(a, b, far, near)
+  only_one_stable_sort(sorted, a + b)
+  prove sorted[..far.size] == a
 }
