@@ -1,5 +1,5 @@
 import ./buckets { every_key }
-import ./helpers { plain_sorted, shuffled_clusters }
+import ./helpers { plain_sorted, shuffled_clusters, spans_of }
 
 test "each chain has its bucket's splats in their original order, whatever the links held" {
   splats = shuffled_clusters([0, 4, 32], each(1, block_size, 701))
@@ -12,7 +12,7 @@ test "each chain has its bucket's splats in their original order, whatever the l
   deal(edit input, edit scratch, store, buckets, edit open, edit links, edit chains)
 
   stored = if store is :input { input } else { scratch }
-  buckets.each((bucket, span) => {
+  for (bucket, span) in spans_of(buckets, every_key) {
     var found = List<Splat>()
     chains[bucket].each_piece(stored, links, (at, piece, _) => {
       expect at == found.size
@@ -20,5 +20,5 @@ test "each chain has its bucket's splats in their original order, whatever the l
     })
 
     expect found == splats.filter(splat => span.lowest <= splat.key <= span.highest)
-  })
+  }
 }

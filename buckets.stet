@@ -20,6 +20,9 @@ pub data Span { lowest: u32, highest: u32 }
 
 pub spec fn Span.has(self, key: Int) -> Bool { @lowest <= key <= @highest }
 
+// How many bits it takes to tell its keys apart.
+pub spec fn Span.width(self) -> Int { u32(max(@highest - @lowest, 0)).bit_width() }
+
 pub spec fn Span.has_all(self, splats: [Splat]) -> Bool {
   every splat in splats { @has(splat.key) }
 }
@@ -93,7 +96,7 @@ fn narrowest_shift(range: Span, bits: Int) -> Int {
   var shift = 0
   while (range.highest >> shift) - (range.lowest >> shift) >= 1 << bits {
     decreases 32 - shift
-    invariant 0 <= shift < 32, shift == 0 or range.lowest >> shift < range.highest >> shift
+    invariant 0 <= shift < 32, shift == 0 or 1 << shift <= range.highest - range.lowest
 
     shift += 1
   }
@@ -133,16 +136,6 @@ pub inline fn Buckets.of_row(self, keys: Row) -> Row {
   row(
     k => ((ranges[k] & 31) << @bits) | ((keys[k] >> Int(shift[k] & 31)) & ((u32(1) << @bits) - 1))
   )
-}
-
-// Visits each bucket that has any keys, from the lowest keys up.
-pub inline fn Buckets.each(self, visit: fn(Bucket, Span)) {
-  var key = Int(@starts[0])
-  while key <= @highest {
-    (bucket, span) = @around(u32(key))
-    visit(bucket, span)
-    key = Int(span.highest) + 1
-  }
 }
 
 // Returns a key's bucket, and all the keys that share it.

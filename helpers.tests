@@ -1,4 +1,5 @@
 import random
+import ./buckets { Buckets, Span }
 import ./splat { Splat }
 
 // With so few keys, most splats tie with another.
@@ -35,4 +36,16 @@ pub fn shuffled_clusters(widths: [Int], size: Int, seed: Int = 1) -> List<Splat>
   var keys = widths.flat_map(bits => List.filled_by(size, _ => u32(rng.below(1 << bits))))
   rng.shuffle(edit keys)
   numbered(keys)
+}
+
+// Lists each bucket that has any of these keys, from the lowest keys up.
+pub fn spans_of(buckets: Buckets, keys: Span) -> List<(Int, Span)> {
+  var spans = List<(Int, Span)>(), next = Int(keys.lowest)
+  while next <= keys.highest {
+    (bucket, span) = buckets.around(u32(next))
+    spans.push((bucket, span))
+    next = Int(span.highest) + 1
+  }
+
+  spans
 }

@@ -1,10 +1,19 @@
 // Sorts one run on one thread. A long run is dealt into buckets that fit in the core's cache, and
 // each of those is then sorted there, so that the run only crosses memory twice.
 
-import ./blocks { Chain, block_size, deal }
-import ./buckets { Buckets, Span, every_key, max_buckets }
+part proofs/runs
+
+import ./blocks { Chain, are_dealt, block_size, deal }
+import ./buckets {
+  Buckets, Span, span_is_not_empty, every_key, max_buckets, span_is_bucket, span_is_narrower,
+}
 import ./cached {
-  Digit, count, counts_needed, counts_to_starts, distribute, sort_cached, sort_groups,
+  Digit, count, counts_needed, counts_to_starts, digit_suits_all, distribute, distributed_is_ready,
+  nothing_is_distributed, sort_cached, sort_groups,
+}
+import ./order {
+  has_same_ties, is_behind, is_in_order, is_stable_sort, neighbors_give_order, sorts_join,
+  ties_have_same_splats, with_key, with_key_joins,
 }
 import ./splat { Buffer, Splat }
 
@@ -44,9 +53,10 @@ pub fn sort_run(
 ) {
   require scratch.size == input.size
 
-  spec expected = (old input).sorted_by(splat => splat.key)
-  tested claim if into is :input { input == expected } else { scratch == expected }
+  claim is_stable_sort(into.contents(input, scratch), old input)
+  claim terminates
 
+  proof neighbors_give_order(input)
   if not input.is_sorted_by(splat => splat.key) {
     if input.size > max_cached {
       var work = Workspace(input.size)
@@ -61,6 +71,7 @@ pub fn sort_run(
 }
 
 // Sorts a long run whose keys are all in `span`.
+// allow(deep-input): its `decreases` is proved, and is at most 65.
 fn sort_by_buckets(
   edit input: [Splat],
   edit scratch: [Splat],
@@ -68,8 +79,16 @@ fn sort_by_buckets(
   span: Span,
   edit work: Workspace,
 ) {
+  require scratch.size == input.size
+  proved require span.has_all(input)
+  decreases 2 * span.width() + 1
+
+  claim is_stable_sort(into.contents(input, scratch), old input)
+  claim work.splats.size == old work.splats.size
+  claim terminates
   claim never allocates
 
+  spec whole = input[..]
   buckets = choose_buckets(input, span, edit work)
   var chains = [Chain {}; max_buckets]
   deal(
@@ -82,15 +101,26 @@ fn sort_by_buckets(
     edit chains,
   )
   match into {
-    :input => sort_chains(edit scratch, buckets, chains, edit input, edit work)
-    :scratch => sort_chains(edit input, buckets, chains, edit scratch, edit work)
+    :input =>
+      sort_chains(edit scratch, buckets, chains, edit input, edit work, proof_only(whole), span)
+    :scratch =>
+      sort_chains(edit input, buckets, chains, edit scratch, edit work, proof_only(whole), span)
   }
 }
 
 fn choose_buckets(splats: [Splat], span: Span, edit work: Workspace) -> Buckets {
+  claim if span.has_all(splats) { result.divides(span) }
+
   size = min(sample_size, splats.size)
-  for i in 0..size { work.splats[i] = splats[sampled(i, splats.size)] }
+  for i in 0..size {
+    invariant i <= work.splats.size and if span.has_all(splats) { span.has_all(work.splats[..i]) }
+
+    work.splats[i] = splats[sampled(i, splats.size)]
+  }
+
+  spec sample = work.splats[..size]
   sort_cached(edit work.splats[..size], edit work.splats[size..2 * size], edit work.counts)
+  proof ties_have_same_splats(work.splats[..size], sample)
   Buckets(work.splats[..size], span, bucket_count(splats.size))
 }
 
@@ -101,51 +131,130 @@ fn sampled(i: Size, run_size: Size) -> Int {
   i * stride + (i * i) % stride
 }
 
-// Sorts each bucket of `store` into its place in `out`.
+// Sorts each bucket of `store` into its place in `out`. The chains hold `whole`, whose keys are all
+// in `keys`.
 fn sort_chains(
   edit store: [Splat],
   buckets: Buckets,
   chains: [Chain],
   edit out: [Splat],
   edit work: Workspace,
+  whole: ProofOnly<[Splat]>,
+  keys: Span,
 ) {
-  var start = 0
-  buckets.each((bucket, span) => {
-    chain = chains[bucket]
-    edit part = out[start..start + chain.size()]
-    if span.lowest == span.highest or part.size > work.splats.size {
-      gather(store, chain, work.links, edit part)
-    } else if part.size > 0 {
-      sort_chain(store, chain, span, edit part, edit work)
-    }
+  proved require buckets.divides(keys), keys.has_all(whole), out.size == whole.size
+  proved require are_dealt(buckets, whole, chains, store, work.links)
+  decreases 2 * keys.width()
 
-    start += chain.size()
-  })
+  claim is_stable_sort(out, whole)
+  claim work.splats.size == old work.splats.size
+
+  place_buckets(store, buckets, chains, edit out, edit work, whole, keys)
 
   // Now that the store is free, a bucket that was too large for the workspace can be split again.
-  start = 0
-  buckets.each((bucket, span) => {
+  spec placed = out[..]
+  spec layout = Layout { buckets, keys, whole, room: work.splats.size }
+  proof nothing_is_placed(layout)
+  var next = Int(keys.lowest), start = 0
+  while next <= keys.highest {
+    decreases keys.highest + 1 - next
+    invariant layout.is_start(next, start), work.splats.size == layout.room
+    invariant is_stable_sort(out[..start], below(whole, next)), out[start..] == placed[start..]
+
+    (bucket, span) = buckets.around(u32(next))
+    proof next_bucket(layout, next, start)
+    proof bucket_was_placed(layout, next, start, placed)
     end = start + chains[bucket].size()
+    spec done = out[..start]
+    prove out[start..end] == placed[start..end]
     if span.lowest < span.highest and end - start > work.splats.size {
-      // allow(may-not-terminate): a bucket has at most two thirds of the span's keys.
       sort_by_buckets(edit out[start..end], edit store[start..end], :input, span, edit work)
     }
 
-    start = end
-  })
+    proof bucket_is_sorted(layout, next, done, out[start..end])
+    prove out[..end] == done + out[start..end]
+    (next, start) = (Int(span.highest) + 1, end)
+  }
+
+  proof all_are_below(layout)
+}
+
+// Moves each bucket to its place in `out`, and sorts it unless it's too large for the workspace.
+fn place_buckets(
+  store: [Splat],
+  buckets: Buckets,
+  chains: [Chain],
+  edit out: [Splat],
+  edit work: Workspace,
+  whole: ProofOnly<[Splat]>,
+  keys: Span,
+) {
+  proved require buckets.divides(keys), keys.has_all(whole), out.size == whole.size
+  proved require are_dealt(buckets, whole, chains, store, work.links)
+
+  spec layout = Layout { buckets, keys, whole, room: old work.splats.size }
+  claim layout.has_placed(keys.highest + 1, out)
+  claim work.splats.size == old work.splats.size
+
+  proof nothing_is_placed(layout)
+  var next = Int(keys.lowest), start = 0
+  while next <= keys.highest {
+    decreases keys.highest + 1 - next
+    invariant layout.is_start(next, start), layout.has_placed(next, out[..start])
+    invariant work.splats.size == layout.room, work.links == old work.links
+
+    (bucket, span) = buckets.around(u32(next))
+    proof next_bucket(layout, next, start)
+    chain = chains[bucket]
+    end = start + chain.size()
+    spec done = out[..start]
+    if span.lowest == span.highest or end - start > work.splats.size {
+      gather(store, chain, work.links, edit out[start..end])
+    } else if end > start {
+      sort_chain(store, chain, span, edit out[start..end], edit work)
+    }
+
+    proof bucket_is_placed(layout, next, done, out[start..end])
+    prove out[..end] == done + out[start..end]
+    (next, start) = (Int(span.highest) + 1, end)
+  }
+
+  proof all_are_below(layout)
+  prove out[..start] == out
 }
 
 fn gather(store: [Splat], chain: Chain, links: [Size], edit out: [Splat]) {
-  chain.each_piece(store, links, (at, piece, _) => out[at..at + piece.size].copy_from(piece))
+  proved require chain.is_stored(store, links), out.size == chain.splats.size
+
+  claim out == chain.splats
+
+  chain.each_piece(store, links, (at, piece, _) => {
+    invariant at <= out.size, out[..at] == chain.splats[..at]
+
+    out[at..at + piece.size].copy_from(piece)
+  })
 }
 
 fn sort_chain(store: [Splat], chain: Chain, span: Span, edit out: [Splat], edit work: Workspace) {
+  proved require chain.is_stored(store, work.links),
+    out.size == chain.splats.size,
+    span.has_all(chain.splats)
+
+  claim is_stable_sort(out, chain.splats)
+  claim work.splats.size == old work.splats.size and work.links == old work.links
+
   digit = Digit(out.size, span.lowest, span.highest)
+  proof digit_suits_all(digit, chain.splats, span.lowest, span.highest)
   work.counts[..digit.groups()].fill(0)
   count_chain(store, chain, work.links, digit, edit work.counts)
+  spec sizes = work.counts[..digit.groups()]
   counts_to_starts(edit work.counts[..digit.groups()])
-  distribute_chain(store, chain, work.links, digit, edit work.counts, edit work.splats[..out.size])
-  sort_groups(edit work.splats[..out.size], digit, edit work.counts, edit out)
+
+  edit grouped = work.splats[..out.size]
+  proof nothing_is_distributed(digit, chain.splats, sizes, work.counts, grouped)
+  distribute_chain(store, chain, work.links, digit, edit work.counts, edit grouped)
+  proof distributed_is_ready(digit, chain.splats, work.counts, grouped)
+  sort_groups(edit grouped, digit, edit work.counts, edit out)
 }
 
 // These two aren't vectorized, but `simd` lets them use the newer shift instructions.

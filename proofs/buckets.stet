@@ -5,12 +5,12 @@ part of buckets
 // Which item of a sample starts range `r`.
 spec fn chosen(r: Int, sample_size: Int) -> Int { (r - 1) * (sample_size - 1) / (range_count - 2) }
 
-// Says that a range has room for its buckets, and has two or more unless each is a single key.
+// Says that a range has room for its buckets, and is wider than one unless that's a single key.
 spec fn cuts_well(range: Span, bits: Int, shift: Int) -> Bool {
   0 <= shift < 32
     and 2 <= bits <= max_bucket_bits
     and (range.highest >> shift) - (range.lowest >> shift) < 1 << bits
-    and (shift == 0 or range.lowest >> shift < range.highest >> shift)
+    and (shift == 0 or 1 << shift <= range.highest - range.lowest)
 }
 
 spec fn Buckets.is_cut(self, r: Int) -> Bool {
@@ -181,13 +181,13 @@ proof fn same_step_same_block(key: u32, other: u32, shift: Int, range: Span) {
   claim block_around(key, shift, range) == block_around(other, shift, range)
 }
 
-// A bucket of two or more keys has fewer than the whole span does, however poor the sample was.
+// A bucket of two or more keys is narrower than the whole span, however poor the sample was.
 pub proof fn span_is_narrower(buckets: Buckets, whole: Span, key: u32) {
   require buckets.divides(whole), whole.has(key)
 
   spec span = buckets.span_of(key)
   claim whole.lowest <= span.lowest <= key <= span.highest <= whole.highest
-  claim span.lowest == span.highest or span != whole
+  claim span.lowest == span.highest or span.width() < whole.width()
 
   range_has_key(buckets, whole, key)
   r = buckets.range_of(key)
@@ -195,6 +195,27 @@ pub proof fn span_is_narrower(buckets: Buckets, whole: Span, key: u32) {
   prove shift == buckets.shifts[r]
   unfold buckets.span_of(key)
   block_has_same_step(key, key, shift)
-  block_has_same_step(key, span.lowest, shift)
-  block_has_same_step(key, span.highest, shift)
+  block_is_narrow(key, shift, range)
+  if shift > 0 {
+    widths_differ(span.highest - span.lowest, whole.highest - whole.lowest, shift)
+  }
+}
+
+proof fn block_is_narrow(key: u32, shift: Int, range: Span) {
+  require 0 <= shift < 32
+
+  claim block_around(key, shift, range).highest - block_around(key, shift, range).lowest
+    < 1 << shift
+}
+
+proof fn widths_differ(a: u32, b: u32, shift: Int) {
+  require 0 <= shift < 32, a < 1 << shift <= b
+
+  claim a.bit_width() < b.bit_width()
+}
+
+pub proof fn span_is_not_empty(buckets: Buckets, whole: Span) {
+  require buckets.divides(whole)
+
+  claim whole.lowest <= whole.highest
 }

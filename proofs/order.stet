@@ -189,3 +189,9 @@ pub proof fn sort_splits(sorted: [Splat], far: [Splat], near: [Splat]) {
   only_one_stable_sort(sorted, a + b)
   prove sorted[..far.size] == a
 }
+
+pub proof fn neighbors_give_order(splats: [Splat]) {
+  claim if (every i in 1..splats.size { splats[i - 1].key <= splats[i].key }) {
+    is_in_order(splats)
+  }
+}
