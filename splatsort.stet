@@ -5,8 +5,12 @@
 
 pub module
 
+part proofs/rounds
+
 import parallel
 import ./merging { merge_shared }
+import ./merge_model { merge_is_stable, plain_merge }
+import ./order { has_same_ties, is_in_order, is_stable_sort, stable_sort_is_standard, ties_join }
 import ./runs { sort_run }
 import ./slices { Pair }
 import ./splat { Buffer }
@@ -23,6 +27,9 @@ const min_slice_size = 8192
 pub fn sort(edit splats: [Splat], threads: Int) {
   require threads >= 1
 
+  claim splats == (old splats).sorted_by(item => item.key)
+  claim is_stable_sort(splats, old splats)
+
   var scratch = new_scratch(splats.size)
   sort_with_scratch(edit splats, edit scratch, threads)
 }
@@ -35,7 +42,12 @@ pub fn new_scratch(size: Size) -> List<Splat> { List.filled(size, Splat { key: 0
 pub fn sort_with_scratch(edit splats: [Splat], edit scratch: [Splat], threads: Int) {
   require threads >= 1, scratch.size >= splats.size
 
+  claim splats == (old splats).sorted_by(item => item.key)
+  claim is_stable_sort(splats, old splats)
+  claim scratch[splats.size..] == (old scratch)[splats.size..]
+
   sort_on(edit splats, edit scratch[..splats.size], useful_threads(splats.size, threads))
+  proof stable_sort_is_standard(splats, old splats)
 }
 
 // Returns how many of the threads are worth using. The smallest slices are those of the first
@@ -51,7 +63,7 @@ fn useful_threads(size: Size, threads: Int) -> Size {
 fn sort_on(edit splats: [Splat], edit scratch: [Splat], threads: Size) {
   require scratch.size == splats.size, threads >= 1
 
-  tested claim splats == (old splats).sorted_by(item => item.key)
+  claim is_stable_sort(splats, old splats)
 
   if splats.is_empty() { return }
   run_size = splats.size.ceil_div(threads)
@@ -59,37 +71,73 @@ fn sort_on(edit splats: [Splat], edit scratch: [Splat], threads: Size) {
   rounds = (run_count - 1).bit_width().ceil_div(2)
 
   // Each round moves the splats to the other buffer, and the last has to leave them in `splats`.
-  first_holder: Buffer = if rounds % 2 == 0 { :input } else { :scratch }
-  parallel.each_index(run_count, k => {
-    sort_run(
-      edit splats.chunk_up_to(k, run_size),
-      edit scratch.chunk_up_to(k, run_size),
-      first_holder,
-    )
-  })
-
-  var holder = first_holder
+  var holder: Buffer = if rounds % 2 == 0 { :input } else { :scratch }
+  sort_runs(edit splats, edit scratch, run_size, holder)
   for round in 0..rounds {
+    invariant (holder is :input) == ((rounds - round) % 2 == 0)
+    invariant has_same_ties(holder.contents(splats, scratch), old splats)
+    invariant has_runs(holder.contents(splats, scratch), run_size << (2 * round))
+
     match holder {
       :input => merge_fours(splats, edit scratch, run_size << (2 * round), threads)
       :scratch => merge_fours(scratch, edit splats, run_size << (2 * round), threads)
     }
 
+    prove run_size << (2 * (round + 1)) == 4 * (run_size << (2 * round))
     holder = holder.other()
   }
+
+  proof rounds_are_enough(splats, run_size, run_count, rounds)
+}
+
+// Sorts each run on a thread of its own, and leaves them all in the buffer that `into` names.
+fn sort_runs(edit splats: [Splat], edit scratch: [Splat], run_size: Size, into: Buffer) {
+  require scratch.size == splats.size, run_size >= 1
+
+  spec size = (old splats).size
+  claim has_same_ties(into.contents(splats, scratch), old splats)
+  claim has_runs(into.contents(splats, scratch), run_size)
+
+  run_count = splats.size.ceil_div(run_size)
+  parallel.each_index(run_count, k => {
+    invariant splats[run_start(k, run_size, size)..] == (old splats)[run_start(k, run_size, size)..]
+    invariant has_done(into.contents(splats, scratch), old splats, run_size, k)
+
+    spec before = into.contents(splats, scratch)
+    sort_run(edit splats.chunk_up_to(k, run_size), edit scratch.chunk_up_to(k, run_size), into)
+    proof one_more_run(before, into.contents(splats, scratch), old splats, run_size, k)
+  })
+
+  proof all_runs_are_done(into.contents(splats, scratch), old splats, run_size, run_count)
 }
 
 // Merges each four neighboring runs into one, with all the threads sharing each merge. Missing runs
 // at the end count as empty, so that even copying a last run that's alone is shared.
 fn merge_fours(from: [Splat], edit to: [Splat], run_size: Size, threads: Size) {
   require to.size == from.size, run_size >= 1, threads >= 1
+  proved require has_runs(from, run_size)
 
-  for start in 0..from.size by 4 * run_size {
+  claim has_same_ties(to, from) and has_runs(to, 4 * run_size)
+
+  merges = from.size.ceil_div(4 * run_size)
+  for k in 0..merges {
+    invariant has_done(to, from, 4 * run_size, k)
+
+    start = k * 4 * run_size
     middle = min(start + 2 * run_size, from.size)
     end = min(middle + 2 * run_size, from.size)
     (left, right) = (pair_of(from[start..middle], run_size), pair_of(from[middle..end], run_size))
+    spec before = to[..]
+    proof four_runs_are_sorted(from, run_size, k)
+    prove left.is_sorted() and right.is_sorted()
+    prove from[start..end] == left.left + left.right + (right.left + right.right)
     merge_shared(left, right, edit to[start..end], threads)
+    proof four_runs_merge(left, right)
+    prove is_stable_sort(to[start..end], from[start..end])
+    proof one_more_run(before, to, from, 4 * run_size, k)
   }
+
+  proof all_runs_are_done(to, from, 4 * run_size, merges)
 }
 
 fn pair_of(runs: [Splat], run_size: Size) -> Pair {
