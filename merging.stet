@@ -29,25 +29,41 @@ pub fn merge_shared(left: Pair, right: Pair, edit out: [Splat], threads: Size) {
     out == plain_merge(plain_merge(left.left, left.right), plain_merge(right.left, right.right))
   }
 
+  claim never uses merge_front except [fill_slice]
+
   diagonals = bounds(out.size, threads)
   parallel.parts(edit out, diagonals, (k, edit slice) => {
     invariant if is_sorted {
       out[..diagonals[k]] == merge_of_pairs(left, right)[..diagonals[k]]
     }
 
-    (left_start, right_start) = pair_cuts_at(left, right, diagonals[k])
-    (left_end, right_end) = pair_cuts_at(left, right, diagonals[k + 1])
-    merge_pairs(
-      left.between(left_start, left_end),
-      right.between(right_start, right_end),
-      edit slice,
-    )
-    prove if is_sorted {
-      slice == merge_of_pairs(left, right)[diagonals[k]..diagonals[k + 1]]
-    } by {
-      slice_is_merged(left, right, left_start, right_start, left_end, right_end)
-    }
+    fill_slice(left, right, diagonals[k], edit slice, threads)
   })
+}
+
+// Fills one thread's slice of a merge, which begins `start` splats into it.
+fn fill_slice(left: Pair, right: Pair, start: Int, edit slice: [Splat], threads: Size) {
+  require 0 <= start <= left.size() + right.size() - slice.size, threads >= 1
+
+  // No thread is left with more than its share, or with less.
+  spec share = (left.size() + right.size()) / threads
+  proved require share <= slice.size <= share + 1
+
+  spec is_sorted = left.is_sorted() and right.is_sorted()
+  claim if is_sorted {
+    slice == merge_of_pairs(left, right)[start..start + slice.size]
+  }
+
+  claim terminates
+  claim never allocates
+
+  (left_start, right_start) = pair_cuts_at(left, right, start)
+  (left_end, right_end) = pair_cuts_at(left, right, start + slice.size)
+  proof if is_sorted {
+    slice_is_merged(left, right, left_start, right_start, left_end, right_end)
+  }
+
+  merge_pairs(left.between(left_start, left_end), right.between(right_start, right_end), edit slice)
 }
 
 // Merges four runs on one thread. Each pair is merged a little at a time into a queue, and the two
@@ -256,6 +272,7 @@ fn merge(left: [Splat], right: [Splat], edit out: [Splat]) {
   // What remains to be merged is left[i..i_end] and right[j..j_end].
   var i = 0, j = 0, i_end = left.size, j_end = right.size
   loop {
+    decreases i_end - i + j_end - j
     invariant 0 <= i <= i_end <= left.size, 0 <= j <= j_end <= right.size
     invariant if is_sorted { has_merged_ends(left, right, out, i, j, i_end, j_end) }
 
@@ -263,7 +280,9 @@ fn merge(left: [Splat], right: [Splat], edit out: [Splat]) {
     steps = min(i_end - i, j_end - j) / 2
     if steps == 0 { break }
 
+    spec remaining = i_end - i + j_end - j
     for step in 0..steps {
+      invariant i_end - i + j_end - j == remaining - 2 * step
       invariant if is_sorted { has_merged_ends(left, right, out, i, j, i_end, j_end) }
       invariant 2 * (steps - step) <= min(i_end - i, j_end - j)
 

@@ -29,6 +29,7 @@ pub fn sort(edit splats: [Splat], threads: Int) {
 
   claim splats == (old splats).sorted_by(item => item.key)
   claim is_stable_sort(splats, old splats)
+  claim before merge_shared(threads: sharing) { is_fair_use(sharing, (old splats).size, threads) }
 
   var scratch = new_scratch(splats.size)
   sort_with_scratch(edit splats, edit scratch, threads)
@@ -46,8 +47,26 @@ pub fn sort_with_scratch(edit splats: [Splat], edit scratch: [Splat], threads: I
   claim is_stable_sort(splats, old splats)
   claim scratch[splats.size..] == (old scratch)[splats.size..]
 
+  // Each thread gets one run, and has a share in every merge.
+  spec size = (old splats).size
+  claim before sort_runs(run_size: each_run) {
+    each_run == size.ceil_div(useful_threads(size, threads))
+  }
+
+  claim before merge_shared(threads: sharing) { is_fair_use(sharing, size, threads) }
+  claim if size >= 16_384 and threads >= 2 { merge_shared called }
+  claim never uses merging.merge_front except [merge_shared]
+  claim never uses sort_run except [sort_runs]
+
   sort_on(edit splats, edit scratch[..splats.size], useful_threads(splats.size, threads))
   proof stable_sort_is_standard(splats, old splats)
+}
+
+// Says that a job has all the threads that were asked for, or else the most that its size allows.
+spec fn is_fair_use(used: Int, size: Int, threads: Int) -> Bool {
+  1 <= used <= threads
+    and (used == 1 or 4096 * used * used <= size)
+    and (used == threads or size < 4096 * (used + 1) * (used + 1))
 }
 
 // Returns how many of the threads are worth using. The smallest slices are those of the first
@@ -55,6 +74,8 @@ pub fn sort_with_scratch(edit splats: [Splat], edit scratch: [Splat], threads: I
 // splats or more.
 fn useful_threads(size: Size, threads: Int) -> Size {
   require threads >= 1
+
+  claim is_fair_use(result, size, threads)
 
   (2 * size / min_slice_size).isqrt().clamp(1, threads)
 }
