@@ -46,6 +46,8 @@ fn Digit.of(self, splat: Splat) -> Int { (splat.key >> @shift) & @mask }
 // Returns how many counts it takes to sort up to `size` splats. A large group is sorted by a digit
 // of its own, and all such digits have 32 bits between them.
 pub fn counts_needed(size: Size) -> Size {
+  claim result <= 3 << max_digit_bits
+
   if size < window { return 0 }
 
   widest = max(wanted_bits(size), 32 - tag_key_bits)

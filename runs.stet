@@ -3,6 +3,7 @@
 
 part proofs/runs
 
+import cost
 import ./blocks { Chain, are_dealt, block_size, deal }
 import ./buckets {
   Buckets, Span, span_is_not_empty, every_key, max_buckets, span_is_bucket, span_is_narrower,
@@ -31,6 +32,8 @@ const sample_size = 1024
 type Workspace { splats: List<Splat>, counts: List<u32>, links: List<Size> }
 
 fn Workspace.new(run_size: Size) -> Workspace {
+  claim cost.memory() <= run_size / 8 + 2_400_000
+
   room = bucket_count(run_size) * block_size
   Workspace {
     splats: List.filled(room, Splat { key: 0, number: 0 }),
@@ -40,6 +43,8 @@ fn Workspace.new(run_size: Size) -> Workspace {
 }
 
 fn bucket_count(run_size: Size) -> Int {
+  claim min_buckets <= result <= max_buckets
+
   (1 << (run_size / bucket_size_goal).bit_width()).clamp(min_buckets, max_buckets)
 }
 
@@ -55,6 +60,9 @@ pub fn sort_run(
 
   claim is_stable_sort(into.contents(input, scratch), old input)
   claim terminates
+
+  // A splat is 8 bytes, so that's a 64th of the run. The prover counts a large list twice over.
+  claim cost.memory() <= (old input).size / 8 + 2_400_000
 
   proof neighbors_give_order(input)
   if not input.is_sorted_by(splat => splat.key) {

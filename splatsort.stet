@@ -31,12 +31,20 @@ pub fn sort(edit splats: [Splat], threads: Int) {
   claim is_stable_sort(splats, old splats)
   claim before merge_shared(threads: sharing) { is_fair_use(sharing, (old splats).size, threads) }
 
+  // It makes one scratch buffer, of the input's size.
+  claim new_scratch.calls.size <= 1
+  claim before new_scratch(size) { size == (old splats).size }
+
   var scratch = new_scratch(splats.size)
   sort_with_scratch(edit splats, edit scratch, threads)
 }
 
 // Makes a buffer with which `sort_with_scratch` can sort up to `size` splats.
-pub fn new_scratch(size: Size) -> List<Splat> { List.filled(size, Splat { key: 0, number: 0 }) }
+pub fn new_scratch(size: Size) -> List<Splat> {
+  claim result.size == size
+
+  List.filled(size, Splat { key: 0, number: 0 })
+}
 
 // Sorts as `sort` does, but with the caller's buffer, so that one can serve every frame. What the
 // buffer holds doesn't matter, and its first `splats.size` items may be overwritten.
@@ -46,6 +54,7 @@ pub fn sort_with_scratch(edit splats: [Splat], edit scratch: [Splat], threads: I
   claim splats == (old splats).sorted_by(item => item.key)
   claim is_stable_sort(splats, old splats)
   claim scratch[splats.size..] == (old scratch)[splats.size..]
+  claim never uses new_scratch
 
   // Each thread gets one run, and has a share in every merge.
   spec size = (old splats).size

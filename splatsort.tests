@@ -59,3 +59,18 @@ expect useful_threads(0, 8) == 1
 expect useful_threads(16_383, 8) == 1
 expect useful_threads(16_384, 8) == 2
 expect useful_threads(100_000_000, 128) == 128
+
+// Sorts made-up splats, and allocates nothing else. test/memory.sh measures it.
+fn sorts_a_frame(size: Size, threads: Int, is_scratch_kept: Bool) -> Bool {
+  var splats = List.filled_by(size, i => Splat { key: u32.wrap(i * 2_654_435_761), number: u32(i) })
+  if is_scratch_kept {
+    var scratch = new_scratch(size)
+    sort_with_scratch(edit splats, edit scratch, threads)
+  } else {
+    sort(edit splats, threads)
+  }
+
+  splats.is_sorted_by(splat => splat.key)
+}
+
+expect sorts_a_frame(1000, 2, each(false, true))
