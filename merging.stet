@@ -18,24 +18,21 @@ const batch_size = 256
 const refill_size = 768
 
 // Merges four sorted runs into `out`, which is cut into one slice for each thread. Any of the runs
-// may be empty. If one isn't sorted, the cuts may cross, and then it panics.
+// may be empty.
 //
 // Merging is limited by the speed of memory, and four runs at once cross it half as often as two.
 pub fn merge_shared(left: Pair, right: Pair, edit out: [Splat], threads: Size) {
   require out.size == left.size() + right.size(), threads >= 1
+  proved require left.is_sorted(), right.is_sorted()
 
-  spec is_sorted = left.is_sorted() and right.is_sorted()
-  claim if is_sorted {
-    out == plain_merge(plain_merge(left.left, left.right), plain_merge(right.left, right.right))
-  }
-
+  claim out == plain_merge(plain_merge(left.left, left.right), plain_merge(right.left, right.right))
+  claim never panics
+  claim terminates
   claim never uses merge_front except [fill_slice]
 
   diagonals = bounds(out.size, threads)
   parallel.parts(edit out, diagonals, (k, edit slice) => {
-    invariant if is_sorted {
-      out[..diagonals[k]] == merge_of_pairs(left, right)[..diagonals[k]]
-    }
+    invariant out[..diagonals[k]] == merge_of_pairs(left, right)[..diagonals[k]]
 
     fill_slice(left, right, diagonals[k], edit slice, threads)
   })
@@ -44,25 +41,20 @@ pub fn merge_shared(left: Pair, right: Pair, edit out: [Splat], threads: Size) {
 // Fills one thread's slice of a merge, which begins `start` splats into it.
 fn fill_slice(left: Pair, right: Pair, start: Int, edit slice: [Splat], threads: Size) {
   require 0 <= start <= left.size() + right.size() - slice.size, threads >= 1
+  proved require left.is_sorted(), right.is_sorted()
 
   // No thread is left with more than its share, or with less.
   spec share = (left.size() + right.size()) / threads
   proved require share <= slice.size <= share + 1
 
-  spec is_sorted = left.is_sorted() and right.is_sorted()
-  claim if is_sorted {
-    slice == merge_of_pairs(left, right)[start..start + slice.size]
-  }
-
+  claim slice == merge_of_pairs(left, right)[start..start + slice.size]
+  claim never panics
   claim terminates
   claim never allocates
 
   (left_start, right_start) = pair_cuts_at(left, right, start)
   (left_end, right_end) = pair_cuts_at(left, right, start + slice.size)
-  proof if is_sorted {
-    slice_is_merged(left, right, left_start, right_start, left_end, right_end)
-  }
-
+  proof slice_is_merged(left, right, left_start, right_start, left_end, right_end)
   merge_pairs(left.between(left_start, left_end), right.between(right_start, right_end), edit slice)
 }
 
@@ -70,15 +62,17 @@ fn fill_slice(left: Pair, right: Pair, start: Int, edit slice: [Splat], threads:
 // queues are merged into `out`.
 fn merge_pairs(left: Pair, right: Pair, edit out: [Splat]) {
   require out.size == left.size() + right.size()
+  proved require left.is_sorted(), right.is_sorted()
 
-  spec is_sorted = left.is_sorted() and right.is_sorted()
-  claim if is_sorted { out == merge_of_pairs(left, right) }
+  claim out == merge_of_pairs(left, right)
+  claim never panics
+  claim terminates
   claim never allocates
 
   if left.size() == 0 or right.size() == 0 {
     only = if left.size() == 0 { right } else { left }
     _ = merge_front(only.left, only.right, edit out)
-    prove if is_sorted { out == only.merged() }
+    prove out == only.merged()
     return
   }
 
@@ -86,28 +80,15 @@ fn merge_pairs(left: Pair, right: Pair, edit out: [Splat]) {
   var start: Size = 0
   while start < out.size {
     invariant start <= out.size
-    invariant if is_sorted { lefts.follows(left) and rights.follows(right) }
-    invariant if is_sorted {
-      is_front(left.merged(), right.merged(), lefts.used(), rights.used(), out[..start])
-    }
+    invariant lefts.follows(left) and rights.follows(right)
+    invariant is_front(left.merged(), right.merged(), lefts.used(), rights.used(), out[..start])
 
     lefts.refill(left)
     rights.refill(right)
     end = min(start + batch_size, out.size)
     spec done = out[..start]
     taken = merge_front(lefts.waiting(), rights.waiting(), edit out[start..end])
-    prove if is_sorted {
-      is_front(
-        left.merged(),
-        right.merged(),
-        lefts.used() + taken.left,
-        rights.used() + taken.right,
-        done + out[start..end],
-      )
-    } by {
-      batch_goes_on(left, right, lefts, rights, taken, done, out[start..end])
-    }
-
+    proof batch_goes_on(left, right, lefts, rights, taken, done, out[start..end])
     prove out[..end] == done + out[start..end]
 
     lefts.start += taken.left
@@ -140,11 +121,11 @@ spec fn Queue.follows(self, pair: Pair) -> Bool {
 
 // Sees that a batch of splats is waiting, or else all that the pair has left.
 fn Queue.refill(edit self, pair: Pair) {
-  claim if pair.is_sorted() and (old self).follows(pair) {
-    @follows(pair)
-      and @used() == (old self).used()
-      and @end - @start >= min(batch_size, pair.size() - @used())
-  }
+  proved require pair.is_sorted(), @follows(pair)
+
+  claim @follows(pair) and @used() == (old self).used()
+  claim @end - @start >= min(batch_size, pair.size() - @used())
+  claim never panics
 
   waiting = @end - @start
   if waiting >= batch_size { return }
@@ -153,12 +134,7 @@ fn Queue.refill(edit self, pair: Pair) {
   @splats.copy_items(@start, 0, waiting)
   (@start, @end) = (0, waiting + min(refill_size, rest.size()))
   taken = merge_front(rest.left, rest.right, edit @splats[waiting..@end])
-  prove if pair.is_sorted() and (old self).follows(pair) {
-    is_on_path(pair.left, pair.right, @merged.left + taken.left, @merged.right + taken.right)
-      and @splats[waiting..@end] == pair.merged()[@merged.taken()..@merged.taken() + taken.taken()]
-  } by {
-    front_of_rest(pair, @merged, taken, @splats[waiting..@end])
-  }
+  proof front_of_rest(pair, @merged, taken, @splats[waiting..@end])
 
   prove @splats[..waiting] == (old self).splats[old @start..old @end]
   prove @splats[..@end] == @splats[..waiting] + @splats[waiting..@end]
@@ -173,6 +149,8 @@ fn merge_front(left: [Splat], right: [Splat], edit out: [Splat]) -> Cut {
   spec is_sorted = is_in_order(left) and is_in_order(right)
   claim result.taken() == out.size and result.left <= left.size and result.right <= right.size
   claim if is_sorted { is_front(left, right, result.left, result.right, out) }
+  claim never panics
+  claim terminates
 
   var i: Size = 0, j: Size = 0
   while i + j < out.size {
@@ -231,6 +209,8 @@ simd fn merge_by_windows(left: [Splat], right: [Splat], edit out: [Splat]) -> Cu
   claim if is_sorted {
     is_front(left, right, result.left, result.right, out[..result.taken()])
   }
+
+  claim never panics
 
   var i: Size = 0, j: Size = 0
   while i + window <= left.size and j + window <= right.size and i + j + window <= out.size {

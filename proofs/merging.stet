@@ -130,6 +130,8 @@ proof fn slice_is_merged(
   require is_on_path(left.merged(), right.merged(), left_start.taken(), right_start.taken())
   require is_on_path(left.merged(), right.merged(), left_end.taken(), right_end.taken())
 
+  claim left_start.left <= left_end.left and left_start.right <= left_end.right
+  claim right_start.left <= right_end.left and right_start.right <= right_end.right
   claim left.between(left_start, left_end).is_sorted()
     and right.between(right_start, right_end).is_sorted()
   claim merge_of_pairs(left.between(left_start, left_end), right.between(right_start, right_end))
