@@ -41,9 +41,11 @@ pub inline fn Chain.each_piece(
   links: [Size],
   visit: fn(Int, [Splat], [Splat]),
 ) {
+  proved require @is_stored(store, links)
+
   var block = @first
   for n in 0..@blocks {
-    invariant if @is_stored(store, links) and n < @blocks { block == @path[n] }
+    invariant if n < @blocks { block == @path[n] }
 
     next = links[block]
     upcoming = links[next]
@@ -69,10 +71,12 @@ pub fn deal(
 ) {
   require buckets.count() * block_size <= open.size <= max_buckets * block_size
   require scratch.size == input.size, buckets.count() <= chains.size
+  require input.size / block_size <= links.size
   proved require every chain in chains { chain.is_new() }
 
   spec whole = old input
   claim are_dealt(buckets, whole, chains, store.contents(input, scratch), links)
+  claim never panics
 
   var next = [u32(0); max_buckets], ids = [BucketId(0); batch_size], used: Size = 0
   for bucket in 0..buckets.count() { next[bucket] = u32(bucket * block_size) }
@@ -165,14 +169,22 @@ inline fn close_block(
   proved require identical(progress.chains, chains),
     progress.used == used,
     (used + 1) * block_size <= store.size
+  proved require used < links.size
   proved require progress.has_dealt(dealt, next, open, Int(bucket))
   proved require are_chained(progress.buckets, chains, store[..used * block_size], links)
 
   claim Progress { ..progress, chains, used: used + 1 }.has_dealt(dealt, next, open, none)
   claim are_chained(progress.buckets, chains, store[..(used + 1) * block_size], links)
   claim store[(used + 1) * block_size..] == (old store)[(used + 1) * block_size..]
+  claim never panics
 
   proof full_block_was_read(progress, dealt, next, open, bucket)
+  proof {
+    unfold progress.has_dealt(dealt, next, open, Int(bucket))
+    unfold are_chained(progress.buckets, chains, store[..used * block_size], links)
+    prove chains[bucket].is_own(progress.buckets, bucket, store[..used * block_size], links)
+  }
+
   next[bucket] -= block_size
   full = open.chunk(bucket, block_size)
   store.chunk(used, block_size).copy_from(full)
@@ -207,10 +219,12 @@ inline fn store_rests(
   proved require identical(progress.buckets, buckets),
     identical(progress.chains, chains),
     used * block_size <= store.size
+  proved require progress.used == used, progress.whole.size == store.size
   proved require progress.has_dealt(progress.whole.size, next, open, none)
   proved require are_chained(buckets, chains, store[..used * block_size], links)
 
   claim are_dealt(buckets, progress.whole, chains, store, links)
+  claim never panics
 
   proof {
     unfold progress.has_dealt(progress.whole.size, next, open, none)
@@ -221,9 +235,11 @@ inline fn store_rests(
   for bucket in 0..buckets.count() {
     invariant 0 <= at <= store.size,
       every b in 0..buckets.count() { chains[b].is_stored(store[..at], links) }
+    invariant at == used * block_size + waiting(next, bucket)
     invariant every b in 0..bucket { chains[b].splats == buckets.pick(progress.whole, b) }
     invariant every b in bucket..buckets.count() { identical(chains[b], (old chains)[b]) }
 
+    proof waiting_rises(next, bucket + 1, buckets.count())
     spec before = store[..at]
     spec earlier = chains[..]
     rest = open[bucket * block_size..next[bucket]]
@@ -265,6 +281,7 @@ simd fn find_buckets(splats: [Splat], buckets: Buckets, edit ids: [BucketId; bat
   require splats.size <= batch_size
 
   claim every i in 0..splats.size { ids[i] == buckets.of(splats[i].key) }
+  claim never panics
 
   var at: Size = 0
   while at + lanes <= splats.size {
@@ -297,6 +314,8 @@ inline fn fill_blocks(
   } else {
     progress.has_dealt(dealt + result + 1, next, open, Int(ids[result]))
   }
+
+  claim never panics
 
   var i: Size = 0
   while i + 4 <= splats.size {

@@ -40,10 +40,12 @@ pub type Buckets {
 
 // Chooses `count` buckets for the keys in a span, from a sorted sample of them.
 pub fn Buckets.new(sample: [Splat], span: Span, count: Int) -> Buckets {
-  require sample.size >= 1
+  require sample.size >= 1, 4 * range_count <= count <= max_buckets
+  proved require is_in_order(sample), span.has_all(sample)
 
-  spec is_fair = is_in_order(sample) and span.has_all(sample)
-  claim if is_fair { result.divides(span) }
+  claim result.divides(span)
+  claim result.count() <= count
+  claim never panics
 
   var buckets = Buckets {
     starts: [span.lowest; range_count],
@@ -56,15 +58,13 @@ pub fn Buckets.new(sample: [Splat], span: Span, count: Int) -> Buckets {
   var previous: u32? = none
   for r in 1..range_count {
     invariant buckets.starts[0] == span.lowest
-    invariant if is_fair {
-      (every i in 0..r, j in i..r { buckets.starts[i] <= buckets.starts[j] <= span.highest })
-        and if previous is some(last) {
-          r >= 2
-            and last == sample[chosen(r - 1, sample.size)].key
-            and buckets.starts[r - 1] <= last + 1
-        } else {
-          r == 1
-        }
+    invariant every i in 0..r, j in i..r { buckets.starts[i] <= buckets.starts[j] <= span.highest }
+    invariant if previous is some(last) {
+      r >= 2
+        and last == sample[chosen(r - 1, sample.size)].key
+        and buckets.starts[r - 1] <= last + 1
+    } else {
+      r == 1
     }
 
     key = sample[(r - 1) * (sample.size - 1) / (range_count - 2)].key
@@ -88,7 +88,7 @@ pub fn Buckets.new(sample: [Splat], span: Span, count: Int) -> Buckets {
 
 // Returns the least shift that cuts a range into at most `1 << bits` buckets.
 fn narrowest_shift(range: Span, bits: Int) -> Int {
-  require 2 <= bits <= max_bucket_bits
+  require 2 <= bits <= max_bucket_bits, range.lowest <= range.highest
 
   claim cuts_well(range, bits, result)
   claim terminates
@@ -103,6 +103,8 @@ fn narrowest_shift(range: Span, bits: Int) -> Int {
 
   shift
 }
+
+pub spec fn Buckets.lowest(self) -> u32 { @starts[0] }
 
 pub fn Buckets.count(self) -> Int { range_count << @bits }
 
@@ -140,7 +142,10 @@ pub inline fn Buckets.of_row(self, keys: Row) -> Row {
 
 // Returns a key's bucket, and all the keys that share it.
 pub fn Buckets.around(self, key: u32) -> (Bucket, Span) {
+  proved require @lowest() <= key
+
   claim result.0 == @of(key) and result.1 == @span_of(key)
+  claim never panics
 
   var r: u32 = if @starts[16] <= key { 16 } else { 0 }
   for level in 0..4 {
@@ -150,6 +155,7 @@ pub fn Buckets.around(self, key: u32) -> (Bucket, Span) {
     if @starts[Int(tried & 31)] <= key { r = tried }
   }
 
+  proof search_narrows(self, key, 4)
   range =
     @range(Int(r & 31)) else panic("the last range that starts at or before a key isn't empty")
   shift = Int(@shifts[Int(r & 31)] & 31)

@@ -25,6 +25,8 @@ pub data Digit { shift: Int where 0 <= it < 32, mask: u32 where it < 1 << max_di
 pub fn Digit.new(size: Size, lowest: u32, highest: u32) -> Digit {
   claim result.covers(lowest, highest)
   claim lowest == highest or result.shift < (lowest ^ highest).bit_width()
+  claim result.bits() + result.shift == (lowest ^ highest).bit_width() and result.is_narrow(size)
+  claim never panics
 
   key_bits = (lowest ^ highest).bit_width()
 
@@ -47,6 +49,8 @@ fn Digit.of(self, splat: Splat) -> Int { (splat.key >> @shift) & @mask }
 // of its own, and all such digits have 32 bits between them.
 pub fn counts_needed(size: Size) -> Size {
   claim result <= 3 << max_digit_bits
+  claim size < window or are_enough_counts(result, size, 32)
+  claim never panics
 
   if size < window { return 0 }
 
@@ -58,9 +62,13 @@ pub fn counts_needed(size: Size) -> Size {
 // allow(deep-input): its `decreases` is proved, and is at most 64.
 pub fn sort_cached(edit splats: [Splat], edit spare: [Splat], edit counts: [u32]) {
   require spare.size == splats.size
+  proved require splats.size <= u32.max_value()
+  proved require splats.size < window
+    or are_enough_counts(counts.size, splats.size, key_width(splats))
   decreases 2 * key_width(splats)
 
   claim is_stable_sort(splats, old splats)
+  claim never panics except ["deep recursion"]
   claim terminates
 
   if splats.size < window { return insertion_sort(edit splats) }
@@ -71,11 +79,13 @@ pub fn sort_cached(edit splats: [Splat], edit spare: [Splat], edit counts: [u32]
   proof {
     digit_suits_all(digit, splats, lowest, highest)
     width_covers_ends(splats, lowest, highest)
+    digit_leaves_enough(digit, counts.size, splats.size, key_width(splats))
   }
 
   counts[..digit.groups()].fill(0)
   count(splats, digit, edit counts, upcoming: spare)
   spec sizes = counts[..digit.groups()]
+  proof sizes_add_up(digit, splats, sizes, sizes.size)
   counts_to_starts(edit counts[..digit.groups()])
   proof nothing_is_distributed(digit, splats, sizes, counts, spare)
   distribute(splats, digit, edit counts, edit spare, proof_only(splats), done: 0)
@@ -86,6 +96,7 @@ pub fn sort_cached(edit splats: [Splat], edit spare: [Splat], edit counts: [u32]
 // Adds up the sizes of the groups, and meanwhile fetches as many of the `upcoming` splats.
 pub inline fn count(splats: [Splat], digit: Digit, edit counts: [u32], upcoming: [Splat]) {
   require digit.mask < counts.size
+  proved require every g in 0..digit.groups() { counts[g] + splats.size <= u32.max_value() }
 
   claim every g in 0..digit.groups() { counts[g] == old counts[g] + digit.group(splats, g).size }
 
@@ -101,7 +112,10 @@ pub inline fn count(splats: [Splat], digit: Digit, edit counts: [u32], upcoming:
 }
 
 pub fn counts_to_starts(edit counts: [u32]) {
+  proved require counts.sum() <= u32.max_value()
+
   claim every g in 0..counts.size { counts[g] == (old counts)[..g].sum() }
+  claim never panics
 
   var start: u32 = 0
   for edit size in counts { start += replace(edit size, start) }
@@ -118,16 +132,15 @@ pub inline fn distribute(
   done: Int,
 ) {
   require digit.mask < next.size
+  proved require 0 <= done <= whole.size - splats.size, splats == whole[done..done + splats.size]
+  proved require digit.has_distributed(whole, done, next, to), to.size <= u32.max_value()
 
-  spec is_ready = 0 <= done <= whole.size - splats.size
-    and splats == whole[done..done + splats.size]
-    and digit.has_distributed(whole, done, old next, old to)
-  claim if is_ready { digit.has_distributed(whole, done + splats.size, next, to) }
+  claim digit.has_distributed(whole, done + splats.size, next, to)
 
   each_unrolled(splats.size, (i, _) => {
-    invariant if is_ready { digit.has_distributed(whole, done + i, next, to) }
+    invariant digit.has_distributed(whole, done + i, next, to)
 
-    proof if is_ready { one_more_is_distributed(digit, whole, done + i, next, to) }
+    proof one_more_is_distributed(digit, whole, done + i, next, to)
     splat = splats[i]
     group = digit.of(splat)
     at = next[group]
@@ -142,12 +155,14 @@ pub inline fn distribute(
 // Sorts the groups that `distribute` made into `out`. `counts` starts with the groups' ends.
 pub fn sort_groups(edit grouped: [Splat], digit: Digit, edit counts: [u32], edit out: [Splat]) {
   require out.size == grouped.size, digit.mask < counts.size
-  proved require digit.is_ready(grouped, counts[..digit.groups()])
+  proved require digit.is_ready(grouped, counts[..digit.groups()]), out.size <= u32.max_value()
+  proved require are_enough_counts(counts.size - digit.groups(), out.size, digit.shift)
   decreases 2 * digit.shift + 1
 
   spec original = old grouped
   spec ends = (old counts)[..digit.groups()]
   claim is_stable_sort(out, original)
+  claim never panics except ["deep recursion"]
 
   proof nothing_is_sorted(digit, original, ends)
   if digit.shift == 0 { return out.copy_from(grouped) }
@@ -177,6 +192,13 @@ pub fn sort_groups(edit grouped: [Splat], digit: Digit, edit counts: [u32], edit
     out[start..end].copy_from(grouped[start..end])
     prove out[start..end] == original[start..end]
     spec done = out[..start]
+    proof less_needs_fewer(
+      counts.size - digit.groups(),
+      out.size,
+      digit.shift,
+      end - start,
+      key_width(out[start..end]),
+    )
     sort_cached(edit out[start..end], edit grouped[start..end], edit counts[digit.groups()..])
     proof groups_are_sorted(digit, original, ends, done, out[start..end])
     prove out[..end] == done + out[start..end]
@@ -202,6 +224,7 @@ simd fn sort_small_groups(
     digit.has_sorted(original, out[..first])
 
   claim first <= result < out.size and digit.has_sorted(original, out[..result])
+  claim never panics
 
   var start = first
   while start + window < grouped.size {
@@ -252,6 +275,8 @@ simd fn finish_last_window(
   } else {
     out == old out and grouped[start..] == original[start..]
   }
+
+  claim never panics
 
   first = out.size - window
   if not 0 <= first <= start { return false }

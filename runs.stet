@@ -9,9 +9,11 @@ import ./buckets {
   Buckets, Span, span_is_not_empty, every_key, max_buckets, span_is_bucket, span_is_narrower,
 }
 import ./cached {
-  Digit, count, counts_needed, counts_to_starts, digit_suits_all, distribute, distributed_is_ready,
+  Digit, are_enough_counts, count, digit_leaves_enough, key_width, less_needs_fewer, sizes_add_up,
+  counts_needed, counts_to_starts, digit_suits_all, distribute, distributed_is_ready,
   nothing_is_distributed, sort_cached, sort_groups,
 }
+import ./networks { window }
 import ./order {
   has_same_ties, is_behind, is_in_order, is_stable_sort, neighbors_give_order, sorts_join,
   ties_have_same_splats, with_key, with_key_joins,
@@ -32,6 +34,8 @@ const sample_size = 1024
 type Workspace { splats: List<Splat>, counts: List<u32>, links: List<Size> }
 
 fn Workspace.new(run_size: Size) -> Workspace {
+  claim result.serves(run_size)
+  claim never panics
   claim cost.memory() <= run_size / 8 + 2_400_000
 
   room = bucket_count(run_size) * block_size
@@ -56,9 +60,10 @@ pub fn sort_run(
   into: Buffer,
   max_cached: Size = max_cached_size,
 ) {
-  require scratch.size == input.size
+  require scratch.size == input.size, max_cached <= max_cached_size
 
   claim is_stable_sort(into.contents(input, scratch), old input)
+  claim never panics except ["deep recursion"]
   claim terminates
 
   // A splat is 8 bytes, so that's a 64th of the run. The prover counts a large list twice over.
@@ -72,6 +77,10 @@ pub fn sort_run(
     }
 
     var counts = List.filled(counts_needed(input.size), u32(0))
+    proof if input.size >= window {
+      less_needs_fewer(counts.size, input.size, 32, input.size, key_width(input))
+    }
+
     sort_cached(edit input, edit scratch, edit counts)
   }
 
@@ -88,11 +97,12 @@ fn sort_by_buckets(
   edit work: Workspace,
 ) {
   require scratch.size == input.size
-  proved require span.has_all(input)
+  proved require span.has_all(input), input.size >= 1, work.serves(input.size)
   decreases 2 * span.width() + 1
 
   claim is_stable_sort(into.contents(input, scratch), old input)
-  claim work.splats.size == old work.splats.size
+  claim work.sizes() == old work.sizes()
+  claim never panics except ["deep recursion"]
   claim terminates
   claim never allocates
 
@@ -117,16 +127,21 @@ fn sort_by_buckets(
 }
 
 fn choose_buckets(splats: [Splat], span: Span, edit work: Workspace) -> Buckets {
-  claim if span.has_all(splats) { result.divides(span) }
+  proved require span.has_all(splats), splats.size >= 1, work.serves(splats.size)
+
+  claim result.divides(span) and result.count() <= bucket_count(splats.size)
+  claim work.sizes() == old work.sizes()
+  claim never panics except ["deep recursion"]
 
   size = min(sample_size, splats.size)
   for i in 0..size {
-    invariant i <= work.splats.size and if span.has_all(splats) { span.has_all(work.splats[..i]) }
+    invariant span.has_all(work.splats[..i])
 
     work.splats[i] = splats[sampled(i, splats.size)]
   }
 
   spec sample = work.splats[..size]
+  proof less_needs_fewer(work.counts.size, work.splats.size, 32, size, key_width(sample))
   sort_cached(edit work.splats[..size], edit work.splats[size..2 * size], edit work.counts)
   proof ties_have_same_splats(work.splats[..size], sample)
   Buckets(work.splats[..size], span, bucket_count(splats.size))
@@ -135,6 +150,11 @@ fn choose_buckets(splats: [Splat], span: Span, edit work: Workspace) -> Buckets 
 // Returns where a sample's item comes from. The steps are uneven, so as not to fall in with a
 // grid's.
 fn sampled(i: Size, run_size: Size) -> Int {
+  require i < min(sample_size, run_size)
+
+  claim 0 <= result < run_size
+  claim never panics
+
   stride = max(run_size / sample_size, 1)
   i * stride + (i * i) % stride
 }
@@ -152,10 +172,12 @@ fn sort_chains(
 ) {
   proved require buckets.divides(keys), keys.has_all(whole), out.size == whole.size
   proved require are_dealt(buckets, whole, chains, store, work.links)
+  proved require store.size == out.size, work.serves(out.size)
   decreases 2 * keys.width()
 
   claim is_stable_sort(out, whole)
-  claim work.splats.size == old work.splats.size
+  claim work.sizes() == old work.sizes()
+  claim never panics except ["deep recursion"]
 
   place_buckets(store, buckets, chains, edit out, edit work, whole, keys)
 
@@ -166,7 +188,7 @@ fn sort_chains(
   var next = Int(keys.lowest), start = 0
   while next <= keys.highest {
     decreases keys.highest + 1 - next
-    invariant layout.is_start(next, start), work.splats.size == layout.room
+    invariant layout.is_start(next, start), work.sizes() == old work.sizes()
     invariant is_stable_sort(out[..start], below(whole, next)), out[start..] == placed[start..]
 
     (bucket, span) = buckets.around(u32(next))
@@ -176,6 +198,7 @@ fn sort_chains(
     spec done = out[..start]
     prove out[start..end] == placed[start..end]
     if span.lowest < span.highest and end - start > work.splats.size {
+      proof shorter_has_fewer_buckets(end - start, out.size)
       sort_by_buckets(edit out[start..end], edit store[start..end], :input, span, edit work)
     }
 
@@ -199,17 +222,19 @@ fn place_buckets(
 ) {
   proved require buckets.divides(keys), keys.has_all(whole), out.size == whole.size
   proved require are_dealt(buckets, whole, chains, store, work.links)
+  proved require store.size == out.size, work.serves(out.size)
 
   spec layout = Layout { buckets, keys, whole, room: old work.splats.size }
   claim layout.has_placed(keys.highest + 1, out)
-  claim work.splats.size == old work.splats.size
+  claim work.sizes() == old work.sizes()
+  claim never panics except ["deep recursion"]
 
   proof nothing_is_placed(layout)
   var next = Int(keys.lowest), start = 0
   while next <= keys.highest {
     decreases keys.highest + 1 - next
     invariant layout.is_start(next, start), layout.has_placed(next, out[..start])
-    invariant work.splats.size == layout.room, work.links == old work.links
+    invariant work.sizes() == old work.sizes(), work.links == old work.links
 
     (bucket, span) = buckets.around(u32(next))
     proof next_bucket(layout, next, start)
@@ -219,6 +244,7 @@ fn place_buckets(
     if span.lowest == span.highest or end - start > work.splats.size {
       gather(store, chain, work.links, edit out[start..end])
     } else if end > start {
+      proof shorter_has_fewer_buckets(end - start, out.size)
       sort_chain(store, chain, span, edit out[start..end], edit work)
     }
 
@@ -235,6 +261,7 @@ fn gather(store: [Splat], chain: Chain, links: [Size], edit out: [Splat]) {
   proved require chain.is_stored(store, links), out.size == chain.splats.size
 
   claim out == chain.splats
+  claim never panics
 
   chain.each_piece(store, links, (at, piece, _) => {
     invariant at <= out.size, out[..at] == chain.splats[..at]
@@ -247,15 +274,23 @@ fn sort_chain(store: [Splat], chain: Chain, span: Span, edit out: [Splat], edit 
   proved require chain.is_stored(store, work.links),
     out.size == chain.splats.size,
     span.has_all(chain.splats)
+  proved require span.lowest < span.highest, out.size <= work.splats.size, work.serves(out.size)
 
   claim is_stable_sort(out, chain.splats)
-  claim work.splats.size == old work.splats.size and work.links == old work.links
+  claim work.sizes() == old work.sizes() and work.links == old work.links
+  claim never panics except ["deep recursion"]
 
   digit = Digit(out.size, span.lowest, span.highest)
-  proof digit_suits_all(digit, chain.splats, span.lowest, span.highest)
+  proof {
+    digit_suits_all(digit, chain.splats, span.lowest, span.highest)
+    less_needs_fewer(work.counts.size, work.splats.size, 32, out.size, 32)
+    digit_leaves_enough(digit, work.counts.size, out.size, 32)
+  }
+
   work.counts[..digit.groups()].fill(0)
   count_chain(store, chain, work.links, digit, edit work.counts)
   spec sizes = work.counts[..digit.groups()]
+  proof sizes_add_up(digit, chain.splats, sizes, sizes.size)
   counts_to_starts(edit work.counts[..digit.groups()])
 
   edit grouped = work.splats[..out.size]
@@ -268,24 +303,17 @@ fn sort_chain(store: [Splat], chain: Chain, span: Span, edit out: [Splat], edit 
 // These two aren't vectorized, but `simd` lets them use the newer shift instructions.
 simd fn count_chain(store: [Splat], chain: Chain, links: [Size], digit: Digit, edit counts: [u32]) {
   require digit.mask < counts.size
+  proved require chain.is_stored(store, links), chain.splats.size <= u32.max_value()
+  proved require every g in 0..digit.groups() { counts[g] == 0 }
 
-  claim if chain.is_stored(store, links) {
-    every g in 0..digit.groups() {
-      counts[g] == old counts[g] + digit.group(chain.splats, g).size
-    }
-  }
+  claim every g in 0..digit.groups() { counts[g] == digit.group(chain.splats, g).size }
+  claim never panics
 
   chain.each_piece(store, links, (at, piece, upcoming) => {
-    invariant if chain.is_stored(store, links) and at <= chain.splats.size {
-      every g in 0..digit.groups() {
-        counts[g] == old counts[g] + digit.group(chain.splats[..at], g).size
-      }
-    }
+    invariant 0 <= at <= chain.splats.size
+    invariant every g in 0..digit.groups() { counts[g] == digit.group(chain.splats[..at], g).size }
 
-    prove if chain.is_stored(store, links) {
-      chain.splats[..at + piece.size] == chain.splats[..at] + piece
-    }
-
+    prove chain.splats[..at + piece.size] == chain.splats[..at] + piece
     count(piece, digit, edit counts, upcoming)
   })
 }
@@ -298,14 +326,15 @@ simd fn distribute_chain(
   edit next: [u32],
   edit to: [Splat],
 ) {
-  spec is_ready =
-    chain.is_stored(store, links) and digit.has_distributed(chain.splats, 0, old next, old to)
-  claim if is_ready {
-    digit.has_distributed(chain.splats, chain.splats.size, next, to)
-  }
+  require digit.mask < next.size
+  proved require chain.is_stored(store, links), to.size <= u32.max_value()
+  proved require digit.has_distributed(chain.splats, 0, next, to)
+
+  claim digit.has_distributed(chain.splats, chain.splats.size, next, to)
+  claim never panics
 
   chain.each_piece(store, links, (at, piece, _) => {
-    invariant if is_ready { digit.has_distributed(chain.splats, at, next, to) }
+    invariant digit.has_distributed(chain.splats, at, next, to)
 
     distribute(piece, digit, edit next, edit to, chain.splats, at)
   })

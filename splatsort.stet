@@ -29,6 +29,8 @@ pub fn sort(edit splats: [Splat], threads: Int) {
 
   claim splats == (old splats).sorted_by(item => item.key)
   claim is_stable_sort(splats, old splats)
+  claim never panics except ["deep recursion"]
+  claim terminates
   claim before merge_shared(threads: sharing) { is_fair_use(sharing, (old splats).size, threads) }
 
   // It makes one scratch buffer, of the input's size.
@@ -53,6 +55,8 @@ pub fn sort_with_scratch(edit splats: [Splat], edit scratch: [Splat], threads: I
 
   claim splats == (old splats).sorted_by(item => item.key)
   claim is_stable_sort(splats, old splats)
+  claim never panics except ["deep recursion"]
+  claim terminates
   claim scratch[splats.size..] == (old scratch)[splats.size..]
   claim never uses new_scratch
 
@@ -94,6 +98,8 @@ fn sort_on(edit splats: [Splat], edit scratch: [Splat], threads: Size) {
   require scratch.size == splats.size, threads >= 1
 
   claim is_stable_sort(splats, old splats)
+  claim never panics except ["deep recursion"]
+  claim terminates
 
   if splats.is_empty() { return }
   run_size = splats.size.ceil_div(threads)
@@ -127,6 +133,8 @@ fn sort_runs(edit splats: [Splat], edit scratch: [Splat], run_size: Size, into: 
   spec size = (old splats).size
   claim has_same_ties(into.contents(splats, scratch), old splats)
   claim has_runs(into.contents(splats, scratch), run_size)
+  claim never panics except ["deep recursion"]
+  claim terminates
 
   run_count = splats.size.ceil_div(run_size)
   parallel.each_index(run_count, k => {
@@ -148,6 +156,8 @@ fn merge_fours(from: [Splat], edit to: [Splat], run_size: Size, threads: Size) {
   proved require has_runs(from, run_size)
 
   claim has_same_ties(to, from) and has_runs(to, 4 * run_size)
+  claim never panics
+  claim terminates
 
   merges = from.size.ceil_div(4 * run_size)
   for k in 0..merges {

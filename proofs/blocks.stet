@@ -18,7 +18,8 @@ pub spec fn Chain.is_stored(self, store: [Splat], links: [Size]) -> Bool {
         and (@path[n] + 1) * block_size <= store.size
         and store[@path[n] * block_size..(@path[n] + 1) * block_size]
           == @splats[n * block_size..(n + 1) * block_size]
-        and (n == @blocks - 1 or (@path[n] < @last and links[@path[n]] == @path[n + 1]))
+        and (n == @blocks - 1 or @path[n] < @last)
+        and links[@path[n]] == @path[min(n + 1, @blocks - 1)]
     }
 }
 
@@ -111,6 +112,15 @@ proof fn waiting_has_each(next: [u32], count: Int) {
   claim if (every b in 0..count { b * block_size == next[b] }) { waiting(next, count) == 0 }
 
   if count > 0 { waiting_has_each(next, count - 1) }
+}
+
+proof fn waiting_rises(next: [u32], fewer: Int, count: Int) {
+  require 0 <= fewer <= count <= next.size, every b in 0..count { b * block_size <= next[b] }
+  decreases count
+
+  claim waiting(next, fewer) <= waiting(next, count)
+
+  if fewer < count { waiting_rises(next, fewer, count - 1) }
 }
 
 proof fn nothing_is_dealt(progress: Progress, next: [u32], open: [Splat], links: [Size]) {
@@ -231,6 +241,7 @@ spec fn is_added(
     and after.path == before.path + [block]
     and links.size == old_links.size
     and 0 <= block < links.size
+    and links[block] == block
     and every i in 0..links.size {
       i == block
         or links[i] == if before.blocks > 0 and i == before.last { block } else { old_links[i] }

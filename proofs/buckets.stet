@@ -217,5 +217,5 @@ proof fn widths_differ(a: u32, b: u32, shift: Int) {
 pub proof fn span_is_not_empty(buckets: Buckets, whole: Span) {
   require buckets.divides(whole)
 
-  claim whole.lowest <= whole.highest
+  claim buckets.lowest() == whole.lowest <= whole.highest
 }

@@ -66,7 +66,7 @@ proof fn part_of_group_fits(digit: Digit, whole: [Splat], done: Int, g: Int) {
   prove whole == whole[..done] + whole[done..]
 }
 
-proof fn sizes_add_up(digit: Digit, whole: [Splat], sizes: [u32], g: Int) {
+pub proof fn sizes_add_up(digit: Digit, whole: [Splat], sizes: [u32], g: Int) {
   require 0 <= g <= sizes.size, every h in 0..sizes.size { sizes[h] == digit.group(whole, h).size }
   decreases g
 

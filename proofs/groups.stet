@@ -5,7 +5,7 @@ part of cached
 spec fn agree_above(a: u32, b: u32, bits: Int) -> Bool { (a ^ b).bit_width() <= bits }
 
 // How many of their low bits the keys differ in. It falls each time that a group is sorted again.
-spec fn key_width(splats: [Splat]) -> Int { least_width(splats, 32) }
+pub spec fn key_width(splats: [Splat]) -> Int { least_width(splats, 32) }
 
 spec fn all_agree_above(splats: [Splat], bits: Int) -> Bool {
   every i in 0..splats.size, j in 0..splats.size { agree_above(splats[i].key, splats[j].key, bits) }
@@ -332,4 +332,65 @@ proof fn inserting_keeps_ties(before: [Splat], after: [Splat], at: Int, i: Int) 
   ties_join(moved, rest, before[..at] + before[at..i] + [before[i]], rest)
   prove after == moved + rest
   prove before == before[..at] + before[at..i] + [before[i]] + rest
+}
+
+spec fn widest_digit(size: Size) -> Int {
+  claim 32 - tag_key_bits <= result <= max_digit_bits
+
+  max(wanted_bits(size), 32 - tag_key_bits)
+}
+
+// Says that there are counts enough for `size` splats whose keys differ in `width` bits. The widest
+// digit takes the most counts for each bit that it settles.
+pub spec fn are_enough_counts(counts: Int, size: Size, width: Int) -> Bool {
+  counts * widest_digit(size) >= width * (1 << widest_digit(size))
+}
+
+pub spec fn Digit.bits(self) -> Int { @mask.bit_width() }
+
+pub spec fn Digit.is_narrow(self, size: Size) -> Bool {
+  @bits() <= widest_digit(size) and @groups() == 1 << @bits()
+}
+
+pub proof fn digit_leaves_enough(digit: Digit, counts: Int, size: Size, width: Int) {
+  require are_enough_counts(counts, size, width), digit.is_narrow(size)
+  require 1 <= digit.bits(), digit.bits() + digit.shift <= width
+
+  claim digit.groups() <= counts and are_enough_counts(counts - digit.groups(), size, digit.shift)
+
+  wider_takes_more(digit.bits(), widest_digit(size))
+  prove (counts - digit.groups()) * widest_digit(size)
+      >= digit.shift * (1 << widest_digit(size)) by {
+    cases widest_digit(size)
+  }
+}
+
+proof fn wider_takes_more(narrow: Int, wide: Int) {
+  require 1 <= narrow <= wide <= max_digit_bits
+
+  claim (1 << narrow) * wide <= (1 << wide) * narrow by { cases narrow, wide }
+}
+
+pub proof fn less_needs_fewer(
+  counts: Int,
+  size: Size,
+  width: Int,
+  less_size: Size,
+  less_width: Int,
+) {
+  require are_enough_counts(counts, size, width), less_size <= size, 0 <= less_width <= width
+
+  claim are_enough_counts(counts, less_size, less_width)
+
+  prove widest_digit(less_size) <= widest_digit(size)
+
+  narrower_needs_fewer(counts, widest_digit(less_size), widest_digit(size), width, less_width)
+}
+
+proof fn narrower_needs_fewer(counts: Int, narrow: Int, wide: Int, width: Int, less_width: Int) {
+  require 1 <= narrow <= wide <= max_digit_bits,
+    0 <= less_width <= width,
+    counts * wide >= width * (1 << wide)
+
+  claim counts * narrow >= less_width * (1 << narrow) by { cases narrow, wide }
 }

@@ -45,6 +45,7 @@ spec fn Layout.has_placed(self, next: Int, done: [Splat]) -> Bool {
 proof fn nothing_is_placed(layout: Layout) {
   require layout.buckets.divides(layout.keys), layout.keys.has_all(layout.whole)
 
+  claim layout.buckets.lowest() == layout.keys.lowest
   claim layout.is_start(layout.keys.lowest, 0) and layout.has_placed(layout.keys.lowest, [])
 
   span_is_not_empty(layout.buckets, layout.keys)
@@ -182,4 +183,19 @@ proof fn bucket_is_sorted(layout: Layout, next: Int, done: [Splat], part: [Splat
   share_is_span(layout, u32(next))
   span_follows_below(layout.whole, span)
   sorts_join(done, part, below(layout.whole, next), layout.share(u32(next)))
+}
+
+// Says that the workspace is large enough for a run of this size, or for a shorter one.
+spec fn Workspace.serves(self, run_size: Size) -> Bool {
+  bucket_count(run_size) * block_size <= @splats.size <= max_buckets * block_size
+    and run_size / block_size <= @links.size
+    and are_enough_counts(@counts.size, @splats.size, 32)
+}
+
+spec fn Workspace.sizes(self) -> (Int, Int, Int) { (@splats.size, @counts.size, @links.size) }
+
+proof fn shorter_has_fewer_buckets(shorter: Size, run_size: Size) {
+  require shorter <= run_size
+
+  claim bucket_count(shorter) <= bucket_count(run_size)
 }
