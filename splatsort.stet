@@ -31,6 +31,10 @@ pub fn sort(edit splats: [Splat], threads: Int) {
   claim is_stable_sort(splats, old splats)
   claim never panics except ["deep recursion"]
   claim terminates
+
+  // It leaves the work to `sort_with_scratch`, with all the threads, so that's how it's shared.
+  claim sort_with_scratch called
+  claim before sort_with_scratch(threads: passed) { passed == threads }
   claim before merge_shared(threads: sharing) { is_fair_use(sharing, (old splats).size, threads) }
 
   // It makes one scratch buffer, of the input's size.
