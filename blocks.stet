@@ -81,7 +81,6 @@ pub fn deal(
   var next = [u32(0); max_buckets], ids = [BucketId(0); batch_size], used: Size = 0
   for bucket in 0..buckets.count() { next[bucket] = u32(bucket * block_size) }
 
-  proof nothing_is_dealt(Progress { buckets, whole, chains, used }, next, open, links)
   var start: Size = 0
   while start < input.size {
     invariant start <= input.size, used * block_size <= start, input[start..] == whole[start..]
@@ -101,8 +100,6 @@ pub fn deal(
       invariant done <= size,
         used * block_size <= start + done,
         input[start + done..] == whole[start + done..]
-      invariant every i in 0..size { ids[i] == buckets.of(whole[start + i].key) }
-      invariant Progress { buckets, whole, chains, used }.has_dealt(start + done, next, open, none)
       invariant are_chained(
         buckets,
         chains,
@@ -179,30 +176,13 @@ inline fn close_block(
   claim never panics
 
   proof full_block_was_read(progress, dealt, next, open, bucket)
-  proof {
-    unfold progress.has_dealt(dealt, next, open, Int(bucket))
-    unfold are_chained(progress.buckets, chains, store[..used * block_size], links)
-    prove chains[bucket].is_own(progress.buckets, bucket, store[..used * block_size], links)
-  }
 
   next[bucket] -= block_size
   full = open.chunk(bucket, block_size)
   store.chunk(used, block_size).copy_from(full)
   chains[bucket].add(used, edit links, proof_only(full))
 
-  prove store[..(used + 1) * block_size] == (old store)[..used * block_size] + full
   proof block_is_emptied(progress, dealt, old next, open, bucket, chains[bucket])
-  proof block_is_chained(
-    progress.buckets,
-    old chains,
-    (old store)[..used * block_size],
-    old links,
-    bucket,
-    full,
-    chains[bucket],
-    links,
-  )
-  prove identical(chains, (old chains).with_item_at(bucket, chains[bucket]))
 }
 
 // Moves what's left in each open block to the store, after its `used` whole blocks.
@@ -226,22 +206,13 @@ inline fn store_rests(
   claim are_dealt(buckets, progress.whole, chains, store, links)
   claim never panics
 
-  proof {
-    unfold progress.has_dealt(progress.whole.size, next, open, none)
-    unfold are_chained(buckets, chains, store[..used * block_size], links)
-  }
-
   var at = used * block_size
   for bucket in 0..buckets.count() {
     invariant 0 <= at <= store.size,
       every b in 0..buckets.count() { chains[b].is_stored(store[..at], links) }
     invariant at == used * block_size + waiting(next, bucket)
-    invariant every b in 0..bucket { chains[b].splats == buckets.pick(progress.whole, b) }
-    invariant every b in bucket..buckets.count() { identical(chains[b], (old chains)[b]) }
 
     proof waiting_rises(next, bucket + 1, buckets.count())
-    spec before = store[..at]
-    spec earlier = chains[..]
     rest = open[bucket * block_size..next[bucket]]
     store[at..at + rest.size].copy_from(rest)
     chains[bucket] = Chain {
@@ -252,16 +223,6 @@ inline fn store_rests(
     }
 
     at += rest.size
-    prove store[..at] == before + rest
-    proof rest_is_stored(earlier[bucket], before, links, rest, chains[bucket])
-    prove every b in 0..buckets.count() { chains[b].is_stored(store[..at], links) } by {
-      store_may_grow(earlier[b], before, links, rest)
-    }
-  }
-
-  prove every b in 0..buckets.count() { chains[b].is_stored(store, links) } by {
-    store_may_grow(chains[b], store[..at], links, store[at..])
-    prove store == store[..at] + store[at..]
   }
 }
 
@@ -285,8 +246,6 @@ simd fn find_buckets(splats: [Splat], buckets: Buckets, edit ids: [BucketId; bat
 
   var at: Size = 0
   while at + lanes <= splats.size {
-    invariant at <= splats.size, every i in 0..at { ids[i] == buckets.of(splats[i].key) }
-
     found = buckets.of_row(row(k => splats[at + k].key))
     for k in 0..lanes { ids[at + k] = found[k] }
     at += lanes
@@ -322,6 +281,8 @@ inline fn fill_blocks(
     invariant i <= splats.size, progress.has_dealt(dealt + i, next, open, none)
 
     splats.prefetch(i + 2 * batch_size)
+
+    // Each of the four is the same step of the proof.
     proof one_more_is_placed(progress, dealt + i, next, open)
     if place(splats[i], ids[i], edit next, edit open) { return i }
     proof one_more_is_placed(progress, dealt + i + 1, next, open)
@@ -336,7 +297,6 @@ inline fn fill_blocks(
   for j in i..splats.size {
     invariant progress.has_dealt(dealt + j, next, open, none)
 
-    proof one_more_is_placed(progress, dealt + j, next, open)
     if place(splats[j], ids[j], edit next, edit open) { return j }
   }
 

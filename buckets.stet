@@ -68,7 +68,6 @@ pub fn Buckets.new(sample: [Splat], span: Span, count: Int) -> Buckets {
     }
 
     key = sample[(r - 1) * (sample.size - 1) / (range_count - 2)].key
-    prove r == 1 or chosen(r - 1, sample.size) <= chosen(r, sample.size)
 
     // A key that's chosen twice is a common one, and gets a range to itself.
     is_common = previous == key and key < span.highest
@@ -96,7 +95,6 @@ fn narrowest_shift(range: Span, bits: Int) -> Int {
   var shift = 0
   while (range.highest >> shift) - (range.lowest >> shift) >= 1 << bits {
     decreases 32 - shift
-    invariant 0 <= shift < 32, shift == 0 or 1 << shift <= range.highest - range.lowest
 
     shift += 1
   }

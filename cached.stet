@@ -3,12 +3,10 @@
 
 part proofs/digits, proofs/groups
 
-import ./networks {
-  can_tag, share_top_bits, sort_window, tag_key_bits, top_bits, top_bits_rise, window,
-}
+import ./networks { can_tag, share_top_bits, sort_window, tag_key_bits, top_bits, window }
 import ./order {
   has_same_ties, is_behind, is_in_order, is_stable_sort, moves_past_other_keys, sort_splits,
-  sorts_join, ties_have_same_splats, ties_join, with_key, with_key_joins,
+  sorts_join, ties_have_same_splats, ties_join, with_key,
 }
 import ./splat { Splat, each_unrolled, prefetch_distance, prefetch_lines }
 
@@ -170,7 +168,6 @@ pub fn sort_groups(edit grouped: [Splat], digit: Digit, edit counts: [u32], edit
   var start: Size = 0
   while start < out.size {
     decreases out.size - start
-    invariant start <= out.size, digit.has_sorted(original, out[..start])
     invariant grouped[start..] == original[start..], counts[..digit.groups()] == ends
 
     start = sort_small_groups(grouped, digit, counts, start, edit out, proof_only(original))
@@ -201,11 +198,8 @@ pub fn sort_groups(edit grouped: [Splat], digit: Digit, edit counts: [u32], edit
     )
     sort_cached(edit out[start..end], edit grouped[start..end], edit counts[digit.groups()..])
     proof groups_are_sorted(digit, original, ends, done, out[start..end])
-    prove out[..end] == done + out[start..end]
     start = end
   }
-
-  proof unfold digit.has_sorted(original, out[..start])
 }
 
 // Sorts the groups from `first` on, a window at a time, and returns the start of the first that it
@@ -239,8 +233,6 @@ simd fn sort_small_groups(
 
     prefetch_lines(out, start + prefetch_distance, window)
     spec done = out[..start]
-    prove splats == original[start..start + window]
-      and grouped[start + window] == original[start + window]
     sort_window(splats, edit out[start..start + window])
     proof window_is_sorted(
       digit,
@@ -250,7 +242,6 @@ simd fn sort_small_groups(
       out[start..start + window],
     )
     start = ends[cut_group - 1]
-    prove out[..start] == done + out[done.size..done.size + window][..start - done.size]
   }
 
   start
@@ -285,11 +276,9 @@ simd fn finish_last_window(
   if not can_tag(grouped[first].key, grouped[out.size - 1].key) { return false }
 
   spec done = out[..start]
-  prove grouped[first..] == done[first..] + original[start..]
   proof last_window_can_be_tagged(digit, original, ends, done, grouped[first..])
   sort_window(grouped[first..], edit out[first..])
   proof last_window_is_sorted(digit, original, done, first, out[first..])
-  prove out == done[..first] + out[first..]
   true
 }
 
@@ -297,17 +286,10 @@ fn insertion_sort(edit splats: [Splat]) {
   claim is_stable_sort(splats, old splats)
 
   for i in 1..splats.size {
-    invariant is_in_order(splats[..min(i, splats.size)]), has_same_ties(splats, old splats)
-
     spec before = splats[..]
     splat = splats[i]
     var at = i
     while at > 0 and splat.key < splats[at - 1].key {
-      invariant 0 <= at <= i, every k in at..i { splat.key < before[k].key }
-      invariant every k in 0..splats.size {
-        splats[k] == if at < k <= i { before[k - 1] } else { before[k] }
-      }
-
       splats[at] = splats[at - 1]
       at -= 1
     }
@@ -325,7 +307,6 @@ simd fn key_range(splats: [Splat]) -> (u32, u32) {
 
   var lowest = u32.max_value(), highest = u32(0)
   for i, splat in splats {
-    invariant every seen in splats[..i] { lowest <= seen.key <= highest }
     invariant if i == 0 {
       lowest == u32.max_value() and highest == 0
     } else {

@@ -2,7 +2,7 @@
 
 part proofs/merge_model
 
-import ./order { is_in_order, is_stable_sort, only_one_stable_sort, with_key, with_key_joins }
+import ./order { is_in_order, is_stable_sort, only_one_stable_sort, with_key }
 import ./slices { is_on_path }
 import ./splat { Splat }
 

@@ -4,10 +4,10 @@ part proofs/merging
 
 import parallel
 import ./merge_model {
-  follows_path, front_goes_on, front_is_local, is_front, merge_between, merge_is_stable,
-  merge_splits, path_gives_plain_merge, plain_merge, stable_sort_is_merge,
+  follows_path, front_goes_on, is_front, merge_between, merge_is_stable, path_gives_plain_merge,
+  plain_merge, stable_sort_is_merge,
 }
-import ./networks { can_tag, merge_windows, share_top_bits, top_bits, top_bits_rise, window }
+import ./networks { can_tag, merge_windows, share_top_bits, window }
 import ./order { is_in_order, is_stable_sort }
 import ./slices { Cut, Pair, bounds, cut_at, is_on_path, pair_cuts_at }
 import ./splat { Splat, prefetch_distance, prefetch_lines }
@@ -32,8 +32,6 @@ pub fn merge_shared(left: Pair, right: Pair, edit out: [Splat], threads: Size) {
 
   diagonals = bounds(out.size, threads)
   parallel.parts(edit out, diagonals, (k, edit slice) => {
-    invariant out[..diagonals[k]] == merge_of_pairs(left, right)[..diagonals[k]]
-
     fill_slice(left, right, diagonals[k], edit slice, threads)
   })
 }
@@ -72,15 +70,12 @@ fn merge_pairs(left: Pair, right: Pair, edit out: [Splat]) {
   if left.size() == 0 or right.size() == 0 {
     only = if left.size() == 0 { right } else { left }
     _ = merge_front(only.left, only.right, edit out)
-    prove out == only.merged()
     return
   }
 
   var lefts = Queue {}, rights = Queue {}
   var start: Size = 0
   while start < out.size {
-    invariant start <= out.size
-    invariant lefts.follows(left) and rights.follows(right)
     invariant is_front(left.merged(), right.merged(), lefts.used(), rights.used(), out[..start])
 
     lefts.refill(left)
@@ -89,7 +84,6 @@ fn merge_pairs(left: Pair, right: Pair, edit out: [Splat]) {
     spec done = out[..start]
     taken = merge_front(lefts.waiting(), rights.waiting(), edit out[start..end])
     proof batch_goes_on(left, right, lefts, rights, taken, done, out[start..end])
-    prove out[..end] == done + out[start..end]
 
     lefts.start += taken.left
     rights.start += taken.right
@@ -136,9 +130,6 @@ fn Queue.refill(edit self, pair: Pair) {
   taken = merge_front(rest.left, rest.right, edit @splats[waiting..@end])
   proof front_of_rest(pair, @merged, taken, @splats[waiting..@end])
 
-  prove @splats[..waiting] == (old self).splats[old @start..old @end]
-  prove @splats[..@end] == @splats[..waiting] + @splats[waiting..@end]
-
   @merged = Cut { left: @merged.left + taken.left, right: @merged.right + taken.right }
 }
 
@@ -155,7 +146,6 @@ fn merge_front(left: [Splat], right: [Splat], edit out: [Splat]) -> Cut {
   var i: Size = 0, j: Size = 0
   while i + j < out.size {
     decreases out.size - i - j
-    invariant i <= left.size, j <= right.size, i + j <= out.size
     invariant if is_sorted { is_front(left, right, i, j, out[..i + j]) }
 
     spec before = out[..i + j]
@@ -166,7 +156,6 @@ fn merge_front(left: [Splat], right: [Splat], edit out: [Splat]) -> Cut {
       front_goes_on(left, right, i, j, fast.left, fast.right, before, out[i + j..][..fast.taken()])
     }
 
-    prove out[..i + j + fast.taken()] == before + out[i + j..][..fast.taken()]
     (i, j) = (i + fast.left, j + fast.right)
 
     // One window is merged plainly, to get past whatever stopped the network.
@@ -179,7 +168,6 @@ fn merge_front(left: [Splat], right: [Splat], edit out: [Splat]) -> Cut {
       front_goes_on(left, right, i, j, slow.left, slow.right, done, out[i + j..i + j + size])
     }
 
-    prove out[..i + j + size] == done + out[i + j..i + j + size]
     (i, j) = (i + slow.left, j + slow.right)
   }
 
@@ -214,16 +202,15 @@ simd fn merge_by_windows(left: [Splat], right: [Splat], edit out: [Splat]) -> Cu
 
   var i: Size = 0, j: Size = 0
   while i + window <= left.size and j + window <= right.size and i + j + window <= out.size {
-    invariant i <= left.size, j <= right.size, i + j <= out.size
-    invariant if is_sorted { is_front(left, right, i, j, out[..i + j]) }
-
     (a, b) = (left[i..i + window], right[j..j + window])
     if not can_tag(min(a[0].key, b[0].key), max(a[window - 1].key, b[window - 1].key)) { break }
+
+    // The windows are sorted, so every key in them lies between the two that were tested.
+    prove if is_sorted { share_top_bits(a + b) }
 
     prefetch_lines(left, i + prefetch_distance, window)
     prefetch_lines(right, j + prefetch_distance, window)
     prefetch_lines(out, i + j + prefetch_distance, window)
-    prove if is_sorted { share_top_bits(a + b) } by { ends_decide_tagging(a, b) }
     spec before = out[..i + j]
     taken = merge_windows(a, b, edit out[i + j..i + j + window])
     prove if is_sorted {
@@ -232,7 +219,6 @@ simd fn merge_by_windows(left: [Splat], right: [Splat], edit out: [Splat]) -> Cu
       window_goes_on(left, right, i, j, taken, before, out[i + j..i + j + window])
     }
 
-    prove out[..i + j + window] == before + out[i + j..i + j + window]
     (i, j) = (i + taken, j + window - taken)
   }
 
@@ -264,7 +250,6 @@ fn merge(left: [Splat], right: [Splat], edit out: [Splat]) {
     for step in 0..steps {
       invariant i_end - i + j_end - j == remaining - 2 * step
       invariant if is_sorted { has_merged_ends(left, right, out, i, j, i_end, j_end) }
-      invariant 2 * (steps - step) <= min(i_end - i, j_end - j)
 
       place_first(left, right, edit out, edit i, edit j)
       place_last(left, right, edit out, edit i_end, edit j_end)

@@ -7,7 +7,7 @@
 part proofs/networks
 
 import masks { Lane16, bitmask_x16 }
-import ./order { is_in_order, is_ranked, is_stable_sort, ranked_is_stable }
+import ./order { is_in_order, is_stable_sort, ranked_is_stable }
 import ./slices { is_on_path }
 import ./splat { Splat }
 
@@ -59,7 +59,6 @@ pub inline fn merge_windows(left: [Splat], right: [Splat], edit out: [Splat]) ->
   var low = row(k => min(tag(a[k], k), tag(c[k], 2 * window - 1 - k)))
   var high = row(k => min(tag(b[k], lanes + k), tag(d[k], window + lanes - 1 - k)))
   spec unsorted = joined(low, high)
-  prove every k in 0..window { unsorted[k] == lesser_tag(left, right, k) }
   sort_bitonic(edit low, edit high)
 
   (lefts, rights) = (numbers_of(left), numbers_of(right))
@@ -84,7 +83,6 @@ pub inline fn sort_window(splats: [Splat], edit out: [Splat]) {
   var low = row(k => tag(splats[k].key, k))
   var high = row(k => tag(splats[lanes + k].key, lanes + k))
   spec unsorted = joined(low, high)
-  prove every k in 0..window { unsorted[k] == tag(splats[k].key, k) }
   sort_tags(edit low, edit high)
 
   numbers = numbers_of(splats)
@@ -100,10 +98,7 @@ inline fn sort_tags(edit low: Row, edit high: Row) {
   spec first = joined(old low, old high)
   claim is_run_of(:sorting, sorting_stages, first, joined(low, high))
 
-  proof run_starts(:sorting, first)
   for stage in 0..sorting_stages {
-    invariant is_run_of(:sorting, stage, first, joined(low, high))
-
     spec before = joined(low, high)
     both = exchanged(low, high)
     low = row(k => both[Int(sorting_shuffles[stage][k])])
@@ -151,10 +146,7 @@ inline fn sort_bitonic(edit low: Row, edit high: Row) {
   spec first = joined(old low, old high)
   claim is_run_of(:merging, merging_stages, first, joined(low, high))
 
-  proof run_starts(:merging, first)
   for stage in 0..merging_stages {
-    invariant is_run_of(:merging, stage, first, joined(low, high))
-
     spec before = joined(low, high)
     both = exchanged(low, high)
     low = row(k => both[(k >> 1) + lanes * (k & 1)])

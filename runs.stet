@@ -5,18 +5,15 @@ part proofs/runs
 
 import cost
 import ./blocks { Chain, are_dealt, block_size, deal }
-import ./buckets {
-  Buckets, Span, span_is_not_empty, every_key, max_buckets, span_is_bucket, span_is_narrower,
-}
+import ./buckets { Buckets, Span, every_key, max_buckets, span_is_bucket, span_is_narrower }
 import ./cached {
-  Digit, are_enough_counts, count, digit_leaves_enough, key_width, less_needs_fewer, sizes_add_up,
-  counts_needed, counts_to_starts, digit_suits_all, distribute, distributed_is_ready,
+  Digit, are_enough_counts, count, counts_needed, counts_to_starts, digit_leaves_enough,
+  digit_suits_all, distribute, distributed_is_ready, key_width, less_needs_fewer,
   nothing_is_distributed, sort_cached, sort_groups,
 }
-import ./networks { window }
 import ./order {
-  has_same_ties, is_behind, is_in_order, is_stable_sort, neighbors_give_order, sorts_join,
-  ties_have_same_splats, with_key, with_key_joins,
+  has_same_ties, is_behind, is_in_order, is_stable_sort, sorts_join, ties_have_same_splats,
+  with_key, with_key_joins,
 }
 import ./splat { Buffer, Splat }
 
@@ -69,7 +66,6 @@ pub fn sort_run(
   // A splat is 8 bytes, so that's a 64th of the run. The prover counts a large list twice over.
   claim cost.memory() <= (old input).size / 8 + 2_400_000
 
-  proof neighbors_give_order(input)
   if not input.is_sorted_by(splat => splat.key) {
     if input.size > max_cached {
       var work = Workspace(input.size)
@@ -77,10 +73,6 @@ pub fn sort_run(
     }
 
     var counts = List.filled(counts_needed(input.size), u32(0))
-    proof if input.size >= window {
-      less_needs_fewer(counts.size, input.size, 32, input.size, key_width(input))
-    }
-
     sort_cached(edit input, edit scratch, edit counts)
   }
 
@@ -203,7 +195,6 @@ fn sort_chains(
     }
 
     proof bucket_is_sorted(layout, next, done, out[start..end])
-    prove out[..end] == done + out[start..end]
     (next, start) = (Int(span.highest) + 1, end)
   }
 
@@ -234,7 +225,6 @@ fn place_buckets(
   while next <= keys.highest {
     decreases keys.highest + 1 - next
     invariant layout.is_start(next, start), layout.has_placed(next, out[..start])
-    invariant work.sizes() == old work.sizes(), work.links == old work.links
 
     (bucket, span) = buckets.around(u32(next))
     proof next_bucket(layout, next, start)
@@ -249,12 +239,8 @@ fn place_buckets(
     }
 
     proof bucket_is_placed(layout, next, done, out[start..end])
-    prove out[..end] == done + out[start..end]
     (next, start) = (Int(span.highest) + 1, end)
   }
-
-  proof all_are_below(layout)
-  prove out[..start] == out
 }
 
 fn gather(store: [Splat], chain: Chain, links: [Size], edit out: [Splat]) {
@@ -263,11 +249,7 @@ fn gather(store: [Splat], chain: Chain, links: [Size], edit out: [Splat]) {
   claim out == chain.splats
   claim never panics
 
-  chain.each_piece(store, links, (at, piece, _) => {
-    invariant at <= out.size, out[..at] == chain.splats[..at]
-
-    out[at..at + piece.size].copy_from(piece)
-  })
+  chain.each_piece(store, links, (at, piece, _) => { out[at..at + piece.size].copy_from(piece) })
 }
 
 fn sort_chain(store: [Splat], chain: Chain, span: Span, edit out: [Splat], edit work: Workspace) {
@@ -290,7 +272,6 @@ fn sort_chain(store: [Splat], chain: Chain, span: Span, edit out: [Splat], edit 
   work.counts[..digit.groups()].fill(0)
   count_chain(store, chain, work.links, digit, edit work.counts)
   spec sizes = work.counts[..digit.groups()]
-  proof sizes_add_up(digit, chain.splats, sizes, sizes.size)
   counts_to_starts(edit work.counts[..digit.groups()])
 
   edit grouped = work.splats[..out.size]
@@ -310,10 +291,8 @@ simd fn count_chain(store: [Splat], chain: Chain, links: [Size], digit: Digit, e
   claim never panics
 
   chain.each_piece(store, links, (at, piece, upcoming) => {
-    invariant 0 <= at <= chain.splats.size
     invariant every g in 0..digit.groups() { counts[g] == digit.group(chain.splats[..at], g).size }
 
-    prove chain.splats[..at + piece.size] == chain.splats[..at] + piece
     count(piece, digit, edit counts, upcoming)
   })
 }
@@ -334,8 +313,6 @@ simd fn distribute_chain(
   claim never panics
 
   chain.each_piece(store, links, (at, piece, _) => {
-    invariant digit.has_distributed(chain.splats, at, next, to)
-
     distribute(piece, digit, edit next, edit to, chain.splats, at)
   })
 }

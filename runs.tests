@@ -1,5 +1,6 @@
 import random
 import sim
+import ./networks { window }
 import ./helpers { numbered, plain_sorted, random_splats, shuffled_clusters }
 
 fn sorted_run(splats: [Splat], into: Buffer, max_cached: Size = max_cached_size) -> List<Splat> {

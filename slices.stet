@@ -4,7 +4,7 @@
 // path from one corner to the opposite one, and after d splats it's somewhere on the diagonal where
 // the counts taken from the two runs add up to d. A binary search finds that point without merging.
 
-import ./merge_model { merge_is_stable, merge_splits, path_never_turns_back, plain_merge }
+import ./merge_model { merge_is_stable, merge_splits, plain_merge }
 import ./order { is_in_order }
 import ./splat { Splat }
 
@@ -161,12 +161,4 @@ pub proof fn pair_cuts_never_cross(left: Pair, right: Pair, earlier: Size, later
 
   merge_is_stable(left.left, left.right)
   merge_is_stable(right.left, right.right)
-  path_never_turns_back(
-    left.merged(),
-    right.merged(),
-    a.0.taken(),
-    a.1.taken(),
-    b.0.taken(),
-    b.1.taken(),
-  )
 }

@@ -8,8 +8,8 @@ pub module
 part proofs/rounds
 
 import parallel
-import ./merging { merge_shared }
 import ./merge_model { merge_is_stable, plain_merge }
+import ./merging { merge_shared }
 import ./order { has_same_ties, is_in_order, is_stable_sort, stable_sort_is_standard, ties_join }
 import ./runs { sort_run }
 import ./slices { Pair }

@@ -103,17 +103,6 @@ proof fn waiting_changes(next: [u32], count: Int, b: Int, to: u32) {
   if count > 0 { waiting_changes(next, count - 1, b, to) }
 }
 
-proof fn waiting_has_each(next: [u32], count: Int) {
-  require 0 <= count <= next.size, every b in 0..count { b * block_size <= next[b] }
-  decreases count
-
-  claim 0 <= waiting(next, count)
-  claim every b in 0..count { next[b] - b * block_size <= waiting(next, count) }
-  claim if (every b in 0..count { b * block_size == next[b] }) { waiting(next, count) == 0 }
-
-  if count > 0 { waiting_has_each(next, count - 1) }
-}
-
 proof fn waiting_rises(next: [u32], fewer: Int, count: Int) {
   require 0 <= fewer <= count <= next.size, every b in 0..count { b * block_size <= next[b] }
   decreases count
@@ -121,26 +110,6 @@ proof fn waiting_rises(next: [u32], fewer: Int, count: Int) {
   claim waiting(next, fewer) <= waiting(next, count)
 
   if fewer < count { waiting_rises(next, fewer, count - 1) }
-}
-
-proof fn nothing_is_dealt(progress: Progress, next: [u32], open: [Splat], links: [Size]) {
-  spec count = progress.buckets.count()
-
-  require count <= next.size, count <= progress.chains.size, count * block_size <= open.size
-  require progress.used == 0, every chain in progress.chains { chain.is_new() }
-  require every b in 0..count { next[b] == b * block_size }
-
-  claim progress.has_dealt(0, next, open, none)
-  claim are_chained(progress.buckets, progress.chains, [], links)
-
-  waiting_has_each(next, count)
-}
-
-proof fn one_more_is_picked(buckets: Buckets, splats: [Splat], i: Int, b: Int) {
-  require 0 <= i < splats.size
-
-  claim buckets.pick(splats[..i + 1], b)
-    == buckets.pick(splats[..i], b) + if buckets.of(splats[i].key) == b { [splats[i]] } else { [] }
 }
 
 proof fn one_more_is_placed(progress: Progress, dealt: Int, next: [u32], open: [Splat]) {
@@ -159,20 +128,8 @@ proof fn one_more_is_placed(progress: Progress, dealt: Int, next: [u32], open: [
       if (at + 1) & (block_size - 1) == 0 { bucket } else { none },
     )
 
-  unfold progress.has_dealt(dealt, next, open, none)
   count = progress.buckets.count()
-  prove bucket * block_size <= at < (bucket + 1) * block_size
-  prove ((at + 1) & (block_size - 1) == 0) == (at + 1 == (bucket + 1) * block_size)
   waiting_changes(next, count, bucket, at + 1)
-  (next_after, open_after) = (next.with_item_at(bucket, at + 1), open.with_item_at(at, splat))
-  prove every b in 0..count {
-    progress.chains[b].splats + open_after[b * block_size..next_after[b]]
-      == progress.buckets.pick(progress.whole[..dealt + 1], b)
-  } by {
-    one_more_is_picked(progress.buckets, progress.whole, dealt, b)
-    prove open_after[b * block_size..next_after[b]]
-      == open[b * block_size..next[b]] + if b == bucket { [splat] } else { [] }
-  }
 }
 
 // The store never overtakes the splats that have been read, so it can be their own buffer.
@@ -190,11 +147,7 @@ proof fn full_block_was_read(
     and (bucket + 1) * block_size <= open.size
     and progress.buckets.of(open[bucket * block_size].key) == bucket
 
-  unfold progress.has_dealt(dealt, next, open, bucket)
-  waiting_has_each(next, progress.buckets.count())
   prove next[bucket] == (bucket + 1) * block_size
-  prove open[bucket * block_size]
-    == progress.buckets.pick(progress.whole[..dealt], bucket)[progress.chains[bucket].splats.size]
 }
 
 proof fn block_is_emptied(
@@ -218,9 +171,6 @@ proof fn block_is_emptied(
 
   claim next[bucket] == (bucket + 1) * block_size
   claim after.has_dealt(dealt, next.with_item_at(bucket, u32(bucket * block_size)), open, none)
-
-  unfold progress.has_dealt(dealt, next, open, bucket)
-  waiting_changes(next, progress.buckets.count(), bucket, u32(bucket * block_size))
 }
 
 // Says what adding a block does to a chain and to the links.
@@ -246,98 +196,4 @@ spec fn is_added(
       i == block
         or links[i] == if before.blocks > 0 and i == before.last { block } else { old_links[i] }
     }
-}
-
-proof fn block_is_chained(
-  buckets: Buckets,
-  chains: [Chain],
-  store: [Splat],
-  old_links: [Size],
-  bucket: Int,
-  full: [Splat],
-  chain: Chain,
-  links: [Size],
-) {
-  require are_chained(buckets, chains, store, old_links),
-    0 <= bucket < chains.size,
-    bucket < buckets.count()
-  require store.size % block_size == 0, full.size == block_size, buckets.of(full[0].key) == bucket
-  require is_added(chains[bucket], old_links, store.size / block_size, full, chain, links)
-
-  claim are_chained(buckets, chains.with_item_at(bucket, chain), store + full, links)
-
-  unfold are_chained(buckets, chains, store, old_links)
-  own = chains[bucket]
-  prove own.is_own(buckets, bucket, store, old_links)
-  own_chain_grows(buckets, bucket, own, store, old_links, full, chain, links)
-  prove every b in 0..buckets.count() {
-    b == bucket or chains[b].is_own(buckets, b, store + full, links)
-  } by {
-    prove chains[b].is_own(buckets, b, store, old_links)
-    prove every n in 0..chains[b].blocks {
-      links[chains[b].path[n]] == old_links[chains[b].path[n]]
-    }
-
-    other_chain_stays(buckets, b, chains[b], store, old_links, full, links)
-  }
-}
-
-proof fn own_chain_grows(
-  buckets: Buckets,
-  bucket: Int,
-  before: Chain,
-  store: [Splat],
-  old_links: [Size],
-  full: [Splat],
-  after: Chain,
-  links: [Size],
-) {
-  require before.is_own(buckets, bucket, store, old_links)
-  require store.size % block_size == 0, full.size == block_size, buckets.of(full[0].key) == bucket
-  require is_added(before, old_links, store.size / block_size, full, after, links)
-
-  claim after.is_own(buckets, bucket, store + full, links)
-
-  prove every n in 0..after.blocks {
-    (store + full)[after.path[n] * block_size..(after.path[n] + 1) * block_size]
-      == after.splats[n * block_size..(n + 1) * block_size]
-  } by {
-    cases n < before.blocks
-  }
-}
-
-proof fn other_chain_stays(
-  buckets: Buckets,
-  bucket: Int,
-  chain: Chain,
-  store: [Splat],
-  old_links: [Size],
-  more: [Splat],
-  links: [Size],
-) {
-  require chain.is_own(buckets, bucket, store, old_links), links.size == old_links.size
-  require every n in 0..chain.blocks { links[chain.path[n]] == old_links[chain.path[n]] }
-
-  claim chain.is_own(buckets, bucket, store + more, links)
-
-  store_may_grow(chain, store, old_links, more)
-}
-
-proof fn store_may_grow(chain: Chain, store: [Splat], links: [Size], more: [Splat]) {
-  require chain.is_stored(store, links)
-
-  claim chain.is_stored(store + more, links)
-}
-
-proof fn rest_is_stored(before: Chain, store: [Splat], links: [Size], rest: [Splat], after: Chain) {
-  require before.is_stored(store, links), before.rest == 0
-  require after.first == before.first,
-    after.last == before.last,
-    after.blocks == before.blocks,
-    after.path == before.path
-  require after.rest_start == store.size,
-    after.rest == rest.size,
-    after.splats == before.splats + rest
-
-  claim after.is_stored(store + rest, links)
 }

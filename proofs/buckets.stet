@@ -99,16 +99,7 @@ proof fn search_narrows(buckets: Buckets, key: u32, levels: Int) {
     and buckets.starts[r] <= key
     and (r + width == range_count or key < buckets.starts[r + width])
 
-  if levels > 0 {
-    search_narrows(buckets, key, levels - 1)
-    next_bit_is_clear(buckets.searched(key, levels - 1), levels)
-  }
-}
-
-proof fn next_bit_is_clear(r: u32, levels: Int) {
-  require 1 <= levels <= 4, r < range_count, Int(r) % (16 >> (levels - 1)) == 0
-
-  claim r | (u32(8) >> (levels - 1)) == r + (16 >> levels) by { cases levels }
+  if levels > 0 { search_narrows(buckets, key, levels - 1) }
 }
 
 proof fn range_has_key(buckets: Buckets, whole: Span, key: u32) {
@@ -119,10 +110,7 @@ proof fn range_has_key(buckets: Buckets, whole: Span, key: u32) {
   claim whole.lowest <= buckets.keys(r).lowest and buckets.keys(r).highest <= whole.highest
   claim not buckets.is_empty(r)
 
-  unfold buckets.divides(whole)
-  unfold buckets.range_of(key)
   search_narrows(buckets, key, 4)
-  prove buckets.is_cut(r)
 }
 
 proof fn block_has_same_step(key: u32, other: u32, shift: Int) {
@@ -142,7 +130,7 @@ proof fn numbers_differ(r: Int, s: Int, bits: Int, step: u32, other: u32) {
   require 0 <= r < range_count, 0 <= s < range_count, 2 <= bits <= max_bucket_bits
   require bucket_number(r, bits, step) == bucket_number(s, bits, other)
 
-  claim r == s and (step == other or (Int(step) - other).abs() >= 1 << bits) by { cases bits }
+  claim r == s and (step == other or (Int(step) - other).abs() >= 1 << bits)
 }
 
 // A key's span has just the keys that share its bucket.
@@ -152,25 +140,15 @@ pub proof fn span_is_bucket(buckets: Buckets, whole: Span, key: u32, other: u32)
   claim buckets.span_of(key).has(other) == (buckets.of(other) == buckets.of(key))
   claim if buckets.span_of(key).has(other) { buckets.span_of(other) == buckets.span_of(key) }
 
-  range_has_key(buckets, whole, key)
   range_has_key(buckets, whole, other)
   (r, s) = (buckets.range_of(key), buckets.range_of(other))
   (shift, range) = (Int(buckets.shifts[r] & 31), buckets.keys(r))
-  prove shift == buckets.shifts[r]
-  prove range.has(other) == (r == s) by { unfold buckets.divides(whole) }
-  unfold buckets.of(key)
-  unfold buckets.of(other)
-  unfold buckets.span_of(key)
-  unfold buckets.span_of(other)
   block_has_same_step(key, other, shift)
-  prove buckets.span_of(key).has(other) == (r == s and key >> shift == other >> shift)
   if buckets.of(other) == buckets.of(key) {
     numbers_differ(r, s, buckets.bits, key >> shift, other >> Int(buckets.shifts[s] & 31))
-    shifts_rise(range.lowest, key, shift)
     shifts_rise(range.lowest, other, shift)
     shifts_rise(key, range.highest, shift)
     shifts_rise(other, range.highest, shift)
-    prove key >> shift == other >> shift
     same_step_same_block(key, other, shift, range)
   }
 }
@@ -192,13 +170,8 @@ pub proof fn span_is_narrower(buckets: Buckets, whole: Span, key: u32) {
   range_has_key(buckets, whole, key)
   r = buckets.range_of(key)
   (shift, range) = (Int(buckets.shifts[r] & 31), buckets.keys(r))
-  prove shift == buckets.shifts[r]
-  unfold buckets.span_of(key)
   block_has_same_step(key, key, shift)
   block_is_narrow(key, shift, range)
-  if shift > 0 {
-    widths_differ(span.highest - span.lowest, whole.highest - whole.lowest, shift)
-  }
 }
 
 proof fn block_is_narrow(key: u32, shift: Int, range: Span) {
@@ -206,16 +179,4 @@ proof fn block_is_narrow(key: u32, shift: Int, range: Span) {
 
   claim block_around(key, shift, range).highest - block_around(key, shift, range).lowest
     < 1 << shift
-}
-
-proof fn widths_differ(a: u32, b: u32, shift: Int) {
-  require 0 <= shift < 32, a < 1 << shift <= b
-
-  claim a.bit_width() < b.bit_width()
-}
-
-pub proof fn span_is_not_empty(buckets: Buckets, whole: Span) {
-  require buckets.divides(whole)
-
-  claim buckets.lowest() == whole.lowest <= whole.highest
 }

@@ -61,9 +61,6 @@ proof fn part_of_group_fits(digit: Digit, whole: [Splat], done: Int, g: Int) {
   require 0 <= done <= whole.size
 
   claim digit.start(whole, g) + digit.group(whole[..done], g).size <= digit.start(whole, g + 1)
-
-  groups_are_adjacent(digit, whole, g)
-  prove whole == whole[..done] + whole[done..]
 }
 
 pub proof fn sizes_add_up(digit: Digit, whole: [Splat], sizes: [u32], g: Int) {
@@ -72,10 +69,7 @@ pub proof fn sizes_add_up(digit: Digit, whole: [Splat], sizes: [u32], g: Int) {
 
   claim sizes[..g].sum() == digit.start(whole, g)
 
-  if g > 0 {
-    sizes_add_up(digit, whole, sizes, g - 1)
-    groups_are_adjacent(digit, whole, g - 1)
-  }
+  if g > 0 { sizes_add_up(digit, whole, sizes, g - 1) }
 }
 
 pub proof fn nothing_is_distributed(
@@ -119,26 +113,13 @@ proof fn one_more_is_distributed(
       )
     }
 
-  unfold digit.has_distributed(whole, done, next, to)
-  one_more_in_group(digit, whole, done)
   part_of_group_fits(digit, whole, done + 1, group)
-  starts_rise(digit, whole, group, group + 1)
   prove digit.start(whole, group) <= at < digit.start(whole, group + 1)
   prove every g in 0..digit.groups() {
     g == group or at < digit.start(whole, g) or next[g] <= at
   } by {
-    part_of_group_fits(digit, whole, done, g)
     if g < group { starts_rise(digit, whole, g + 1, group) }
-    if g > group { starts_rise(digit, whole, group + 1, g) }
   }
-
-  after = to.with_item_at(at, whole[done])
-  prove every g in 0..digit.groups() {
-    g == group or after[digit.start(whole, g)..next[g]] == to[digit.start(whole, g)..next[g]]
-  }
-
-  prove after[digit.start(whole, group)..at + 1]
-    == to[digit.start(whole, group)..at] + [whole[done]]
 }
 
 pub proof fn distributed_is_grouped(digit: Digit, whole: [Splat], ends: [u32], to: [Splat]) {
@@ -146,23 +127,16 @@ pub proof fn distributed_is_grouped(digit: Digit, whole: [Splat], ends: [u32], t
 
   claim digit.has_grouped(to, ends) and has_same_ties(to, whole)
 
-  unfold digit.has_distributed(whole, whole.size, ends, to)
   prove every g in 0..digit.groups() { ends[g] == digit.start(whole, g + 1) } by {
     groups_are_adjacent(digit, whole, g)
   }
 
-  prove every g in 0..digit.groups() { digit.is_in_place(whole, to, g) }
-  prove digit.start(whole, digit.groups()) == whole.size
   prove every g in 0..digit.groups(), i in 0..to.size {
     (digit.of(to[i]) <= g) == (i < ends[g])
   } by {
     own = digit.of(to[i])
     place_is_in_own_group(digit, whole, to, digit.groups(), i)
-    if own <= g {
-      starts_rise(digit, whole, own + 1, g + 1)
-    } else {
-      starts_rise(digit, whole, g + 1, own)
-    }
+    if own <= g { starts_rise(digit, whole, own + 1, g + 1) }
   }
 
   prove every key: u32 { with_key(to, key) == with_key(whole, key) } by {
@@ -182,15 +156,8 @@ proof fn place_is_in_own_group(digit: Digit, whole: [Splat], to: [Splat], groups
 
   claim digit.start(whole, digit.of(to[i])) <= i < digit.start(whole, digit.of(to[i]) + 1)
 
-  prove groups > 0
-
   start = digit.start(whole, groups - 1)
-  prove digit.is_in_place(whole, to, groups - 1)
-  if i < start {
-    place_is_in_own_group(digit, whole, to, groups - 1, i)
-  } else {
-    prove to[i] == digit.group(whole, groups - 1)[i - start]
-  }
+  if i < start { place_is_in_own_group(digit, whole, to, groups - 1, i) }
 }
 
 proof fn groups_keep_ties(digit: Digit, whole: [Splat], to: [Splat], groups: Int, key: u32) {
@@ -203,12 +170,8 @@ proof fn groups_keep_ties(digit: Digit, whole: [Splat], to: [Splat], groups: Int
     == if digit.of(Splat { key, number: 0 }) < groups { with_key(whole, key) } else { [] }
 
   if groups > 0 {
-    (start, end) = (digit.start(whole, groups - 1), digit.start(whole, groups))
-    prove digit.is_in_place(whole, to, groups - 1)
     groups_keep_ties(digit, whole, to, groups - 1, key)
     group_keeps_ties(digit, whole, groups - 1, key)
-    prove to[..end] == to[..start] + digit.group(whole, groups - 1)
-    with_key_joins(to[..start], digit.group(whole, groups - 1))
   }
 }
 

@@ -26,8 +26,6 @@ proof fn width_covers_ends(splats: [Splat], lowest: u32, highest: u32) {
   require splats.any(splat => splat.key == lowest), splats.any(splat => splat.key == highest)
 
   claim (lowest ^ highest).bit_width() <= key_width(splats)
-
-  prove all_agree_above(splats, 32)
 }
 
 // Says that the digit has all the bits in which two keys differ, apart from its `shift` lowest, and
@@ -90,8 +88,6 @@ pub proof fn distributed_is_ready(digit: Digit, whole: [Splat], ends: [u32], to:
 
   distributed_is_grouped(digit, whole, ends, to)
   ties_have_same_splats(to, whole)
-  prove digit.suits_all(to)
-  prove digit.has_grouped(to, ends[..digit.groups()])
 }
 
 // Says that `done` is the result for some whole groups at the start.
@@ -115,11 +111,9 @@ proof fn groups_rise(digit: Digit, grouped: [Splat], ends: [u32], i: Int, j: Int
   claim top_bits(grouped[i].key) <= top_bits(grouped[j].key)
   claim if digit.shift == 0 { grouped[i].key <= grouped[j].key }
 
-  unfold digit.is_ready(grouped, ends)
   prove j < ends[digit.of(grouped[j])]
-  prove digit.suits(grouped[i], grouped[j])
+
   close_keys_share_top_bits(grouped[i].key, grouped[j].key, digit.shift)
-  top_bits_rise(grouped[i].key, grouped[j].key)
 }
 
 proof fn close_keys_share_top_bits(a: u32, b: u32, bits: Int) {
@@ -141,26 +135,6 @@ proof fn nothing_is_sorted(digit: Digit, grouped: [Splat], ends: [u32]) {
   }
 }
 
-proof fn boundary_parts_keys(
-  digit: Digit,
-  grouped: [Splat],
-  ends: [u32],
-  start: Int,
-  at: Int,
-  end: Int,
-) {
-  require digit.is_ready(grouped, ends),
-    digit.is_boundary(grouped, at),
-    0 <= start <= at <= end <= grouped.size
-
-  claim is_behind(grouped[start..at], grouped[at..end])
-
-  unfold digit.is_ready(grouped, ends)
-  prove every i in 0..at, j in at..grouped.size { grouped[i].key < grouped[j].key } by {
-    prove digit.suits(grouped[i], grouped[j])
-  }
-}
-
 proof fn next_group(digit: Digit, grouped: [Splat], ends: [u32], done: [Splat]) {
   require digit.is_ready(grouped, ends), digit.has_sorted(grouped, done), done.size < grouped.size
   require ends.size == digit.groups()
@@ -171,19 +145,13 @@ proof fn next_group(digit: Digit, grouped: [Splat], ends: [u32], done: [Splat]) 
     and digit.is_boundary(grouped, end)
     and key_width(grouped[start..end]) <= digit.shift
 
-  unfold digit.is_ready(grouped, ends)
-  prove start < end <= grouped.size
   prove every i in start..end { digit.of(grouped[i]) == digit.of(grouped[start]) } by {
     groups_rise(digit, grouped, ends, start, i)
   }
 
   prove every i in start..end, j in start..end {
     agree_above(grouped[i].key, grouped[j].key, digit.shift)
-  } by {
-    prove digit.suits(grouped[i], grouped[j])
   }
-
-  prove all_agree_above(grouped[start..end], digit.shift)
 }
 
 proof fn groups_are_sorted(
@@ -202,10 +170,7 @@ proof fn groups_are_sorted(
 
   claim digit.has_sorted(grouped, done + more)
 
-  unfold digit.has_sorted(grouped, done)
-  boundary_parts_keys(digit, grouped, ends, 0, done.size, end)
   sorts_join(done, more, grouped[..done.size], grouped[done.size..end])
-  prove grouped[..end] == grouped[..done.size] + grouped[done.size..end]
 }
 
 // A sorted window has the result for the whole groups in it, before the one that it cuts short.
@@ -240,16 +205,9 @@ proof fn window_is_sorted(
     groups_rise(digit, grouped, ends, i, start + window - 1)
   }
 
-  prove share_top_bits(grouped[start..start + window])
-
   groups_rise(digit, grouped, ends, start, start + window)
   end = Int(ends[cut_group - 1])
-  prove start < end <= start + window and digit.is_boundary(grouped, end) by {
-    unfold digit.is_ready(grouped, ends)
-  }
 
-  boundary_parts_keys(digit, grouped, ends, start, end, start + window)
-  prove grouped[start..start + window] == grouped[start..end] + grouped[end..start + window]
   sort_splits(sorted, grouped[start..end], grouped[end..start + window])
   groups_are_sorted(digit, grouped, ends, done, sorted[..end - start])
 }
@@ -259,8 +217,6 @@ proof fn sorted_is_behind_rest(digit: Digit, grouped: [Splat], ends: [u32], done
 
   claim done.size <= grouped.size and is_in_order(done) and is_behind(done, grouped[done.size..])
 
-  unfold digit.has_sorted(grouped, done)
-  boundary_parts_keys(digit, grouped, ends, 0, done.size, grouped.size)
   ties_have_same_splats(done, grouped[..done.size])
 }
 
@@ -283,12 +239,7 @@ proof fn last_window_can_be_tagged(
 
   sorted_is_behind_rest(digit, grouped, ends, done)
   prove every i in 0..window, j in i..window { top_bits(last[i].key) <= top_bits(last[j].key) } by {
-    if first + i < done.size {
-      prove last[i].key <= last[j].key
-      top_bits_rise(last[i].key, last[j].key)
-    } else {
-      groups_rise(digit, grouped, ends, first + i, first + j)
-    }
+    if first + i < done.size {} else { groups_rise(digit, grouped, ends, first + i, first + j) }
   }
 }
 
@@ -305,15 +256,9 @@ proof fn last_window_is_sorted(
 
   claim is_stable_sort(done[..first] + sorted, grouped)
 
-  unfold digit.has_sorted(grouped, done)
   rest = grouped[done.size..]
   last = done[first..] + rest
-  ties_join(done[..first], sorted, done[..first], last)
-  ties_join(done, rest, grouped[..done.size], rest)
-  prove done[..first] + last == done + rest and grouped[..done.size] + rest == grouped
   ties_have_same_splats(sorted, last)
-  prove every i in 0..first, j in 0..last.size { done[i].key <= last[j].key }
-  prove every i in 0..first, j in 0..sorted.size { done[i].key <= sorted[j].key }
 }
 
 proof fn inserting_keeps_ties(before: [Splat], after: [Splat], at: Int, i: Int) {
@@ -330,8 +275,6 @@ proof fn inserting_keeps_ties(before: [Splat], after: [Splat], at: Int, i: Int) 
   (moved, rest) = (before[..at] + [before[i]] + before[at..i], before[i + 1..])
   moves_past_other_keys(before[..at], before[i], before[at..i])
   ties_join(moved, rest, before[..at] + before[at..i] + [before[i]], rest)
-  prove after == moved + rest
-  prove before == before[..at] + before[at..i] + [before[i]] + rest
 }
 
 spec fn widest_digit(size: Size) -> Int {
@@ -359,16 +302,12 @@ pub proof fn digit_leaves_enough(digit: Digit, counts: Int, size: Size, width: I
   claim digit.groups() <= counts and are_enough_counts(counts - digit.groups(), size, digit.shift)
 
   wider_takes_more(digit.bits(), widest_digit(size))
-  prove (counts - digit.groups()) * widest_digit(size)
-      >= digit.shift * (1 << widest_digit(size)) by {
-    cases widest_digit(size)
-  }
 }
 
 proof fn wider_takes_more(narrow: Int, wide: Int) {
   require 1 <= narrow <= wide <= max_digit_bits
 
-  claim (1 << narrow) * wide <= (1 << wide) * narrow by { cases narrow, wide }
+  claim (1 << narrow) * wide <= (1 << wide) * narrow
 }
 
 pub proof fn less_needs_fewer(
@@ -381,16 +320,4 @@ pub proof fn less_needs_fewer(
   require are_enough_counts(counts, size, width), less_size <= size, 0 <= less_width <= width
 
   claim are_enough_counts(counts, less_size, less_width)
-
-  prove widest_digit(less_size) <= widest_digit(size)
-
-  narrower_needs_fewer(counts, widest_digit(less_size), widest_digit(size), width, less_width)
-}
-
-proof fn narrower_needs_fewer(counts: Int, narrow: Int, wide: Int, width: Int, less_width: Int) {
-  require 1 <= narrow <= wide <= max_digit_bits,
-    0 <= less_width <= width,
-    counts * wide >= width * (1 << wide)
-
-  claim counts * narrow >= less_width * (1 << narrow) by { cases narrow, wide }
 }

@@ -8,29 +8,10 @@ pub proof fn merge_is_stable(left: [Splat], right: [Splat]) {
 
   claim is_stable_sort(plain_merge(left, right), left + right)
 
-  merge_is_in_order(left, right)
-  with_key_joins(left, right)
   prove every key: u32 {
     with_key(plain_merge(left, right), key) == with_key(left + right, key)
   } by {
     merge_keeps_ties(left, right, key)
-  }
-}
-
-proof fn merge_is_in_order(left: [Splat], right: [Splat]) {
-  require is_in_order(left), is_in_order(right)
-  decreases left.size + right.size
-
-  claim is_in_order(plain_merge(left, right))
-
-  if left.size > 0 and right.size > 0 {
-    if left[0].key <= right[0].key {
-      merge_is_in_order(left[1..], right)
-      prove left[0].key <= plain_merge(left[1..], right)[0].key
-    } else {
-      merge_is_in_order(left, right[1..])
-      prove right[0].key <= plain_merge(left, right[1..])[0].key
-    }
   }
 }
 
@@ -43,10 +24,8 @@ proof fn merge_keeps_ties(left: [Splat], right: [Splat], key: u32) {
   if left.size > 0 and right.size > 0 {
     if left[0].key <= right[0].key {
       merge_keeps_ties(left[1..], right, key)
-      prove with_key(left, key) == with_key([left[0]], key) + with_key(left[1..], key)
     } else {
       merge_keeps_ties(left, right[1..], key)
-      prove with_key(right, key) == with_key([right[0]], key) + with_key(right[1..], key)
       prove if right[0].key == key { with_key(left, key) == [] }
     }
   }
@@ -62,17 +41,9 @@ pub proof fn merge_splits(left: [Splat], right: [Splat], i: Int, j: Int) {
 
   if left.size > 0 and right.size > 0 and i + j > 0 {
     if left[0].key <= right[0].key {
-      prove i > 0
       merge_splits(left[1..], right, i - 1, j)
-      prove left[1..][..i - 1] == left[..i][1..] and left[1..][i - 1..] == left[i..]
-      prove plain_merge(left[..i], right[..j])
-        == [left[0]] + plain_merge(left[..i][1..], right[..j])
     } else {
-      prove j > 0
       merge_splits(left, right[1..], i, j - 1)
-      prove right[1..][..j - 1] == right[..j][1..] and right[1..][j - 1..] == right[j..]
-      prove plain_merge(left[..i], right[..j])
-        == [right[0]] + plain_merge(left[..i], right[..j][1..])
     }
   }
 }
@@ -95,8 +66,6 @@ pub proof fn merge_between(left: [Splat], right: [Splat], i: Int, j: Int, m: Int
 
   path_never_turns_back(left, right, i, j, m, n)
   merge_splits(left, right, m, n)
-  merge_splits(left[..m], right[..n], i, j)
-  prove left[..m][i..] == left[i..m] and right[..n][j..] == right[j..n]
 }
 
 // A merge can stop anywhere, and go on as a merge of what remains.
@@ -115,29 +84,7 @@ pub proof fn front_goes_on(
 
   claim is_front(left, right, i + m, j + n, done + more)
 
-  prove is_on_path(left, right, i + m, j + n)
-
   merge_splits(left[..i + m], right[..j + n], i, j)
-  prove left[..i + m][..i] == left[..i] and right[..j + n][..j] == right[..j]
-  prove left[..i + m][i..] == left[i..][..m] and right[..j + n][j..] == right[j..][..n]
-}
-
-// The first splats of a merge only depend on as many splats of each run.
-pub proof fn front_is_local(
-  left: [Splat],
-  right: [Splat],
-  a: Int,
-  b: Int,
-  i: Int,
-  j: Int,
-  out: [Splat],
-) {
-  require min(i + j, left.size) <= a <= left.size, min(i + j, right.size) <= b <= right.size
-  require 0 <= a, 0 <= b, is_front(left[..a], right[..b], i, j, out)
-
-  claim is_front(left, right, i, j, out)
-
-  prove left[..a][..i] == left[..i] and right[..b][..j] == right[..j]
 }
 
 pub proof fn stable_sort_is_merge(left: [Splat], right: [Splat], out: [Splat]) {

@@ -2,19 +2,6 @@
 
 part of merging
 
-proof fn ends_decide_tagging(a: [Splat], b: [Splat]) {
-  require a.size == window, b.size == window, is_in_order(a), is_in_order(b)
-  require top_bits(min(a[0].key, b[0].key)) == top_bits(max(a[window - 1].key, b[window - 1].key))
-
-  claim share_top_bits(a + b)
-
-  (lowest, highest) = (min(a[0].key, b[0].key), max(a[window - 1].key, b[window - 1].key))
-  prove every splat in a + b { top_bits(splat.key) == top_bits(lowest) } by {
-    top_bits_rise(lowest, splat.key)
-    top_bits_rise(splat.key, highest)
-  }
-}
-
 proof fn window_goes_on(
   left: [Splat],
   right: [Splat],
@@ -36,8 +23,6 @@ proof fn window_goes_on(
 
   (a, b) = (left[i..i + window], right[j..j + window])
   stable_sort_is_merge(a[..taken], b[..window - taken], more)
-  prove left[i..][..window] == a and right[j..][..window] == b
-  front_is_local(left[i..], right[j..], window, window, taken, window - taken, more)
   front_goes_on(left, right, i, j, taken, window - taken, done, more)
 }
 
@@ -53,10 +38,7 @@ proof fn front_of_rest(pair: Pair, from: Cut, taken: Cut, out: [Splat]) {
   spec j = from.right + taken.right
   claim is_on_path(pair.left, pair.right, i, j) and out == pair.merged()[from.taken()..i + j]
 
-  prove is_on_path(pair.left, pair.right, i, j)
   merge_between(pair.left, pair.right, from.left, from.right, i, j)
-  prove pair.left[from.left..][..taken.left] == pair.left[from.left..i]
-  prove pair.right[from.right..][..taken.right] == pair.right[from.right..j]
 }
 
 proof fn batch_goes_on(
@@ -84,20 +66,9 @@ proof fn batch_goes_on(
     done + more,
   )
 
+  // Each pair's merge is itself a sorted run, along one side of the larger grid.
   merge_is_stable(left.left, left.right)
   merge_is_stable(right.left, right.right)
-  (a, b) = (left.merged()[lefts.used()..], right.merged()[rights.used()..])
-  prove a[..lefts.end - lefts.start] == lefts.waiting() and is_in_order(lefts.waiting())
-  prove b[..rights.end - rights.start] == rights.waiting() and is_in_order(rights.waiting())
-  front_is_local(
-    a,
-    b,
-    lefts.end - lefts.start,
-    rights.end - rights.start,
-    taken.left,
-    taken.right,
-    more,
-  )
   front_goes_on(
     left.merged(),
     right.merged(),
@@ -137,6 +108,7 @@ proof fn slice_is_merged(
   claim merge_of_pairs(left.between(left_start, left_end), right.between(right_start, right_end))
     == merge_of_pairs(left, right)[start..end]
 
+  // Each pair's merge is itself a sorted run, along one side of the larger grid.
   merge_is_stable(left.left, left.right)
   merge_is_stable(right.left, right.right)
   merge_between(

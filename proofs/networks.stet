@@ -73,17 +73,6 @@ spec fn exchanged_marks(marks: u32) -> u32 {
   (low & high) | ((low | high) <<% lanes)
 }
 
-proof fn exchange_acts_on_marks(marks: u32, k: Int) {
-  require 0 <= k < window
-
-  claim has_bit32(exchanged_marks(marks), k)
-    == if k < lanes {
-      has_bit32(marks, k) and has_bit32(marks, k + lanes)
-    } else {
-      has_bit32(marks, k - lanes) or has_bit32(marks, k)
-    }
-}
-
 spec fn marks_after_stage(network: Network, stage: Int, marks: u32) -> u32 {
   require 0 <= stage < sorting_stages
 
@@ -143,12 +132,6 @@ spec fn is_run_of(network: Network, stages: Int, first: [u32], tags: [u32]) -> B
     }
 }
 
-proof fn run_starts(network: Network, first: [u32]) {
-  require first.size == window
-
-  claim is_run_of(network, 0, first, first)
-}
-
 proof fn run_goes_on(network: Network, stage: Int, first: [u32], before: [u32], after: [u32]) {
   require is_run_of(network, stage, first, before), stage < sorting_stages
   require 0 <= stage, before.size == window, after.size == window
@@ -157,12 +140,10 @@ proof fn run_goes_on(network: Network, stage: Int, first: [u32], before: [u32], 
   claim is_run_of(network, stage + 1, first, after)
 
   unfold is_run_of(network, stage, first, before)
-  prove every k in 0..window { first.has(after[k]) }
   prove every j in 0..window, k in j + 1..window {
     not are_distinct(before) or after[j] != after[k]
   } by {
     sources_differ(network, stage, j, k)
-    exchange_keeps_distinct(before, source(network, stage, j), source(network, stage, k))
   }
 
   prove every limit: u32 {
@@ -170,19 +151,10 @@ proof fn run_goes_on(network: Network, stage: Int, first: [u32], before: [u32], 
   } by {
     marks = marks_after(network, stage, marks_of(first, limit))
     one_more_stage(network, stage, marks_of(first, limit))
-    prove are_marks_of(before, limit, marks)
     prove every k in 0..window {
       has_bit32(marks_after_stage(network, stage, marks), k) == (after[k] >= limit)
-    } by {
-      exchange_acts_on_marks(marks, source(network, stage, k))
     }
   }
-}
-
-proof fn exchange_keeps_distinct(tags: [u32], j: Int, k: Int) {
-  require tags.size == window, 0 <= j < window, 0 <= k < window, j != k
-
-  claim if are_distinct(tags) { exchanged_at(tags, j) != exchanged_at(tags, k) }
 }
 
 spec fn is_rising(tags: [u32]) -> Bool {
@@ -205,7 +177,6 @@ proof fn sorted_marks_sort_tags(network: Network, stages: Int, first: [u32], tag
   claim tags.size == window and is_rising(tags)
   claim every k in 0..window { first.has(tags[k]) }
 
-  unfold is_run_of(network, stages, first, tags)
   prove every i in 0..window, j in i + 1..window { tags[i] < tags[j] } by {
     last_marks_go_on(marks_after(network, stages, marks_of(first, tags[i])), i, j)
   }
@@ -243,7 +214,7 @@ proof fn tags_sort_window(splats: [Splat], first: [u32], tags: [u32], out: [Spla
 
   claim is_stable_sort(out, splats)
 
-  prove every k in 0..window { place_of(first[k]) == k } by { tag_reads_back(splats[k].key, k, 0) }
+  prove every k in 0..window { place_of(first[k]) == k }
   prove every limit: u32 {
     are_last(marks_after(:sorting, sorting_stages, marks_of(first, limit)))
   } by {
@@ -253,16 +224,6 @@ proof fn tags_sort_window(splats: [Splat], first: [u32], tags: [u32], out: [Spla
   sorted_marks_sort_tags(:sorting, sorting_stages, first, tags)
 
   places = tags.map(tag => place_of(tag))
-  prove every k in 0..window { 0 <= places[k] < window and tags[k] == first[places[k]] }
-  prove every k in 0..window { out[k] == splats[places[k]] } by {
-    tag_reads_back(splats[places[k]].key, places[k], splats[0].key)
-  }
-
-  prove every i in 0..window, j in i + 1..window {
-    out[i].key < out[j].key or (out[i].key == out[j].key and places[i] < places[j])
-  } by {
-    tags_compare(out[i].key, places[i], out[j].key, places[j])
-  }
 
   ranked_is_stable(out, splats, places)
 }
@@ -287,10 +248,6 @@ proof fn wins_come_first(left: [Splat], right: [Splat], low: u16, high: u16) {
   }
 
   claim is_won_up_to(left, right, low.count_ones() + high.count_ones())
-
-  prove every k in 0..window {
-    is_won(low, high, k) == (left[k].key <= right[window - 1 - k].key)
-  }
 
   prove every k in 0..window {
     is_won(low, high, k) == (k < low.count_ones() + high.count_ones())
@@ -389,7 +346,6 @@ proof fn lesser_tags_are_bitonic(left: [Splat], right: [Splat], count: Int, firs
       and is_taken(both, count, first[k])
   } by {
     facing = 2 * window - 1 - k
-    prove both[k] == left[k] and both[facing] == right[window - 1 - k]
     tags_compare(both[facing].key, facing, both[k].key, k)
     tag_reads_back(both[k].key, k, 0)
     tag_reads_back(both[facing].key, facing, 0)
@@ -400,7 +356,6 @@ proof fn lesser_tags_are_bitonic(left: [Splat], right: [Splat], count: Int, firs
   } by {
     (p, q) = (place_of(first[k - 1]), place_of(first[k]))
     tags_compare(both[p].key, p, both[q].key, q)
-    tags_compare(both[q].key, q, both[p].key, p)
   }
 }
 
@@ -430,7 +385,6 @@ proof fn tags_merge_windows(
   lesser_tags_are_bitonic(left, right, count, first)
   bitonic_tags_are_sorted(first, count, tags)
   both = left + right
-  prove every k in 0..window { is_taken(both, count, tags[k]) }
   prove every k in 0..window { out[k] == both[place_of(tags[k])] } by {
     tag_reads_back(both[place_of(tags[k])].key, place_of(tags[k]), left[0].key)
   }
@@ -454,11 +408,8 @@ proof fn taken_tags_merge(left: [Splat], right: [Splat], count: Int, tags: [u32]
     place_of(tag) - window + count
   })
 
-  prove every k in 0..window { 0 <= places[k] < window and out[k] == taken[places[k]] }
   prove every i in 0..window, j in i + 1..window {
     out[i].key < out[j].key or (out[i].key == out[j].key and places[i] < places[j])
-  } by {
-    tags_compare(out[i].key, place_of(tags[i]), out[j].key, place_of(tags[j]))
   }
 
   ranked_is_stable(out, taken, places)

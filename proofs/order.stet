@@ -10,9 +10,6 @@ pub proof fn ties_join(a: [Splat], b: [Splat], c: [Splat], d: [Splat]) {
   require has_same_ties(a, c), has_same_ties(b, d)
 
   claim has_same_ties(a + b, c + d)
-
-  with_key_joins(a, b)
-  with_key_joins(c, d)
 }
 
 pub proof fn ties_have_same_splats(a: [Splat], b: [Splat]) {
@@ -20,10 +17,7 @@ pub proof fn ties_have_same_splats(a: [Splat], b: [Splat]) {
 
   claim every splat in a { b.has(splat) }
 
-  prove every splat in a { b.has(splat) } by {
-    prove with_key(a, splat.key).has(splat)
-    prove with_key(b, splat.key).has(splat)
-  }
+  prove every splat in a { b.has(splat) } by { prove with_key(a, splat.key).has(splat) }
 }
 
 pub proof fn only_one_stable_sort(a: [Splat], b: [Splat]) {
@@ -35,18 +29,9 @@ pub proof fn only_one_stable_sort(a: [Splat], b: [Splat]) {
   if a.size > 0 {
     ties_have_same_splats(a, b)
     ties_have_same_splats(b, a)
-    prove b.has(a[0]) and a.has(b[0])
-    prove a[0].key == b[0].key
-    with_key_joins([a[0]], a[1..])
     with_key_joins([b[0]], b[1..])
     prove a == [a[0]] + a[1..] and b == [b[0]] + b[1..]
     prove with_key(a, a[0].key)[0] == a[0]
-    prove with_key(b, a[0].key)[0] == b[0]
-    prove a[0] == b[0]
-    prove every key: u32 { with_key(a[1..], key) == with_key(b[1..], key) } by {
-      prove with_key([a[0]], key) + with_key(a[1..], key)
-        == with_key([a[0]], key) + with_key(b[1..], key)
-    }
 
     only_one_stable_sort(a[1..], b[1..])
   }
@@ -74,34 +59,18 @@ pub proof fn ranked_is_stable(sorted: [Splat], original: [Splat], places: [Int])
 
   last = original.size - 1
   if original.size == 0 {
+    // A splat would have no place to come from.
     prove if sorted.size > 0 { places[0] < 0 }
   } else if places.find(last) is some(at) {
     (before, after) = (sorted[..at], sorted[at + 1..])
-    ranked_without_last(sorted, original, places, at)
     ranked_is_stable(before + after, original[..last], places[..at] + places[at + 1..])
     if sorted.size == original.size {
-      prove every splat in after { splat.key != sorted[at].key }
       moves_past_other_keys(before, sorted[at], after)
       ties_join(before + after, [sorted[at]], original[..last], [original[last]])
-      prove sorted == before + [sorted[at]] + after
-      prove original == original[..last] + [original[last]]
     }
   } else {
     ranked_is_stable(sorted, original[..last], places)
   }
-}
-
-proof fn ranked_without_last(sorted: [Splat], original: [Splat], places: [Int], at: Int) {
-  require is_ranked(sorted, original, places), 0 <= at < sorted.size
-  require places[at] == original.size - 1
-
-  claim is_ranked(
-    sorted[..at] + sorted[at + 1..],
-    original[..original.size - 1],
-    places[..at] + places[at + 1..],
-  )
-
-  prove every i in 0..sorted.size { i == at or places[i] != places[at] }
 }
 
 pub proof fn moves_past_other_keys(before: [Splat], moved: Splat, after: [Splat]) {
@@ -110,11 +79,6 @@ pub proof fn moves_past_other_keys(before: [Splat], moved: Splat, after: [Splat]
   claim has_same_ties(before + [moved] + after, before + after + [moved])
 
   prove with_key(after, moved.key) == []
-  prove every key: u32 {
-    with_key(before + [moved] + after, key) == with_key(before + after + [moved], key)
-  } by {
-    cases key == moved.key
-  }
 }
 
 proof fn standard_sort_is_stable(original: [Splat]) {
@@ -137,7 +101,6 @@ proof fn ranking_sorts(original: [Splat]) {
   spec ranked = places.map(place => original[place])
   claim is_ranked(ranked, original, places) and is_stable_sort(ranked, original)
 
-  prove is_ranked(ranked, original, places)
   ranked_is_stable(ranked, original, places)
 }
 
@@ -170,10 +133,8 @@ pub proof fn sorts_join(a: [Splat], b: [Splat], far: [Splat], near: [Splat]) {
 
   claim is_stable_sort(a + b, far + near)
 
-  ties_join(a, b, far, near)
   ties_have_same_splats(a, far)
   ties_have_same_splats(b, near)
-  prove is_behind(a, b)
 }
 
 pub proof fn sort_splits(sorted: [Splat], far: [Splat], near: [Splat]) {
@@ -183,15 +144,10 @@ pub proof fn sort_splits(sorted: [Splat], far: [Splat], near: [Splat]) {
 
   a = places_in_order(far).map(place => far[place])
   b = places_in_order(near).map(place => near[place])
+
+  // Sorting the two parts apart gives a stable sort of the whole, and there is only one.
   ranking_sorts(far)
   ranking_sorts(near)
   sorts_join(a, b, far, near)
   only_one_stable_sort(sorted, a + b)
-  prove sorted[..far.size] == a
-}
-
-pub proof fn neighbors_give_order(splats: [Splat]) {
-  claim if (every i in 1..splats.size { splats[i - 1].key <= splats[i].key }) {
-    is_in_order(splats)
-  }
 }

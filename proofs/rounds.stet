@@ -42,11 +42,6 @@ proof fn one_more_run(before: [Splat], after: [Splat], original: [Splat], run_si
 
   end = run_start(k + 1, run_size, original.size)
   ties_join(after[..start], after[start..end], original[..start], original[start..end])
-  prove after[..end] == after[..start] + after[start..end]
-  prove original[..end] == original[..start] + original[start..end]
-  prove every j in 0..k { run(after, run_size, j) == run(before, run_size, j) } by {
-    prove (j + 1) * run_size <= k * run_size
-  }
 }
 
 proof fn all_runs_are_done(splats: [Splat], original: [Splat], run_size: Int, count: Int) {
@@ -55,19 +50,12 @@ proof fn all_runs_are_done(splats: [Splat], original: [Splat], run_size: Int, co
     has_done(splats, original, run_size, count)
 
   claim has_same_ties(splats, original) and has_runs(splats, run_size)
-
-  prove every k in count..splats.size { run(splats, run_size, k) == [] } by {
-    prove k * run_size >= count * run_size
-  }
 }
 
 proof fn any_run_is_sorted(splats: [Splat], run_size: Int, k: Int) {
   require run_size >= 1, k >= 0, has_runs(splats, run_size)
 
   claim is_in_order(run(splats, run_size, k))
-
-  unfold has_runs(splats, run_size)
-  prove k * run_size >= k
 }
 
 proof fn four_runs_are_sorted(splats: [Splat], run_size: Int, k: Int) {
@@ -76,11 +64,6 @@ proof fn four_runs_are_sorted(splats: [Splat], run_size: Int, k: Int) {
   claim is_in_order(run(splats, run_size, 4 * k)) and is_in_order(run(splats, run_size, 4 * k + 1))
   claim is_in_order(run(splats, run_size, 4 * k + 2))
     and is_in_order(run(splats, run_size, 4 * k + 3))
-
-  any_run_is_sorted(splats, run_size, 4 * k)
-  any_run_is_sorted(splats, run_size, 4 * k + 1)
-  any_run_is_sorted(splats, run_size, 4 * k + 2)
-  any_run_is_sorted(splats, run_size, 4 * k + 3)
 }
 
 proof fn four_runs_merge(left: Pair, right: Pair) {
@@ -92,8 +75,6 @@ proof fn four_runs_merge(left: Pair, right: Pair) {
   )
 
   merge_is_stable(left.left, left.right)
-  merge_is_stable(right.left, right.right)
-  merge_is_stable(left.merged(), right.merged())
   ties_join(left.merged(), right.merged(), left.left + left.right, right.left + right.right)
 }
 
@@ -104,9 +85,6 @@ proof fn rounds_are_enough(splats: [Splat], run_size: Size, run_count: Int, roun
     has_runs(splats, run_size << (2 * rounds))
 
   claim is_in_order(splats)
-
-  prove run_count <= 1 << (2 * rounds)
-  prove run_size << (2 * rounds) >= splats.size
 
   any_run_is_sorted(splats, run_size << (2 * rounds), 0)
 }

@@ -47,9 +47,6 @@ proof fn nothing_is_placed(layout: Layout) {
 
   claim layout.buckets.lowest() == layout.keys.lowest
   claim layout.is_start(layout.keys.lowest, 0) and layout.has_placed(layout.keys.lowest, [])
-
-  span_is_not_empty(layout.buckets, layout.keys)
-  span_is_narrower(layout.buckets, layout.keys, layout.keys.lowest)
 }
 
 proof fn all_are_below(layout: Layout) {
@@ -135,23 +132,12 @@ proof fn bucket_is_placed(layout: Layout, next: Int, done: [Splat], part: [Splat
   spec span = layout.buckets.span_of(u32(next))
   claim layout.has_placed(span.highest + 1, done + part)
 
-  unfold layout.has_placed(next, done)
-  span_is_narrower(layout.buckets, layout.keys, u32(next))
   prove every key: u32 {
     if layout.keys.lowest <= key <= span.highest and layout.buckets.span_of(key).lowest == key {
       layout.is_placed(key, done + part)
     }
   } by {
-    start = below(layout.whole, key).size
-    end = start + layout.share(key).size
-    if key < next {
-      prove layout.is_placed(key, done)
-      prove (done + part)[start..end] == done[start..end]
-    } else {
-      span_is_bucket(layout.buckets, layout.keys, u32(next), key)
-      prove key == next
-      prove (done + part)[start..end] == part
-    }
+    if key < next {} else { span_is_bucket(layout.buckets, layout.keys, u32(next), key) }
   }
 }
 
@@ -165,8 +151,6 @@ proof fn bucket_was_placed(layout: Layout, next: Int, start: Int, placed: [Splat
     and layout.is_part(u32(next), placed[start..end])
     and layout.buckets.span_of(u32(next)).has_all(placed[start..end])
 
-  unfold layout.has_placed(layout.keys.highest + 1, placed)
-  prove layout.is_placed(u32(next), placed)
   next_bucket(layout, next, start)
   ties_have_same_splats(placed[start..end], layout.share(u32(next)))
 }
@@ -179,7 +163,6 @@ proof fn bucket_is_sorted(layout: Layout, next: Int, done: [Splat], part: [Splat
   spec span = layout.buckets.span_of(u32(next))
   claim is_stable_sort(done + part, below(layout.whole, span.highest + 1))
 
-  span_is_narrower(layout.buckets, layout.keys, u32(next))
   share_is_span(layout, u32(next))
   span_follows_below(layout.whole, span)
   sorts_join(done, part, below(layout.whole, next), layout.share(u32(next)))
