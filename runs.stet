@@ -3,7 +3,6 @@
 
 part proofs/runs
 
-import cost
 import ./blocks { Chain, are_dealt, block_size, deal }
 import ./buckets { Buckets, Span, every_key, max_buckets, span_is_bucket, span_is_narrower }
 import ./cached {
@@ -11,6 +10,7 @@ import ./cached {
   digit_suits_all, distribute, distributed_is_ready, key_width, less_needs_fewer,
   nothing_is_distributed, sort_cached, sort_groups,
 }
+import ./networks { window }
 import ./order {
   has_same_ties, is_behind, is_in_order, is_stable_sort, sorts_join, ties_have_same_splats,
   with_key, with_key_joins,
@@ -26,14 +26,22 @@ const min_buckets = 128
 
 const sample_size = 1024
 
-// The little memory that sorting a run needs, besides the two buffers.
-// `splats` holds the sample, then the open blocks, and then each bucket as it's sorted.
-type Workspace { splats: List<Splat>, counts: List<u32>, links: List<Size> }
+// The little memory that sorting a run needs, besides the two buffers. For a long run, `splats`
+// holds the sample, then the open blocks, and then each bucket as it's sorted. A run that fits in
+// the cache only needs the counts.
+pub type Workspace { splats: List<Splat>, counts: List<u32>, links: List<Size> }
 
-fn Workspace.new(run_size: Size) -> Workspace {
-  claim result.serves(run_size)
+// Tests lower `max_cached`, so that short runs are split too.
+pub fn Workspace.new(run_size: Size, max_cached: Size = max_cached_size) -> Workspace {
+  require max_cached <= max_cached_size
+
+  claim result.is_for(run_size)
+  claim result.bytes() <= 1_200_000 + 8 * run_size / 128
   claim never panics
-  claim cost.memory() <= run_size / 8 + 2_400_000
+
+  if run_size <= max_cached {
+    return Workspace { splats: [], counts: List.filled(counts_needed(run_size), 0), links: [] }
+  }
 
   room = bucket_count(run_size) * block_size
   Workspace {
@@ -43,6 +51,8 @@ fn Workspace.new(run_size: Size) -> Workspace {
   }
 }
 
+pub spec fn Workspace.bytes(self) -> Int { 8 * @splats.size + 4 * @counts.size + 8 * @links.size }
+
 fn bucket_count(run_size: Size) -> Int {
   claim min_buckets <= result <= max_buckets
 
@@ -50,30 +60,22 @@ fn bucket_count(run_size: Size) -> Int {
 }
 
 // Sorts the splats of `input`, and leaves them in the buffer that `into` names. What the other
-// buffer then holds is unspecified. Tests lower `max_cached`, so that short runs are split too.
-pub fn sort_run(
-  edit input: [Splat],
-  edit scratch: [Splat],
-  into: Buffer,
-  max_cached: Size = max_cached_size,
-) {
-  require scratch.size == input.size, max_cached <= max_cached_size
+// buffer then holds is unspecified.
+pub fn sort_run(edit input: [Splat], edit scratch: [Splat], into: Buffer, edit work: Workspace) {
+  require scratch.size == input.size
+  proved require work.is_for(input.size)
 
   claim is_stable_sort(into.contents(input, scratch), old input)
   claim never panics except ["deep recursion"]
   claim terminates
-
-  // A splat is 8 bytes, so that's a 64th of the run. The prover counts a large list twice over.
-  claim cost.memory() <= (old input).size / 8 + 2_400_000
+  claim never allocates
 
   if not input.is_sorted_by(splat => splat.key) {
-    if input.size > max_cached {
-      var work = Workspace(input.size)
+    if not work.splats.is_empty() {
       return sort_by_buckets(edit input, edit scratch, into, every_key, edit work)
     }
 
-    var counts = List.filled(counts_needed(input.size), u32(0))
-    sort_cached(edit input, edit scratch, edit counts)
+    sort_cached(edit input, edit scratch, edit work.counts)
   }
 
   if into is :scratch { scratch.copy_from(input) }

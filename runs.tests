@@ -1,11 +1,11 @@
 import random
 import sim
-import ./networks { window }
 import ./helpers { numbered, plain_sorted, random_splats, shuffled_clusters }
 
 fn sorted_run(splats: [Splat], into: Buffer, max_cached: Size = max_cached_size) -> List<Splat> {
   var input = copy splats, scratch = List.filled(splats.size, Splat { key: 0, number: 0 })
-  sort_run(edit input, edit scratch, into, max_cached)
+  var work = Workspace(splats.size, max_cached)
+  sort_run(edit input, edit scratch, into, edit work)
   if into is :input { input } else { scratch }
 }
 

@@ -11,7 +11,7 @@ import parallel
 import ./merge_model { merge_is_stable, plain_merge }
 import ./merging { merge_shared }
 import ./order { has_same_ties, is_in_order, is_stable_sort, stable_sort_is_standard, ties_join }
-import ./runs { sort_run }
+import ./runs { Workspace, sort_run }
 import ./slices { Pair }
 import ./splat { Buffer }
 
@@ -146,7 +146,13 @@ fn sort_runs(edit splats: [Splat], edit scratch: [Splat], run_size: Size, into: 
     invariant has_done(into.contents(splats, scratch), old splats, run_size, k)
 
     spec before = into.contents(splats, scratch)
-    sort_run(edit splats.chunk_up_to(k, run_size), edit scratch.chunk_up_to(k, run_size), into)
+    var work = Workspace(splats.chunk_up_to(k, run_size).size)
+    sort_run(
+      edit splats.chunk_up_to(k, run_size),
+      edit scratch.chunk_up_to(k, run_size),
+      into,
+      edit work,
+    )
     proof one_more_run(before, into.contents(splats, scratch), old splats, run_size, k)
   })
 

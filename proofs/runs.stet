@@ -175,6 +175,13 @@ spec fn Workspace.serves(self, run_size: Size) -> Bool {
     and are_enough_counts(@counts.size, @splats.size, 32)
 }
 
+// Says that the workspace has either what a long run needs, or just a short run's counts.
+pub spec fn Workspace.is_for(self, run_size: Size) -> Bool {
+  if @splats.size > 0 { return @serves(run_size) }
+  run_size <= max_cached_size
+    and (run_size < window or are_enough_counts(@counts.size, run_size, 32))
+}
+
 spec fn Workspace.sizes(self) -> (Int, Int, Int) { (@splats.size, @counts.size, @links.size) }
 
 proof fn shorter_has_fewer_buckets(shorter: Size, run_size: Size) {

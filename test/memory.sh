@@ -1,7 +1,7 @@
 #!/bin/sh
-# A sort needs one scratch buffer the size of its input, and little else. The prover can't count the
-# memory of a parallel loop, so this has `stet eval` count it. That runs one pass at a time, and gets
-# the same number on any machine.
+# A sort needs one scratch buffer the size of its input, and little else. The claims only cover its
+# parts, so this has `stet eval` count the whole. That runs one pass at a time, and gets the same
+# number on any machine.
 set -e
 size=2000000
 buffers=$((2 * 8 * size))
