@@ -226,7 +226,6 @@ fn place_buckets(
   var next = Int(keys.lowest), start = 0
   while next <= keys.highest {
     decreases keys.highest + 1 - next
-    invariant layout.is_start(next, start), layout.has_placed(next, out[..start])
 
     (bucket, span) = buckets.around(u32(next))
     proof next_bucket(layout, next, start)

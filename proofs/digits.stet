@@ -134,9 +134,7 @@ pub proof fn distributed_is_grouped(digit: Digit, whole: [Splat], ends: [u32], t
   prove every g in 0..digit.groups(), i in 0..to.size {
     (digit.of(to[i]) <= g) == (i < ends[g])
   } by {
-    own = digit.of(to[i])
     place_is_in_own_group(digit, whole, to, digit.groups(), i)
-    if own <= g { starts_rise(digit, whole, own + 1, g + 1) }
   }
 
   prove every key: u32 { with_key(to, key) == with_key(whole, key) } by {

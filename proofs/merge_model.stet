@@ -64,7 +64,6 @@ pub proof fn merge_between(left: [Splat], right: [Splat], i: Int, j: Int, m: Int
     and j <= n
     and plain_merge(left[i..m], right[j..n]) == plain_merge(left, right)[i + j..m + n]
 
-  path_never_turns_back(left, right, i, j, m, n)
   merge_splits(left, right, m, n)
 }
 

@@ -139,7 +139,6 @@ proof fn run_goes_on(network: Network, stage: Int, first: [u32], before: [u32], 
 
   claim is_run_of(network, stage + 1, first, after)
 
-  unfold is_run_of(network, stage, first, before)
   prove every j in 0..window, k in j + 1..window {
     not are_distinct(before) or after[j] != after[k]
   } by {
@@ -149,11 +148,7 @@ proof fn run_goes_on(network: Network, stage: Int, first: [u32], before: [u32], 
   prove every limit: u32 {
     are_marks_of(after, limit, marks_after(network, stage + 1, marks_of(first, limit)))
   } by {
-    marks = marks_after(network, stage, marks_of(first, limit))
     one_more_stage(network, stage, marks_of(first, limit))
-    prove every k in 0..window {
-      has_bit32(marks_after_stage(network, stage, marks), k) == (after[k] >= limit)
-    }
   }
 }
 

@@ -29,7 +29,6 @@ pub proof fn only_one_stable_sort(a: [Splat], b: [Splat]) {
   if a.size > 0 {
     ties_have_same_splats(a, b)
     ties_have_same_splats(b, a)
-    with_key_joins([b[0]], b[1..])
     prove a == [a[0]] + a[1..] and b == [b[0]] + b[1..]
     prove with_key(a, a[0].key)[0] == a[0]
 
