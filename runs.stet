@@ -227,6 +227,9 @@ fn place_buckets(
   while next <= keys.highest {
     decreases keys.highest + 1 - next
 
+    // The buckets below `next` fill `out` up to `start`.
+    invariant layout.is_start(next, start), layout.has_placed(next, out[..start])
+
     (bucket, span) = buckets.around(u32(next))
     proof next_bucket(layout, next, start)
     chain = chains[bucket]

@@ -134,6 +134,7 @@ fn sort_on(edit splats: [Splat], edit scratch: [Splat], threads: Size) {
 fn sort_runs(edit splats: [Splat], edit scratch: [Splat], run_size: Size, into: Buffer) {
   require scratch.size == splats.size, run_size >= 1
 
+  spec size = (old splats).size
   claim has_same_ties(into.contents(splats, scratch), old splats)
   claim has_runs(into.contents(splats, scratch), run_size)
   claim never panics except ["deep recursion"]
@@ -141,6 +142,12 @@ fn sort_runs(edit splats: [Splat], edit scratch: [Splat], run_size: Size, into: 
 
   run_count = splats.size.ceil_div(run_size)
   parallel.each_index(run_count, k => {
+    // The later runs are untouched,
+    invariant splats[run_start(k, run_size, size)..] == (old splats)[run_start(k, run_size, size)..]
+
+    // and the earlier ones are sorted.
+    invariant has_done(into.contents(splats, scratch), old splats, run_size, k)
+
     spec before = into.contents(splats, scratch)
     var work = Workspace(splats.chunk_up_to(k, run_size).size)
     sort_run(
@@ -151,6 +158,8 @@ fn sort_runs(edit splats: [Splat], edit scratch: [Splat], run_size: Size, into: 
     )
     proof one_more_run(before, into.contents(splats, scratch), old splats, run_size, k)
   })
+
+  proof all_runs_are_done(into.contents(splats, scratch), old splats, run_size, run_count)
 }
 
 // Merges each four neighboring runs into one, with all the threads sharing each merge. Missing runs
