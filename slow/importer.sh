@@ -21,6 +21,41 @@ fn back_to_front(depths: [F32]) -> List<Splat> {
   splats
 }
 
+// The rest repeat what the package claims of each of its functions' results and endings.
+pub fn sort(edit splats: [Splat], threads: Int) {
+  require threads >= 1
+
+  claim splats == (old splats).sorted_by(splat => splat.key)
+  claim never panics except ["deep recursion"]
+  claim terminates
+
+  splatsort.sort(edit splats, threads)
+}
+
+pub fn sort_with_scratch(edit splats: [Splat], edit scratch: [Splat], threads: Int) {
+  require threads >= 1, scratch.size >= splats.size
+
+  claim splats == (old splats).sorted_by(splat => splat.key)
+  claim scratch[splats.size..] == (old scratch)[splats.size..]
+  claim never panics except ["deep recursion"]
+  claim terminates
+
+  splatsort.sort_with_scratch(edit splats, edit scratch, threads)
+}
+
+pub fn new_scratch(size: Size) -> List<Splat> {
+  claim result.size == size
+
+  splatsort.new_scratch(size)
+}
+
+pub proof fn farther_is_first(far: F32, near: F32, number: u32) {
+  require far > near
+
+  claim Splat.at_depth(far, number).key < Splat.at_depth(near, number).key
+  claim Splat.at_depth(far, number).number == number
+}
+
 fn main() {
   Console.print("{back_to_front([2.5, 90.0, 2.5, 0.1]).map(splat => splat.number)}")
 }
