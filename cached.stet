@@ -116,7 +116,12 @@ pub fn counts_to_starts(edit counts: [u32]) {
   claim never panics
 
   var start: u32 = 0
-  for edit size in counts { start += replace(edit size, start) }
+  for g in 0..counts.size {
+    // Pruning would drop this, but an importer's proof needs it (slow/importer.sh).
+    invariant start == (old counts)[..g].sum(), counts[g..] == (old counts)[g..]
+
+    start += replace(edit counts[g], start)
+  }
 }
 
 // Copies each splat to the next place in its group, so that `next` ends up as the groups' ends.

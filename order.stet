@@ -25,7 +25,7 @@ pub spec fn is_stable_sort(sorted: [Splat], original: [Splat]) -> Bool {
 
 // Only one list fits that description, and it's what the standard library's stable sort gives.
 pub proof fn stable_sort_is_standard(sorted: [Splat], original: [Splat]) {
-  require is_stable_sort(sorted, original)
+  require is_stable_sort(sorted, original), original.size <= Size.max_items()
 
   claim sorted == original.sorted_by(splat => splat.key)
 

@@ -95,23 +95,34 @@ spec fn marks_after_stage(network: Network, stage: Int, marks: u32) -> u32 {
 
 spec fn marks_after(network: Network, stages: Int, first: u32) -> u32 {
   require 0 <= stages <= sorting_stages
+  decreases stages
 
-  var marks = first
-  for stage in 0..stages { marks = marks_after_stage(network, stage, marks) }
-  marks
+  if stages == 0 { return first }
+  marks_after_stage(network, stages - 1, marks_after(network, stages - 1, first))
 }
 
-proof fn one_more_stage(network: Network, stage: Int, first: u32) {
-  require 0 <= stage < sorting_stages
+// The same as a loop, since a proof by bits can follow a loop but not a recursion.
+spec fn marks_by_loop(network: Network, stages: Int, first: u32) -> u32 {
+  require 0 <= stages <= sorting_stages
 
-  claim marks_after(network, stage + 1, first)
-    == marks_after_stage(network, stage, marks_after(network, stage, first))
+  claim result == marks_after(network, stages, first)
+
+  var marks = first
+  for stage in 0..stages {
+    invariant marks == marks_after(network, stage, first)
+
+    marks = marks_after_stage(network, stage, marks)
+  }
+
+  marks
 }
 
 spec fn are_last(marks: u32) -> Bool { (marks <<% 1) & ~marks == 0 }
 
 proof fn any_marks_are_sorted(marks: u32) {
-  claim are_last(marks_after(:sorting, sorting_stages, marks)) by bits
+  claim are_last(marks_after(:sorting, sorting_stages, marks))
+
+  prove are_last(marks_by_loop(:sorting, sorting_stages, marks)) by bits
 }
 
 spec fn are_distinct(tags: [u32]) -> Bool {
@@ -147,8 +158,6 @@ proof fn run_goes_on(network: Network, stage: Int, first: [u32], before: [u32], 
 
   prove every limit: u32 {
     are_marks_of(after, limit, marks_after(network, stage + 1, marks_of(first, limit)))
-  } by {
-    one_more_stage(network, stage, marks_of(first, limit))
   }
 }
 
@@ -290,7 +299,9 @@ spec fn gap_before(marks: u32) -> u8 { u8(min(marks.trailing_zeros(), 31)) }
 spec fn gap_after(marks: u32) -> u8 { u8(min(marks.leading_zeros(), 31)) }
 
 proof fn bitonic_marks_are_sorted(before: u8, after: u8) {
-  claim are_last(marks_after(:merging, merging_stages, marks_inside(before, after))) by bits
+  claim are_last(marks_after(:merging, merging_stages, marks_inside(before, after)))
+
+  prove are_last(marks_by_loop(:merging, merging_stages, marks_inside(before, after))) by bits
 }
 
 proof fn bitonic_tags_are_sorted(first: [u32], peak: Int, tags: [u32]) {

@@ -81,6 +81,8 @@ pub proof fn moves_past_other_keys(before: [Splat], moved: Splat, after: [Splat]
 }
 
 proof fn standard_sort_is_stable(original: [Splat]) {
+  require original.size <= Size.max_items()
+
   claim is_stable_sort(original.sorted_by(splat => splat.key), original)
 
   places = places_in_order(original)
