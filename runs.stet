@@ -102,21 +102,14 @@ fn sort_by_buckets(
 
   spec whole = input[..]
   buckets = choose_buckets(input, span, edit work)
-  var chains = [Chain {}; max_buckets]
-  deal(
-    edit input,
-    edit scratch,
-    into.other(),
-    buckets,
-    edit work.splats,
-    edit work.links,
-    edit chains,
-  )
+  is_sorted = deal_and_place(edit input, edit scratch, into, buckets, edit work, span)
+  if is_sorted { return }
+
   match into {
     :input =>
-      sort_chains(edit scratch, buckets, chains, edit input, edit work, proof_only(whole), span)
+      split_large_buckets(edit input, edit scratch, buckets, edit work, proof_only(whole), span)
     :scratch =>
-      sort_chains(edit input, buckets, chains, edit scratch, edit work, proof_only(whole), span)
+      split_large_buckets(edit scratch, edit input, buckets, edit work, proof_only(whole), span)
   }
 }
 
@@ -153,31 +146,66 @@ fn sampled(i: Size, run_size: Size) -> Int {
   i * stride + (i * i) % stride
 }
 
-// Sorts each bucket of `store` into its place in `out`. The chains hold `whole`, whose keys are all
-// in `keys`.
-fn sort_chains(
-  edit store: [Splat],
+// Deals the splats into buckets, and puts those in their places in the buffer that `into` names.
+// Returns what `place_buckets` does. This is kept out of the recursion, since the chains take 40 KB
+// of stack.
+fn deal_and_place(
+  edit input: [Splat],
+  edit scratch: [Splat],
+  into: Buffer,
   buckets: Buckets,
-  chains: [Chain],
+  edit work: Workspace,
+  keys: Span,
+) -> Bool {
+  proved require buckets.divides(keys), keys.has_all(input), scratch.size == input.size
+  proved require buckets.count() <= bucket_count(input.size), work.serves(input.size)
+
+  spec whole = old input
+  spec layout = Layout { buckets, keys, whole, room: old work.splats.size }
+  claim layout.has_placed(keys.highest + 1, into.contents(input, scratch))
+  claim if result { is_stable_sort(into.contents(input, scratch), whole) }
+  claim work.sizes() == old work.sizes()
+  claim never panics except ["deep recursion"]
+
+  var chains = [Chain {}; max_buckets]
+  deal(
+    edit input,
+    edit scratch,
+    into.other(),
+    buckets,
+    edit work.splats,
+    edit work.links,
+    edit chains,
+  )
+  match into {
+    :input =>
+      place_buckets(scratch, buckets, chains, edit input, edit work, proof_only(whole), keys)
+    :scratch =>
+      place_buckets(input, buckets, chains, edit scratch, edit work, proof_only(whole), keys)
+  }
+}
+
+// Sorts the buckets of `out` that were too large for the workspace, by splitting them again. All
+// the buckets are in their places, and hold `whole`, whose keys are all in `keys`.
+fn split_large_buckets(
   edit out: [Splat],
+  edit spare: [Splat],
+  buckets: Buckets,
   edit work: Workspace,
   whole: ProofOnly<[Splat]>,
   keys: Span,
 ) {
+  spec layout = Layout { buckets, keys, whole, room: old work.splats.size }
   proved require buckets.divides(keys), keys.has_all(whole), out.size == whole.size
-  proved require are_dealt(buckets, whole, chains, store, work.links)
-  proved require store.size == out.size, work.serves(out.size)
+  proved require layout.has_placed(keys.highest + 1, out)
+  proved require spare.size == out.size, work.serves(out.size)
   decreases 2 * keys.width()
 
   claim is_stable_sort(out, whole)
   claim work.sizes() == old work.sizes()
   claim never panics except ["deep recursion"]
 
-  place_buckets(store, buckets, chains, edit out, edit work, whole, keys)
-
-  // Now that the store is free, a bucket that was too large for the workspace can be split again.
   spec placed = out[..]
-  spec layout = Layout { buckets, keys, whole, room: work.splats.size }
   proof nothing_is_placed(layout)
   var next = Int(keys.lowest), start = 0
   while next <= keys.highest {
@@ -185,15 +213,17 @@ fn sort_chains(
     invariant layout.is_start(next, start), work.sizes() == old work.sizes()
     invariant is_stable_sort(out[..start], below(whole, next)), out[start..] == placed[start..]
 
-    (bucket, span) = buckets.around(u32(next))
+    (_, span) = buckets.around(u32(next))
     proof next_bucket(layout, next, start)
     proof bucket_was_placed(layout, next, start, placed)
-    end = start + chains[bucket].size()
+    proof rest_is_not_below(layout, span.highest + 1, start + layout.share(u32(next)).size, placed)
+    end = start + out[start..].partition_point(splat => splat.key <= span.highest)
+    prove end == start + layout.share(u32(next)).size
     spec done = out[..start]
     prove out[start..end] == placed[start..end]
     if span.lowest < span.highest and end - start > work.splats.size {
       proof shorter_has_fewer_buckets(end - start, out.size)
-      sort_by_buckets(edit out[start..end], edit store[start..end], :input, span, edit work)
+      sort_by_buckets(edit out[start..end], edit spare[start..end], :input, span, edit work)
     }
 
     proof bucket_is_sorted(layout, next, done, out[start..end])
@@ -204,6 +234,7 @@ fn sort_chains(
 }
 
 // Moves each bucket to its place in `out`, and sorts it unless it's too large for the workspace.
+// Returns whether they're all sorted.
 fn place_buckets(
   store: [Splat],
   buckets: Buckets,
@@ -212,23 +243,25 @@ fn place_buckets(
   edit work: Workspace,
   whole: ProofOnly<[Splat]>,
   keys: Span,
-) {
+) -> Bool {
   proved require buckets.divides(keys), keys.has_all(whole), out.size == whole.size
   proved require are_dealt(buckets, whole, chains, store, work.links)
   proved require store.size == out.size, work.serves(out.size)
 
   spec layout = Layout { buckets, keys, whole, room: old work.splats.size }
   claim layout.has_placed(keys.highest + 1, out)
+  claim if result { is_stable_sort(out, whole) }
   claim work.sizes() == old work.sizes()
   claim never panics except ["deep recursion"]
 
   proof nothing_is_placed(layout)
-  var next = Int(keys.lowest), start = 0
+  var next = Int(keys.lowest), start = 0, is_sorted = true
   while next <= keys.highest {
     decreases keys.highest + 1 - next
 
     // The buckets below `next` fill `out` up to `start`.
     invariant layout.is_start(next, start), layout.has_placed(next, out[..start])
+    invariant if is_sorted { is_stable_sort(out[..start], below(whole, next)) }
 
     (bucket, span) = buckets.around(u32(next))
     proof next_bucket(layout, next, start)
@@ -237,14 +270,22 @@ fn place_buckets(
     spec done = out[..start]
     if span.lowest == span.highest or end - start > work.splats.size {
       gather(store, chain, work.links, edit out[start..end])
+      if span.lowest < span.highest { is_sorted = false }
     } else if end > start {
       proof shorter_has_fewer_buckets(end - start, out.size)
       sort_chain(store, chain, span, edit out[start..end], edit work)
     }
 
     proof bucket_is_placed(layout, next, done, out[start..end])
+    proof {
+      if is_sorted { bucket_is_sorted(layout, next, done, out[start..end]) }
+    }
+
     (next, start) = (Int(span.highest) + 1, end)
   }
+
+  proof all_are_below(layout)
+  is_sorted
 }
 
 fn gather(store: [Splat], chain: Chain, links: [Size], edit out: [Splat]) {

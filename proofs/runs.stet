@@ -155,6 +155,24 @@ proof fn bucket_was_placed(layout: Layout, next: Int, start: Int, placed: [Splat
   ties_have_same_splats(placed[start..end], layout.share(u32(next)))
 }
 
+// The buckets from `next` on hold no lower key, so a search can find where the one before ends.
+proof fn rest_is_not_below(layout: Layout, next: Int, start: Int, placed: [Splat]) {
+  require layout.is_start(next, start), placed.size == layout.whole.size
+  require layout.has_placed(layout.keys.highest + 1, placed)
+  decreases layout.keys.highest + 1 - next
+
+  claim every i in start..placed.size { placed[i].key >= next }
+
+  if next > layout.keys.highest {
+    all_are_below(layout)
+  } else {
+    after = layout.buckets.span_of(u32(next)).highest + 1
+    next_bucket(layout, next, start)
+    bucket_was_placed(layout, next, start, placed)
+    rest_is_not_below(layout, after, start + layout.share(u32(next)).size, placed)
+  }
+}
+
 proof fn bucket_is_sorted(layout: Layout, next: Int, done: [Splat], part: [Splat]) {
   require layout.is_start(next, done.size), layout.keys.has(next)
   require is_stable_sort(done, below(layout.whole, next)),
