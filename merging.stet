@@ -30,6 +30,10 @@ pub fn merge_shared(left: Pair, right: Pair, edit out: [Splat], threads: Size) {
   claim terminates
   claim never uses merge_front except [fill_slice]
 
+  // Every merge is cut for all of these threads, and never for fewer.
+  claim bounds called
+  claim before bounds(size, count) { size == (old out).size and count == threads }
+
   diagonals = bounds(out.size, threads)
   parallel.parts(edit out, diagonals, (k, edit slice) => {
     fill_slice(left, right, diagonals[k], edit slice, threads)

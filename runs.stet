@@ -65,6 +65,9 @@ pub fn sort_run(edit input: [Splat], edit scratch: [Splat], into: Buffer, edit w
   require scratch.size == input.size
   proved require work.is_for(input.size)
 
+  // Every thread has a workspace, so none may be made for more than its own run.
+  proved require work.bytes() <= 1_200_000 + 8 * input.size / 128
+
   claim is_stable_sort(into.contents(input, scratch), old input)
   claim never panics except ["deep recursion"]
   claim terminates

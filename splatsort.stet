@@ -137,6 +137,12 @@ fn sort_runs(edit splats: [Splat], edit scratch: [Splat], run_size: Size, into: 
   spec size = (old splats).size
   claim has_same_ties(into.contents(splats, scratch), old splats)
   claim has_runs(into.contents(splats, scratch), run_size)
+
+  // No splat leaves its run, so the work can't be done in fewer and longer ones.
+  claim every k in 0..size.ceil_div(run_size) {
+    is_stable_sort(run(into.contents(splats, scratch), run_size, k), run(old splats, run_size, k))
+  }
+
   claim never panics except ["deep recursion"]
   claim terminates
 

@@ -23,12 +23,14 @@ spec fn has_runs(splats: [Splat], run_size: Int) -> Bool {
   every k in 0..splats.size { is_in_order(run(splats, run_size, k)) }
 }
 
-// Says that the first `count` runs are sorted, and have the splats that `original` had there.
+// Says that the first `count` runs are each the stable sort of what `original` had there.
 spec fn has_done(splats: [Splat], original: [Splat], run_size: Int, count: Int) -> Bool {
   end = run_start(count, run_size, splats.size)
   splats.size == original.size
     and has_same_ties(splats[..end], original[..end])
-    and every k in 0..count { is_in_order(run(splats, run_size, k)) }
+    and every k in 0..count {
+      is_stable_sort(run(splats, run_size, k), run(original, run_size, k))
+    }
 }
 
 proof fn one_more_run(before: [Splat], after: [Splat], original: [Splat], run_size: Int, k: Int) {
