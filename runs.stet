@@ -213,6 +213,8 @@ fn split_large_buckets(
   var next = Int(keys.lowest), start = 0
   while next <= keys.highest {
     decreases keys.highest + 1 - next
+
+    // The buckets below `next` are sorted, and fill `out` up to `start`. The rest are untouched.
     invariant layout.is_start(next, start), work.sizes() == old work.sizes()
     invariant is_stable_sort(out[..start], below(whole, next)), out[start..] == placed[start..]
 

@@ -164,8 +164,6 @@ fn sort_runs(edit splats: [Splat], edit scratch: [Splat], run_size: Size, into: 
     )
     proof one_more_run(before, into.contents(splats, scratch), old splats, run_size, k)
   })
-
-  proof all_runs_are_done(into.contents(splats, scratch), old splats, run_size, run_count)
 }
 
 // Merges each four neighboring runs into one, with all the threads sharing each merge. Missing runs

@@ -63,8 +63,6 @@ pub proof fn merge_between(left: [Splat], right: [Splat], i: Int, j: Int, m: Int
   claim i <= m
     and j <= n
     and plain_merge(left[i..m], right[j..n]) == plain_merge(left, right)[i + j..m + n]
-
-  merge_splits(left, right, m, n)
 }
 
 // A merge can stop anywhere, and go on as a merge of what remains.

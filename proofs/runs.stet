@@ -163,9 +163,7 @@ proof fn rest_is_not_below(layout: Layout, next: Int, start: Int, placed: [Splat
 
   claim every i in start..placed.size { placed[i].key >= next }
 
-  if next > layout.keys.highest {
-    all_are_below(layout)
-  } else {
+  if next <= layout.keys.highest {
     after = layout.buckets.span_of(u32(next)).highest + 1
     next_bucket(layout, next, start)
     bucket_was_placed(layout, next, start, placed)
