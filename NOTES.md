@@ -1,11 +1,5 @@
 # Notes
 
-## Open questions about the spec
-- **Where does a depth that isn't a number go?** The spec doesn't say. One bad splat shouldn't cost a
-  renderer its frame, so a NaN is kept, and counts as farther than every other depth.
-- **May one merge join more than two runs?** The spec doesn't say. A merge here joins up to four,
-  with a pair of runs along each side of its grid, and that whole merge is cut into equal slices.
-
 ## Rules that must always hold
 1. Splats come out back to front: none is drawn before one that's farther away.
 2. Splats at equal depth never trade places.
@@ -14,11 +8,18 @@
 5. The slices of a merge never overlap and leave no gaps, even when every depth is the same.
 6. Every merge is shared evenly, the last one too: its slices differ in size by one splat at most.
 7. A sort needs one scratch buffer the size of the input, and little else.
+8. When a job is large enough to share, its first runs and every one of its merges really are handed
+   to the threads.
 
 ## Other rules
+- A depth that isn't a number is kept. All such depths tie, and count as farther than any number.
 - Zero and minus zero are the same depth. A negative depth is nearer than zero, and isn't dropped.
 - A splat's number is never compared, so numbers may repeat or be out of order.
 - A job of fewer than 16,384 splats runs on one thread. A larger one uses at most
   sqrt(splats / 4096) threads, which is 15 for a million and 156 for a hundred million.
-- Asking for more threads than there are cores makes more runs and slices, and no more real threads.
+- One merge may join up to four runs, so long as it's cut into equal slices for all the job's threads.
+- The number of threads is the caller's choice, and isn't capped at the cores. Asking for more threads
+  than there are cores makes more runs and slices, and no more real threads.
 - Where the runtime runs parallel loops in order, as in a server's request, the sort uses one core.
+- Code under `must not panic` needn't be able to call the sort.
+- Running out of memory stops the program. There's no fallback sort.
