@@ -16,6 +16,16 @@ test "splats come out back to front, with ties in their original order" {
   expect splats.map(splat => splat.number) == [1, 4, 0, 2, 3]
 }
 
+test "depths that aren't numbers are kept, tie, and come before infinity" {
+  depths: List<F32> = [1.0, F32.nan(), F32.infinity(), F32.from_bits(0xffc0_0000), 1.0]
+  var splats = List.filled_by(depths.size, i => Splat.at_depth(depths[i], u32(i)))
+  threads = each(1..=8)
+  expect sorted_on(splats, threads).map(splat => splat.number) == [1, 3, 2, 0, 4]
+
+  sort(edit splats, threads)
+  expect splats.map(splat => splat.number) == [1, 3, 2, 0, 4]
+}
+
 test "any splats are sorted as a plain stable sort would" (splats: List<Splat>, threads: Threads) {
   expect sorted_on(splats, threads) == plain_sorted(splats)
 }
