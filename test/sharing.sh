@@ -1,0 +1,24 @@
+#!/bin/sh
+# Checks that jobs hand their runs and slices to parallel loops (sharing/main.stet). No claim can
+# name such a loop, and its passes can't report anything. So this builds a copy of the package with
+# stand-ins for the loops, which record what they're handed.
+set -e
+folder=$(mktemp -d)
+trap 'rm -rf "$folder"' EXIT
+cp -R proofs sharing "$folder"
+
+# In `sort_run` and `fill_slice`, a report replaces the last claim, which it would break. The copy
+# is no longer a public module, whose functions would have to list the port that takes the reports.
+for file in *.stet; do
+  sed -e '/^pub module$/d' \
+    -e 's|^import parallel$|import ./sharing/watch|' \
+    -e 's|parallel\.\([a-z_]*(\)|watch.\1|' \
+    -e '/fn sort_run(/,/^}/ s|claim never allocates$|watch.report(:run(input.size))|' \
+    -e '/fn fill_slice(/,/^}/ s|claim never allocates$|watch.report(:slice(slice.size))|' \
+    "$file" >"$folder/$file"
+done
+
+cd "$folder"
+sed -i '1i import ./sharing/watch' runs.stet
+stet build sharing/main.stet -o tmp/sharing
+tmp/sharing
