@@ -6,7 +6,9 @@ import random
 import ../splatsort { Splat }
 import ./watch { Event, Recorder, Watch, Work }
 
-data Job { size: Size, threads: Int }
+type Scene = scattered | same_depth | back_to_front | front_to_back
+
+data Job { size: Size, threads: Int, scene: Scene = :scattered, is_scratch_kept: Bool = false }
 
 // The work that one parallel loop hands to the threads.
 type Handout = List<Work>
@@ -28,11 +30,78 @@ fn worked_examples() -> List<(Job, List<Handout>)> {
   ]
 }
 
-// Sorts made-up splats, and returns what the sort reported.
+fn other_jobs() -> List<Job> {
+  var jobs = List<Job>()
+
+  // From a hundred million splats down by halves, as far as jobs are shared.
+  for halvings in 0..=12 {
+    for threads in [2, 3, 4, 8, Int.max_value()] {
+      jobs.push(Job { size: 100_000_000 >> halvings, threads })
+    }
+  }
+
+  // The smallest job for each number of threads, and the one just too small for it.
+  for threads in 2..=32 {
+    for fewer in 0..=1 {
+      jobs.push(Job { size: 4096 * threads * threads - fewer, threads })
+    }
+  }
+
+  for scene in Scene.all {
+    for is_scratch_kept in [false, true] {
+      jobs.push(Job { size: 5_000_003, threads: 6, scene, is_scratch_kept })
+    }
+  }
+
+  jobs
+}
+
+// The model: how NOTES.md says that a job is shared. It uses none of the package's code.
+fn Job.planned(self) -> List<Handout> {
+  var threads = 1
+  while threads < @threads and 4096 * (threads + 1) * (threads + 1) <= @size { threads += 1 }
+
+  share = @size.ceil_div(threads)
+  var sizes = List.filled_by(threads, k => min(share, @size - k * share))
+  var handouts: List<Handout> = [sizes.map(size => Work.run(size))]
+  while sizes.size > 1 {
+    sizes = sizes.chunks(4).map(four => four.sum())
+    for size in sizes { handouts.push(equal_slices(size, threads)) }
+  }
+
+  handouts
+}
+
+fn equal_slices(size: Int, threads: Int) -> Handout {
+  List.filled_by(threads, k => Work.slice(size / threads + Int(k < size % threads)))
+}
+
+fn Job.splats(self) -> List<Splat> {
+  var rng = random.new(1)
+  List.filled_by(@size, i => {
+    depth = match @scene {
+      :scattered => rng.float() * 1e7
+      :same_depth => 1.0
+      :back_to_front => F64(@size - i)
+      :front_to_back => F64(i)
+    }
+
+    Splat.at_depth(F32(depth), u32(i))
+  })
+}
+
+// Does the job, and returns what the sort reported.
 fn Job.recorded(self) -> List<Event> {
-  var rng = random.new(1), recorder = Recorder {}
-  var splats = List.filled_by(@size, i => Splat.at_depth(F32(rng.float() * 1e7), u32(i)))
-  with Watch = edit recorder { splatsort.sort(edit splats, @threads) }
+  var splats = @splats(), recorder = Recorder {}
+  with Watch = edit recorder {
+    if @is_scratch_kept {
+      var scratch = splatsort.new_scratch(2 * @size)
+      splatsort.sort_with_scratch(edit splats, edit scratch, @threads)
+    } else {
+      splatsort.sort(edit splats, @threads)
+    }
+  }
+
   recorder.events
 }
 
@@ -57,7 +126,7 @@ fn Job.hands_out(self, handouts: [Handout]) -> Bool {
 
   var at = 0
   while found.get(at) == expected.get(at) { at += 1 }
-  Log.line("{@size} splats on {@threads} threads aren't shared as they should be, from event {at}:")
+  Log.line("{self} isn't shared as it should be, from event {at}:")
   Log.line("  expected {expected[at..].first_items(5)}")
   Log.line("  found    {found[at..].first_items(5)}")
   false
@@ -65,5 +134,7 @@ fn Job.hands_out(self, handouts: [Handout]) -> Bool {
 
 fn main() -> u8 {
   failures = worked_examples().count(((job, handouts)) => not job.hands_out(handouts))
+    + other_jobs().count(job => not job.hands_out(job.planned()))
+
   if failures == 0 { 0 } else { 1 }
 }
