@@ -2,17 +2,23 @@
 //
 //     var splats = List.filled_by(depths.size, i => Splat.at_depth(depths[i], u32(i)))
 //     splatsort.sort(edit splats, threads: cores.count())
+//
+// It can also start from a scene, and give the numbers of the splats that a camera sees.
+//
+//     numbers = splatsort.drawing_order(scene, view, threads: cores.count())
 
 pub module
 
-part proofs/rounds
+part drawing, proofs/rounds
 
 import parallel
+import ./culling { examine_shares, join_shares, max_splats, splat_count }
 import ./merge_model { merge_is_stable, plain_merge }
 import ./merging { merge_shared }
 import ./order { has_same_ties, is_in_order, is_stable_sort, stable_sort_is_standard, ties_join }
 import ./runs { Workspace, sort_run }
-import ./slices { Pair }
+import ./scenes
+import ./slices { Pair, bounds }
 import ./splat { Buffer }
 
 // A depth key and a splat's number, in eight bytes. Make one with `Splat.at_depth(depth, number)`,

@@ -1,0 +1,62 @@
+// A camera's drawing order, straight from the scene.
+
+part of splatsort
+
+// A scene is a list of tiles. Its splats are numbered from 0, straight through the tiles in order.
+pub type Tile = scenes.Tile
+pub type SceneSplat = scenes.SceneSplat
+pub type Position = scenes.Position
+pub type Vector = scenes.Vector
+
+// What a camera sees, and whether it's ordered `:by_depth` or `:by_distance`.
+pub type View = scenes.View
+pub type Order = scenes.Order
+
+// Returns the numbers of the splats that are in view, back to front, with ties in order of number.
+// It uses up to `threads` threads, and gives the same result for any number of them.
+pub fn drawing_order(scene: [Tile], view: View, threads: Int) -> List<u32> {
+  require threads >= 1, splat_count(scene) <= max_splats
+
+  size = splat_count(scene)
+  var splats = new_scratch(size), scratch = new_scratch(size)
+  count = sort_visible(scene, view, edit splats, edit scratch, threads)
+  var numbers = List.filled(count, u32(0))
+  write_numbers(splats[..count], edit numbers, useful_threads(count, threads))
+  numbers
+}
+
+// Leaves the visible splats at the front of `splats` in drawing order, and returns how many there
+// are. Each buffer is the size of the scene.
+fn sort_visible(
+  scene: [Tile],
+  view: View,
+  edit splats: [Splat],
+  edit scratch: [Splat],
+  threads: Int,
+) -> Size {
+  require threads >= 1, scratch.size == splats.size
+
+  shares = bounds(scratch.size, useful_threads(scratch.size, threads))
+  counts = examine_shares(scene, view, shares, edit scratch)
+  count = counts.sum()
+  join_shares(scratch, shares, counts, edit splats[..count], useful_threads(count, threads))
+  sort_with_scratch(edit splats[..count], edit scratch, threads)
+  count
+}
+
+fn write_numbers(splats: [Splat], edit numbers: [u32], threads: Size) {
+  require numbers.size == splats.size, threads >= 1
+
+  starts = bounds(numbers.size, threads)
+  parallel.parts(edit numbers, starts, (k, edit slice) => {
+    write_slice(splats[starts[k]..starts[k + 1]], edit slice)
+  })
+}
+
+simd fn write_slice(splats: [Splat], edit slice: [u32]) {
+  require slice.size == splats.size
+
+  claim never allocates
+
+  for i in 0..slice.size { slice[i] = splats[i].number }
+}

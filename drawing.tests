@@ -1,0 +1,79 @@
+import ./scene_helpers { on_axis, plain_view, splat_at, tile_on_axis, vector }
+
+fn one_tile(splats: [SceneSplat]) -> List<Tile> { [Tile { origin: on_axis(0.0), splats }] }
+
+fn eight_splats() -> List<Tile> {
+  [tile_on_axis(0.0, [5.0, -3.0, 100.0, 5.0, 0.5, 1.0, 100.5, F32.nan()])]
+}
+
+fn drawn(scene: [Tile], view: View) -> List<u32> { drawing_order(scene, view, threads: 4) }
+
+test "only the splats from near to far are drawn" {
+  (scene, view) = (eight_splats(), plain_view())
+  expect drawn(scene, view) == [2, 0, 3, 5]
+  expect drawn(scene, View { ..view, near: 5.0, far: 5.0 }) == [0, 3]
+  expect drawn(scene, View { ..view, near: 6.0, far: 5.0 }) == []
+
+  endless = View { ..view, near: -F32.infinity(), far: F32.infinity() }
+  expect drawn(scene, endless) == [6, 2, 0, 3, 5, 4, 1]
+}
+
+test "a radius counts only for the sides" {
+  scene = one_tile([
+    splat_at(-2.0, 0.0, 10.0, radius: 2.0),
+    splat_at(-2.0, 0.0, 20.0, radius: 1.5),
+    splat_at(0.0, 0.0, 30.0, radius: 0.0),
+    splat_at(3.0, -4.0, 40.0, radius: 3.0),
+    splat_at(3.0, 3.0, 50.0, radius: F32.nan()),
+    splat_at(0.0, 0.0, 0.5, radius: 9.0),
+  ])
+  view = View { ..plain_view(), sides: [vector(1.0, 0.0, 0.0), vector(0.0, 1.0, 0.0)] }
+  expect drawn(scene, view) == [2, 0]
+  expect drawn(scene, plain_view()) == [4, 3, 2, 1, 0]
+}
+
+test "by distance, the same splats come in another order" {
+  scene = one_tile([
+    splat_at(0.0, 0.0, 5.0),
+    splat_at(4.0, 0.0, 4.0),
+    splat_at(3.0, 0.0, 4.0),
+    splat_at(0.0, 0.0, 6.0),
+    splat_at(200.0, 0.0, 2.0),
+    splat_at(50.0, 0.0, 0.5),
+  ])
+  expect drawn(scene, plain_view()) == [3, 0, 1, 2, 4]
+  expect drawn(scene, View { ..plain_view(), order: :by_distance }) == [4, 3, 1, 0, 2]
+}
+
+test "splats a centimeter apart are told apart at the Earth's radius" {
+  scene = [
+    tile_on_axis(6_378_139.01, [0.0, 0.02]),
+    tile_on_axis(0.0, []),
+    tile_on_axis(6_378_139.02, [0.0]),
+  ]
+  expect drawn(scene, View { ..plain_view(), eye: on_axis(6_378_137.0) }) == [1, 2, 0]
+}
+
+test "ties come in order of number, across tiles too" {
+  scene = [
+    tile_on_axis(10.0, [-2.0, 3.0]),
+    tile_on_axis(0.0, [13.0, 8.0, 200.0]),
+    tile_on_axis(8.0, [0.0]),
+  ]
+  expect drawn(scene, plain_view()) == [1, 2, 0, 3, 5]
+}
+
+test "the order of a dot product's sums decides what's drawn" {
+  scene = one_tile([
+    splat_at(16_777_216.0, 1.0, -16_777_216.0),
+    splat_at(16_777_216.0, -16_777_216.0, 1.0),
+    splat_at(1.0, 1.0, 1.0),
+  ])
+  view = View { ..plain_view(), forward: vector(1.0, 1.0, 1.0) }
+  expect scene[0].splats.map(splat => view.farness(splat.center)) == [0.0, 1.0, 3.0]
+  expect drawn(scene, view) == [2, 1]
+}
+
+test "a scene with no splats gives an empty answer" {
+  expect drawn(List.filled(each(0, 1, 3), tile_on_axis(5.0, [])), plain_view()) == []
+}
