@@ -1,4 +1,8 @@
-import ./scene_helpers { on_axis, plain_view, splat_at, tile_on_axis, vector }
+import random
+import ./scene_helpers {
+  on_axis, plain_drawing_order, plain_view, random_scene, random_view, splat_at, tile_on_axis,
+  vector,
+}
 
 fn one_tile(splats: [SceneSplat]) -> List<Tile> { [Tile { origin: on_axis(0.0), splats }] }
 
@@ -76,4 +80,19 @@ test "the order of a dot product's sums decides what's drawn" {
 
 test "a scene with no splats gives an empty answer" {
   expect drawn(List.filled(each(0, 1, 3), tile_on_axis(5.0, [])), plain_view()) == []
+}
+
+test "any scene is drawn in the model's order" (sizes: List<u8>, seed: u32) {
+  var rng = random.new(seed)
+  (scene, view) = (random_scene(sizes.map(size => Int(size)), edit rng), random_view(edit rng))
+  expect drawn(scene, view) == plain_drawing_order(scene, view)
+}
+
+test "a scene that's large enough to share every step is drawn in the model's order" {
+  var rng = random.new(1)
+  scene = random_scene([3, 0, 39_000, 0, 900, 98], edit rng)
+  view = View { ..plain_view(), eye: on_axis(6.4e6), near: -1.0, order: each(Order.all) }
+  numbers = drawn(scene, view)
+  expect useful_threads(splat_count(scene), 4) == 3 and useful_threads(numbers.size, 4) == 2
+  expect numbers == plain_drawing_order(scene, view)
 }
