@@ -25,6 +25,32 @@ pub fn drawing_order(scene: [Tile], view: View, threads: Int) -> List<u32> {
   numbers
 }
 
+// A drawing order and the memory for working it out, to keep from one frame to the next.
+pub type Frame { splats: List<Splat>, scratch: List<Splat>, numbers: List<u32>, count: Size }
+  where splats.size == numbers.size and scratch.size == numbers.size and count <= numbers.size
+
+// Makes the memory for any scene of up to `capacity` splats, visible or not.
+pub fn Frame.new(capacity: Size) -> Frame {
+  claim result.capacity() == capacity and result.drawing_order().is_empty()
+
+  numbers = List.filled(capacity, u32(0))
+  Frame { splats: new_scratch(capacity), scratch: new_scratch(capacity), numbers, count: 0 }
+}
+
+pub fn Frame.capacity(self) -> Size { @numbers.size }
+
+// Returns the numbers that the last `update` gave.
+pub fn Frame.drawing_order(self) -> [u32] { @numbers[..@count] }
+
+// Works out what `drawing_order` would give, in the frame's own memory.
+pub fn Frame.update(edit self, scene: [Tile], view: View, threads: Int) {
+  require threads >= 1, splat_count(scene) <= min(@capacity(), max_splats)
+
+  size = splat_count(scene)
+  @count = sort_visible(scene, view, edit @splats[..size], edit @scratch[..size], threads)
+  write_numbers(@splats[..@count], edit @numbers[..@count], useful_threads(@count, threads))
+}
+
 // Leaves the visible splats at the front of `splats` in drawing order, and returns how many there
 // are. Each buffer is the size of the scene.
 fn sort_visible(

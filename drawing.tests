@@ -1,14 +1,10 @@
 import random
 import ./scene_helpers {
-  on_axis, plain_drawing_order, plain_view, random_scene, random_view, splat_at, tile_on_axis,
-  vector,
+  eight_splats, on_axis, plain_drawing_order, plain_view, random_scene, random_view, splat_at,
+  tile_on_axis, vector,
 }
 
 fn one_tile(splats: [SceneSplat]) -> List<Tile> { [Tile { origin: on_axis(0.0), splats }] }
-
-fn eight_splats() -> List<Tile> {
-  [tile_on_axis(0.0, [5.0, -3.0, 100.0, 5.0, 0.5, 1.0, 100.5, F32.nan()])]
-}
 
 fn drawn(scene: [Tile], view: View) -> List<u32> { drawing_order(scene, view, threads: 4) }
 
@@ -95,4 +91,21 @@ test "a scene that's large enough to share every step is drawn in the model's or
   numbers = drawn(scene, view)
   expect useful_threads(splat_count(scene), 4) == 3 and useful_threads(numbers.size, 4) == 2
   expect numbers == plain_drawing_order(scene, view)
+}
+
+test "kept memory gives each frame's own answer" (frames: List<[u8; 3]>, seed: u32) {
+  var rng = random.new(seed), frame = Frame(3 * 255)
+  for sizes in frames {
+    (scene, view) = (random_scene(sizes.map(size => Int(size)), edit rng), random_view(edit rng))
+    frame.update(scene, view, threads: 4)
+    expect frame.drawing_order() == plain_drawing_order(scene, view)
+  }
+}
+
+test "kept memory may be just the size of the scene" {
+  var frame = Frame(8), empty = Frame(0)
+  threads = each(1, Int.max_value())
+  frame.update(eight_splats(), plain_view(), threads)
+  empty.update([], plain_view(), threads)
+  expect frame.drawing_order() == [2, 0, 3, 5] and empty.drawing_order().is_empty()
 }

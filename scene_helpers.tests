@@ -26,6 +26,11 @@ pub fn tile_on_axis(origin: F64, centers: [F32]) -> Tile {
   Tile { origin: on_axis(origin), splats: centers.map(z => splat_at(0.0, 0.0, z)) }
 }
 
+// Half of these are in the plain view.
+pub fn eight_splats() -> List<Tile> {
+  [tile_on_axis(0.0, [5.0, -3.0, 100.0, 5.0, 0.5, 1.0, 100.5, F32.nan()])]
+}
+
 // The model: each visible splat's number, with its depth or squared distance. It uses none of the
 // package's code.
 pub fn plain_visible(scene: [Tile], view: View) -> List<(u32, F32)> {

@@ -1,4 +1,5 @@
 import ./helpers { FewKeys, numbered, plain_sorted, random_splats }
+import ./scene_helpers { eight_splats, on_axis, plain_view, splat_at }
 
 type Threads = Int where 1 <= it <= 40
 
@@ -84,3 +85,28 @@ fn sorts_a_frame(size: Size, threads: Int, is_scratch_kept: Bool) -> Bool {
 }
 
 expect sorts_a_frame(1000, 2, each(false, true))
+
+// Makes a scene in which one splat of every `spacing` is visible, and returns how many are drawn.
+// It allocates nothing else. test/memory.sh measures it.
+fn draws_a_frame(tiles: Size, tile_size: Size, spacing: Int, threads: Int, is_kept: Bool) -> Int {
+  scene = List.filled_by(tiles, t => {
+    splats = List.filled_by(tile_size, i => {
+      number = t * tile_size + i
+      depth = if number % spacing == 0 { 1.0 + F32(number * 7919 % 99_000) / 1000.0 } else { 0.0 }
+      splat_at(0.0, 0.0, depth)
+    })
+
+    Tile { origin: on_axis(0.0), splats }
+  })
+
+  if not is_kept { return drawing_order(scene, plain_view(), threads).size }
+
+  var frame = Frame(tiles * tile_size)
+  frame.update(scene, plain_view(), threads)
+  frame.drawing_order().size
+}
+
+expect draws_a_frame(10, 100, 4, 2, each(false, true)) == 250
+
+// test/refusals.sh makes this call on no threads.
+expect drawing_order(eight_splats(), plain_view(), threads: 1) == [2, 0, 3, 5]

@@ -16,3 +16,23 @@ for threads in 1 3 20; do
     test "$peak" -le $((buffers + 1000000))
   done
 done
+
+# A drawing order needs two such buffers besides the scene and the answer. The arguments are the
+# number of tiles, the spacing of the visible splats, the threads, and whether the memory is kept.
+size=1000000
+draws_within_limit() {
+  report=$(stet eval splatsort.stet --cost "draws_a_frame($1, $((size / $1)), $2, $3, $4)")
+  echo "$report" | grep -qw "=> $((size / $2))"
+  peak=$(echo "$report" | sed -n 's/.* and \([0-9]*\) bytes of heap.*/\1/p')
+  if $4; then answer=$((4 * size)); else answer=$((4 * size / $2)); fi
+  extra=$((peak - (48 * $1 + 16 * size) - answer - 16 * size))
+  echo "$*: $extra bytes besides the scene, the answer and the two buffers"
+  test $extra -le 1000000
+
+  # The count has to include both buffers, but one may be freed before the answer is made.
+  test $((extra + answer)) -ge 0
+}
+
+draws_within_limit 1 1 1 true
+draws_within_limit 1 4 3 false
+draws_within_limit 250000 4 20 true

@@ -10,3 +10,21 @@ is_refused() {
 is_refused "sort(edit splats, 0); _ = short" "sort: require threads >= 1"
 is_refused "sort_with_scratch(edit short, edit splats, -1)" "sort_with_scratch: require threads >= 1"
 is_refused "sort_with_scratch(edit splats, edit short, 1)" "sort_with_scratch: require scratch.size"
+
+order_is_refused() {
+  stet eval splatsort.stet "{ $1(eight_splats(), plain_view(), $2) }" \
+    | grep -F "PANIC: Requires ($3"
+}
+
+order_is_refused drawing_order 0 "drawing_order: require threads >= 1"
+order_is_refused "var frame = Frame(8); frame.update" 0 "Frame.update: require threads >= 1"
+order_is_refused "var frame = Frame(7); frame.update" 1 "Frame.update: require splat_count(scene)"
+
+# A scene with too many splats to number takes 64 GB, so this tries a copy whose limit is lower.
+folder=$(mktemp -d)
+trap 'rm -rf "$folder"' EXIT
+cp -R proofs *.stet *.tests "$folder"
+cd "$folder"
+sed -i 's/max_splats = 1 << 32$/max_splats = 7/' culling.stet
+order_is_refused drawing_order 1 "drawing_order: require splat_count(scene)"
+order_is_refused "var frame = Frame(8); frame.update" 1 "Frame.update: require splat_count(scene)"
