@@ -16,3 +16,12 @@ tmp/load 3000001 3
 # The networks have other machine code on processors without AVX-512.
 stet build bench/main.stet --no-avx512 -o tmp/bench_avx2
 tmp/bench_avx2 1000003
+
+# These fail if any thread count gives a drawing order other than the one that's made by hand.
+stet build frames/main.stet -o tmp/frames
+tmp/frames 1000003 7 2
+tmp/frames 5000003 4900001 4
+tmp/frames 100000000 50021 2
+
+stet build frames/main.stet --no-avx512 -o tmp/frames_avx2
+tmp/frames_avx2 5000003 1001 4
