@@ -4,14 +4,10 @@
 // packs what it finds at the front of its share of a buffer.
 
 import parallel
-import ./scenes { SceneSplat, Tile, Vector, View }
+import ./examining { examine }
+import ./scenes { Tile, View }
 import ./slices { bounds }
 import ./splat { Splat }
-
-// Splats are numbered from 0, in 32 bits.
-pub const max_splats = 1 << 32
-
-pub fn splat_count(scene: [Tile]) -> Size { scene.sum(tile => tile.splats.size) }
 
 // Examines each share on a thread of its own, and returns how many visible splats each has.
 pub fn examine_shares(scene: [Tile], view: View, shares: [Int], edit found: [Splat]) -> List<Size> {
@@ -37,28 +33,6 @@ fn examine_share(scene: [Tile], view: View, start: Size, edit share: [Splat]) ->
     }
 
     first += tile.splats.size
-  }
-
-  count
-}
-
-// Does the same for some of one tile's splats, which are numbered from `first`.
-fn examine(
-  splats: [SceneSplat],
-  offset: Vector,
-  view: View,
-  first: Size,
-  edit out: [Splat],
-) -> Size {
-  require splats.size <= out.size, first + splats.size <= max_splats
-
-  var count: Size = 0
-  for i, splat in splats {
-    place = splat.place(offset)
-    if view.sees(place, splat.radius) {
-      out[count] = Splat.at_depth(view.farness(place), u32(first + i))
-      count += 1
-    }
   }
 
   count

@@ -1,5 +1,6 @@
 import random
 import ./scene_helpers { plain_view, plain_visible, random_scene, random_view, tile_on_axis }
+import ./scenes { splat_count }
 
 type Threads = Int where 1 <= it <= 40
 type TileSize = Int where 0 <= it <= 70
@@ -37,12 +38,4 @@ test "one share may hold every visible splat" {
   scene[each(0..4)].origin.z = 5.0
   visible = visible_on(scene, plain_view(), examining: 4, joining: 4)
   expect visible.size == 50 and visible == plain_keyed(scene, plain_view())
-}
-
-test "the last splat that 32 bits can number is found" {
-  tile = tile_on_axis(0.0, List.filled(each(1, 32, 35), F32(5)))
-  (view, size) = (plain_view(), tile.splats.size)
-  var out = List.filled(size, Splat { key: 0, number: 0 })
-  expect examine(tile.splats, tile.offset(view.eye), view, max_splats - size, edit out) == size
-  expect out[size - 1] == Splat.at_depth(5.0, u32.max_value())
 }

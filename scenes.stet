@@ -11,6 +11,11 @@ pub data SceneSplat { center: Vector, radius: F32 }
 // The splats' centers are relative to the origin.
 pub data Tile { origin: Position, splats: List<SceneSplat> }
 
+// Splats are numbered from 0, in 32 bits.
+pub const max_splats = 1 << 32
+
+pub fn splat_count(scene: [Tile]) -> Size { scene.sum(tile => tile.splats.size) }
+
 pub type Order = by_depth | by_distance
 
 // Each side is a plane through the eye, given by its inward normal. No direction is rescaled.

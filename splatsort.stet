@@ -12,12 +12,12 @@ pub module
 part drawing, proofs/rounds
 
 import parallel
-import ./culling { examine_shares, join_shares, max_splats, splat_count }
+import ./culling { examine_shares, join_shares }
 import ./merge_model { merge_is_stable, plain_merge }
 import ./merging { merge_shared }
 import ./order { has_same_ties, is_in_order, is_stable_sort, stable_sort_is_standard, ties_join }
 import ./runs { Workspace, sort_run }
-import ./scenes
+import ./scenes { max_splats, splat_count }
 import ./slices { Pair, bounds }
 import ./splat { Buffer }
 

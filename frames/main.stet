@@ -95,6 +95,8 @@ fn measure(size: Size, tile_size: Size, frames: Size) -> Bool {
 
     for k, threads in thread_counts {
       start = Clock.monotonic()
+
+      // allow(slow-guard): the check only adds up the sizes of the tiles.
       frame.update(scene, view, threads)
       times[k].push(Clock.monotonic() - start)
       if frame.drawing_order() != by_hand.numbers { return false }

@@ -25,6 +25,6 @@ folder=$(mktemp -d)
 trap 'rm -rf "$folder"' EXIT
 cp -R proofs *.stet *.tests "$folder"
 cd "$folder"
-sed -i 's/max_splats = 1 << 32$/max_splats = 7/' culling.stet
+sed -i 's/max_splats = 1 << 32$/max_splats = 7/' scenes.stet
 order_is_refused drawing_order 1 "drawing_order: require splat_count(scene)"
 order_is_refused "var frame = Frame(8); frame.update" 1 "Frame.update: require splat_count(scene)"
