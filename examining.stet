@@ -1,9 +1,11 @@
 // Picks out the visible splats of one tile, a vector of them at a time.
 
 import masks { Lane16, bitmask_x16 }
-import ./networks { lanes, row }
+import ./keying { key_of, keyed, keyed_joins, none_are_keyed }
+import ./networks { Row, lanes, row }
 import ./scenes { SceneSplat, Vector, View, is_inside, max_splats }
 import ./splat { Splat }
+import ./view_model { Placed, placed_splats }
 
 // How many splats ahead the loop asks for the memory that it will read.
 const prefetch_distance = 256
@@ -20,18 +22,32 @@ pub simd fn examine(
 ) -> Size {
   require splats.size <= out.size, first + splats.size <= max_splats
 
+  spec placed = placed_splats(splats, offset)
+  claim result <= splats.size
+  claim out[..result] == keyed(placed, view, first)
+  claim never panics
+  claim terminates
+
   var at: Size = 0, count: Size = 0
   while at + lanes <= splats.size {
+    invariant count <= at <= splats.size
+    invariant out[..count] == keyed(placed[..at], view, first)
+
     for line in 0..lanes / splats_per_cache_line {
       splats.prefetch(at + prefetch_distance + line * splats_per_cache_line)
     }
 
     edit room = out[count..count + lanes]
     count += examine_row(splats[at..at + lanes], offset, view, first + at, edit room)
+    spec added = placed_splats(splats[at..at + lanes], offset)
+    proof keyed_joins(placed[..at + lanes], placed[..at], added, view, first)
     at += lanes
   }
 
   for i in at..splats.size {
+    invariant count <= i
+    invariant out[..count] == keyed(placed[..i], view, first)
+
     place = splats[i].place(offset)
     if view.sees(place, splats[i].radius) {
       out[count] = Splat.at_depth(view.farness(place), u32(first + i))
@@ -52,36 +68,63 @@ inline fn examine_row(
 ) -> Size {
   require splats.size == lanes, out.size == lanes, first + lanes <= max_splats
 
+  spec placed = placed_splats(splats, offset)
   claim result <= lanes
+  claim out[..result] == keyed(placed, view, first)
 
   xs = float_row(k => splats[k].place(offset).x)
   ys = float_row(k => splats[k].place(offset).y)
   zs = float_row(k => splats[k].place(offset).z)
-  radii = float_row(k => splats[k].radius)
-  var seen = bitmask_x16(k => view.is_in_range(place_at(xs, ys, zs, k)))
-  for side in view.sides {
-    seen &= bitmask_x16(k => is_inside(side, place_at(xs, ys, zs, k), radii[k]))
+  seen = seen_lanes(xs, ys, zs, float_row(k => splats[k].radius), view)
+  prove every k in 0..lanes { has_bit(seen, k) == placed[k].is_visible(view) }
+  if seen == 0 {
+    proof none_are_keyed(placed, view, first)
+    return 0
   }
 
-  if seen == 0 { return 0 }
-  keys = row(k => Splat.at_depth(view.farness(place_at(xs, ys, zs, k)), 0).key)
-  pack(keys, seen, first, edit out)
-}
+  keys = keys_of(xs, ys, zs, view)
+  prove every k in 0..lanes { keys[k] == key_of(placed[k].place, view) }
 
-// Every splat is written, and the next one overwrites it unless it's seen. A branch would often be
-// guessed wrong.
-inline fn pack(keys: [u32; lanes], seen: u16, first: Size, edit out: [Splat]) -> Size {
-  require out.size == lanes, first + lanes <= max_splats
-
-  claim result <= lanes
-
+  // Every splat is written, and the next one overwrites it unless it's seen. A branch would often
+  // be guessed wrong.
   var count: Size = 0
   for k in 0..lanes {
+    invariant count <= k
+    invariant out[..count] == keyed(placed[..k], view, first)
+
     out[count] = Splat { key: keys[k], number: u32(first + k) }
     count += Int((seen >> k) & 1)
   }
 
   count
+}
+
+// Returns a bit for each lane, which is set if its splat is visible.
+inline fn seen_lanes(xs: FloatRow, ys: FloatRow, zs: FloatRow, radii: FloatRow, view: View) -> u16 {
+  claim every k in 0..lanes {
+    has_bit(result, k)
+      == Placed { place: place_at(xs, ys, zs, k), radius: radii[k] }.is_visible(view)
+  }
+
+  var seen = bitmask_x16(k => view.is_in_range(place_at(xs, ys, zs, k)))
+  for done, side in view.sides {
+    invariant every k in 0..lanes {
+      place = place_at(xs, ys, zs, k)
+      has_bit(seen, k)
+        == (view.is_in_range(place)
+          and every s in 0..done { is_inside(view.sides[s], place, radii[k]) })
+    }
+
+    seen &= bitmask_x16(k => is_inside(side, place_at(xs, ys, zs, k), radii[k]))
+  }
+
+  seen
+}
+
+inline fn keys_of(xs: FloatRow, ys: FloatRow, zs: FloatRow, view: View) -> Row {
+  claim every k in 0..lanes { result[k] == key_of(place_at(xs, ys, zs, k), view) }
+
+  row(k => Splat.at_depth(view.farness(place_at(xs, ys, zs, k)), 0).key)
 }
 
 type FloatRow = [F32; lanes]

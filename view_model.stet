@@ -1,0 +1,53 @@
+// What a drawing order is. Only claims and proofs use this file, and it uses none of the package's
+// arithmetic, so that a slip there can't change both.
+
+import ./scenes { Position, SceneSplat, Tile, Vector, View }
+
+// A splat as the eye finds it.
+pub data Placed { place: Vector, radius: F32 }
+
+pub spec fn plain_offset(origin: Position, eye: Position) -> Vector {
+  Vector { x: F32(origin.x - eye.x), y: F32(origin.y - eye.y), z: F32(origin.z - eye.z) }
+}
+
+pub spec fn placed_splat(splat: SceneSplat, offset: Vector) -> Placed {
+  center = splat.center
+  place = Vector { x: center.x + offset.x, y: center.y + offset.y, z: center.z + offset.z }
+  Placed { place, radius: splat.radius }
+}
+
+pub spec fn placed_splats(splats: [SceneSplat], offset: Vector) -> List<Placed> {
+  splats.map(splat => placed_splat(splat, offset))
+}
+
+// All of a scene's splats, so that each one's index is its number.
+pub spec fn placed_scene(scene: [Tile], eye: Position) -> [Placed] {
+  scene.flat_map(tile => placed_splats(tile.splats, plain_offset(tile.origin, eye)))
+}
+
+spec fn plain_dot(a: Vector, b: Vector) -> F32 { (a.x * b.x + a.y * b.y) + a.z * b.z }
+
+pub spec fn Placed.is_visible(self, view: View) -> Bool {
+  view.near <= plain_dot(@place, view.forward) <= view.far
+    and every side in view.sides { plain_dot(@place, side) >= -@radius }
+}
+
+pub spec fn plain_farness(place: Vector, view: View) -> F32 {
+  if view.order is :by_depth { plain_dot(place, view.forward) } else { plain_dot(place, place) }
+}
+
+// Says that the numbers are those of the visible splats and no others, back to front, with ties in
+// order of number. That order is strict, so no number can come twice.
+pub spec fn is_drawing_order(numbers: [u32], splats: [Placed], view: View) -> Bool {
+  (every number in numbers { number < splats.size and splats[number].is_visible(view) })
+    and (every n in 0..splats.size {
+      if splats[n].is_visible(view) {
+        any number in numbers { number == n }
+      }
+    })
+    and every i in 0..numbers.size, j in i + 1..numbers.size {
+      earlier = plain_farness(splats[numbers[i]].place, view)
+      later = plain_farness(splats[numbers[j]].place, view)
+      earlier > later or (earlier == later and numbers[i] < numbers[j])
+    }
+}
