@@ -61,9 +61,18 @@ fn sort_visible(
   threads: Int,
 ) -> Size {
   require threads >= 1, scratch.size == splats.size
+  proved require splats.size == scene.sum(tile => tile.splats.size), splats.size <= max_splats
 
+  spec placed = placed_scene(scene, view.eye)
+  claim result <= splats.size
+  claim is_stable_sort(splats[..result], keyed(placed, view, 0))
+  claim never panics except ["deep recursion"]
+  claim terminates
+
+  proof scene_has_its_splats(scene, view.eye)
   shares = bounds(scratch.size, useful_threads(scratch.size, threads))
   counts = examine_shares(scene, view, shares, edit scratch)
+  proof joined_is_keyed(scratch, shares, counts, placed, view, counts.size)
   count = counts.sum()
   join_shares(scratch, shares, counts, edit splats[..count], useful_threads(count, threads))
   sort_with_scratch(edit splats[..count], edit scratch, threads)

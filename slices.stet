@@ -35,6 +35,10 @@ pub fn bounds(size: Size, count: Size) -> List<Int> {
   List.filled_by(count + 1, k => k * (size / count) + min(k, size % count))
 }
 
+pub spec fn is_equal_share(share: Int, size: Int, count: Int) -> Bool {
+  count >= 1 and size / count <= share <= size / count + 1
+}
+
 // Returns the point that a stable merge has reached when it has written `diagonal` splats.
 pub fn cut_at(left: [Splat], right: [Splat], diagonal: Int) -> Cut {
   require 0 <= diagonal <= left.size + right.size

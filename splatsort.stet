@@ -12,7 +12,8 @@ pub module
 part drawing, proofs/rounds
 
 import parallel
-import ./culling { examine_shares, join_shares }
+import ./culling { examine_shares, join_shares, joined_is_keyed, scene_has_its_splats }
+import ./keying { keyed }
 import ./merge_model { merge_is_stable, plain_merge }
 import ./merging { merge_shared }
 import ./order { has_same_ties, is_in_order, is_stable_sort, stable_sort_is_standard, ties_join }
@@ -20,6 +21,7 @@ import ./runs { Workspace, sort_run }
 import ./scenes { max_splats, splat_count }
 import ./slices { Pair, bounds }
 import ./splat { Buffer }
+import ./view_model { placed_scene }
 
 // A depth key and a splat's number, in eight bytes. Make one with `Splat.at_depth(depth, number)`,
 // or as `Splat { key, number }` with a key of your own that's smallest for the farthest splat.
