@@ -8,7 +8,7 @@ type TileSize = Int where 0 <= it <= 70
 // Uses all the threads however few the splats are, in buffers that hold stale splats.
 fn visible_on(scene: [Tile], view: View, examining: Threads, joining: Threads) -> List<Splat> {
   stale = Splat { key: 7, number: 7 }
-  var found = List.filled(splat_count(scene), stale)
+  var found = List.filled(Size(splat_count(scene)), stale)
   shares = bounds(found.size, examining)
   counts = examine_shares(scene, view, shares, edit found)
   var joined = List.filled(counts.sum(), stale)

@@ -17,11 +17,20 @@ pub type Order = scenes.Order
 pub fn drawing_order(scene: [Tile], view: View, threads: Int) -> List<u32> {
   require threads >= 1, splat_count(scene) <= max_splats
 
-  size = splat_count(scene)
+  claim is_drawing_order(result, placed_scene(scene, view.eye), view)
+  claim never panics except ["deep recursion"]
+  claim terminates
+
+  // Every step has all the threads that its size allows.
+  claim before sort_visible(threads: passed) { passed == threads }
+  claim before write_numbers(sorted, _, sharing) { is_fair_use(sharing, sorted.size, threads) }
+
+  size = Size(splat_count(scene))
   var splats = new_scratch(size), scratch = new_scratch(size)
   count = sort_visible(scene, view, edit splats, edit scratch, threads)
   var numbers = List.filled(count, u32(0))
   write_numbers(splats[..count], edit numbers, useful_threads(count, threads))
+  proof sorting_gives_drawing_order(numbers, splats[..count], placed_scene(scene, view.eye), view)
   numbers
 }
 
@@ -46,9 +55,21 @@ pub fn Frame.drawing_order(self) -> [u32] { @numbers[..@count] }
 pub fn Frame.update(edit self, scene: [Tile], view: View, threads: Int) {
   require threads >= 1, splat_count(scene) <= min(@capacity(), max_splats)
 
-  size = splat_count(scene)
+  claim is_drawing_order(@drawing_order(), placed_scene(scene, view.eye), view)
+  claim @capacity() == (old self).capacity()
+  claim never panics except ["deep recursion"]
+  claim terminates
+  claim never uses new_scratch
+
+  // Every step has all the threads that its size allows.
+  claim before sort_visible(threads: passed) { passed == threads }
+  claim before write_numbers(sorted, _, sharing) { is_fair_use(sharing, sorted.size, threads) }
+
+  size = Size(splat_count(scene))
   @count = sort_visible(scene, view, edit @splats[..size], edit @scratch[..size], threads)
   write_numbers(@splats[..@count], edit @numbers[..@count], useful_threads(@count, threads))
+  spec placed = placed_scene(scene, view.eye)
+  proof sorting_gives_drawing_order(@numbers[..@count], @splats[..@count], placed, view)
 }
 
 // Leaves the visible splats at the front of `splats` in drawing order, and returns how many there
@@ -64,10 +85,16 @@ fn sort_visible(
   proved require splats.size == scene.sum(tile => tile.splats.size), splats.size <= max_splats
 
   spec placed = placed_scene(scene, view.eye)
-  claim result <= splats.size
+  claim result <= splats.size and placed.size == splats.size
   claim is_stable_sort(splats[..result], keyed(placed, view, 0))
   claim never panics except ["deep recursion"]
   claim terminates
+
+  // Every step has all the threads that its size allows, and only visible splats are sorted.
+  spec visible = keyed(placed, view, 0).size
+  claim before examine_shares(shares: cuts) { is_fair_use(cuts.size - 1, placed.size, threads) }
+  claim before join_shares(threads: sharing) { is_fair_use(sharing, visible, threads) }
+  claim before sort_with_scratch(given, _, passed) { given.size == visible and passed == threads }
 
   proof scene_has_its_splats(scene, view.eye)
   shares = bounds(scratch.size, useful_threads(scratch.size, threads))
@@ -82,16 +109,23 @@ fn sort_visible(
 fn write_numbers(splats: [Splat], edit numbers: [u32], threads: Size) {
   require numbers.size == splats.size, threads >= 1
 
+  claim every i in 0..numbers.size { numbers[i] == splats[i].number }
+  claim never panics
+  claim terminates
+
   starts = bounds(numbers.size, threads)
   parallel.parts(edit numbers, starts, (k, edit slice) => {
-    write_slice(splats[starts[k]..starts[k + 1]], edit slice)
+    write_slice(splats, starts[k], edit slice, threads)
   })
 }
 
-simd fn write_slice(splats: [Splat], edit slice: [u32]) {
-  require slice.size == splats.size
+// Fills one thread's slice of the answer, which begins `start` numbers into it.
+simd fn write_slice(splats: [Splat], start: Size, edit slice: [u32], threads: Size) {
+  require start + slice.size <= splats.size
+  proved require is_equal_share(slice.size, splats.size, threads)
 
+  claim every i in 0..slice.size { slice[i] == splats[start + i].number }
   claim never allocates
 
-  for i in 0..slice.size { slice[i] = splats[i].number }
+  for i in 0..slice.size { slice[i] = splats[start + i].number }
 }

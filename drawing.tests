@@ -89,7 +89,7 @@ test "a scene that's large enough to share every step is drawn in the model's or
   scene = random_scene([3, 0, 39_000, 0, 900, 98], edit rng)
   view = View { ..plain_view(), eye: on_axis(6.4e6), near: -1.0, order: each(Order.all) }
   numbers = drawn(scene, view)
-  expect useful_threads(splat_count(scene), 4) == 3 and useful_threads(numbers.size, 4) == 2
+  expect useful_threads(Size(splat_count(scene)), 4) == 3 and useful_threads(numbers.size, 4) == 2
   expect numbers == plain_drawing_order(scene, view)
 }
 

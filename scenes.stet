@@ -14,7 +14,20 @@ pub data Tile { origin: Position, splats: List<SceneSplat> }
 // Splats are numbered from 0, in 32 bits.
 pub const max_splats = 1 << 32
 
-pub fn splat_count(scene: [Tile]) -> Size { scene.sum(tile => tile.splats.size) }
+// The count is wide enough that no scene can overflow it.
+pub fn splat_count(scene: [Tile]) -> i128 {
+  claim result == scene.sum(tile => tile.splats.size) and result >= 0
+  claim never panics
+
+  var count: i128 = 0
+  for t, tile in scene {
+    invariant 0 <= count <= t * Size.max_items()
+
+    count += tile.splats.size
+  }
+
+  count
+}
 
 pub type Order = by_depth | by_distance
 

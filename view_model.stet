@@ -36,6 +36,14 @@ pub spec fn plain_farness(place: Vector, view: View) -> F32 {
   if view.order is :by_depth { plain_dot(place, view.forward) } else { plain_dot(place, place) }
 }
 
+pub spec fn is_drawn_before(a: u32, b: u32, splats: [Placed], view: View) -> Bool {
+  if a >= splats.size or b >= splats.size { return false }
+
+  a_farness = plain_farness(splats[a].place, view)
+  b_farness = plain_farness(splats[b].place, view)
+  a_farness > b_farness or (a_farness == b_farness and a < b)
+}
+
 // Says that the numbers are those of the visible splats and no others, back to front, with ties in
 // order of number. That order is strict, so no number can come twice.
 pub spec fn is_drawing_order(numbers: [u32], splats: [Placed], view: View) -> Bool {
@@ -46,8 +54,37 @@ pub spec fn is_drawing_order(numbers: [u32], splats: [Placed], view: View) -> Bo
       }
     })
     and every i in 0..numbers.size, j in i + 1..numbers.size {
-      earlier = plain_farness(splats[numbers[i]].place, view)
-      later = plain_farness(splats[numbers[j]].place, view)
-      earlier > later or (earlier == later and numbers[i] < numbers[j])
+      is_drawn_before(numbers[i], numbers[j], splats, view)
     }
+}
+
+pub proof fn nothing_is_drawn_twice(numbers: [u32], splats: [Placed], view: View) {
+  require is_drawing_order(numbers, splats, view)
+
+  claim every i in 0..numbers.size, j in i + 1..numbers.size { numbers[i] != numbers[j] }
+}
+
+// A view has only one drawing order, so neither the threads nor earlier frames can change a
+// picture.
+pub proof fn only_one_drawing_order(a: [u32], b: [u32], splats: [Placed], view: View) {
+  require is_drawing_order(a, splats, view), is_drawing_order(b, splats, view)
+
+  claim a == b
+
+  orders_agree(a, b, splats, view, a.size)
+  orders_agree(b, a, splats, view, b.size)
+}
+
+proof fn orders_agree(a: [u32], b: [u32], splats: [Placed], view: View, n: Int) {
+  require is_drawing_order(a, splats, view), is_drawing_order(b, splats, view), 0 <= n <= a.size
+  decreases n
+
+  claim n <= b.size and every i in 0..n { a[i] == b[i] }
+
+  if n > 0 {
+    orders_agree(a, b, splats, view, n - 1)
+    prove b.has(a[n - 1])
+    prove n <= b.size
+    prove a.has(b[n - 1])
+  }
 }
