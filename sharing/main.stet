@@ -2,8 +2,10 @@
 // another, with a pass for each of them. It exits with 1 if they don't. Run it by test/sharing.sh,
 // since only the copy of the package that's made there reports its work.
 
+part frames
+
 import random
-import ../splatsort { Splat }
+import ../splatsort { Frame, Order, Position, SceneSplat, Splat, Tile, Vector, View }
 import ./watch { Event, Recorder, Watch, Work }
 
 type Scene = scattered | same_depth | back_to_front | front_to_back
@@ -56,11 +58,15 @@ fn other_jobs() -> List<Job> {
   jobs
 }
 
+fn allowed_threads(size: Int, asked: Int) -> Int {
+  var threads = 1
+  while threads < asked and 4096 * (threads + 1) * (threads + 1) <= size { threads += 1 }
+  threads
+}
+
 // The model: how NOTES.md says that a job is shared. It uses none of the package's code.
 fn Job.planned(self) -> List<Handout> {
-  var threads = 1
-  while threads < @threads and 4096 * (threads + 1) * (threads + 1) <= @size { threads += 1 }
-
+  threads = allowed_threads(@size, @threads)
   share = @size.ceil_div(threads)
   var sizes = List.filled_by(threads, k => min(share, @size - k * share))
   var handouts: List<Handout> = [sizes.map(size => Work.run(size))]
@@ -73,7 +79,11 @@ fn Job.planned(self) -> List<Handout> {
 }
 
 fn equal_slices(size: Int, threads: Int) -> Handout {
-  List.filled_by(threads, k => Work.slice(size / threads + Int(k < size % threads)))
+  equal_shares(size, threads).map(share => Work.slice(share))
+}
+
+fn equal_shares(size: Int, threads: Int) -> List<Int> {
+  List.filled_by(threads, k => size / threads + Int(k < size % threads))
 }
 
 fn Job.splats(self) -> List<Splat> {
@@ -122,11 +132,15 @@ fn Job.hands_out(self, handouts: [Handout]) -> Bool {
     found.retain(event => event is :does(_))
   }
 
+  are_same_events("{self}", found, expected)
+}
+
+fn are_same_events(job: Str, found: [Event], expected: [Event]) -> Bool {
   if found == expected { return true }
 
   var at = 0
   while found.get(at) == expected.get(at) { at += 1 }
-  Log.line("{self} isn't shared as it should be, from event {at}:")
+  Log.line("{job} isn't shared as it should be, from event {at}:")
   Log.line("  expected {expected[at..].first_items(5)}")
   Log.line("  found    {found[at..].first_items(5)}")
   false
@@ -135,6 +149,7 @@ fn Job.hands_out(self, handouts: [Handout]) -> Bool {
 fn main() -> u8 {
   failures = worked_examples().count(((job, handouts)) => not job.hands_out(handouts))
     + other_jobs().count(job => not job.hands_out(job.planned()))
+    + frame_failures()
 
   if failures == 0 { 0 } else { 1 }
 }

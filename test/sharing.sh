@@ -7,7 +7,7 @@ folder=$(mktemp -d)
 trap 'rm -rf "$folder"' EXIT
 cp -R proofs sharing "$folder"
 
-# In `sort_run` and `fill_slice`, a report replaces the last claim, which it would break. The copy
+# Where a pass does its work, a report replaces the last claim, which it would break. The copy
 # is no longer a public module, whose functions would have to list the port that takes the reports.
 for file in *.stet; do
   sed -e '/^pub module$/d' \
@@ -15,6 +15,9 @@ for file in *.stet; do
     -e 's|parallel\.\([a-z_]*(\)|watch.\1|' \
     -e '/fn sort_run(/,/^}/ s|claim never allocates$|watch.report(:run(input.size))|' \
     -e '/fn fill_slice(/,/^}/ s|claim never allocates$|watch.report(:slice(slice.size))|' \
+    -e '/fn examine_share(/,/^}/ s|claim never allocates$|watch.report(:examining(share.size))|' \
+    -e '/fn join_slice(/,/^}/ s|claim never allocates$|watch.report(:joining(slice.size))|' \
+    -e '/fn write_slice(/,/^}/ s|claim never allocates$|watch.report(:writing(slice.size))|' \
     "$file" >"$folder/$file"
 done
 
