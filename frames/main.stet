@@ -16,6 +16,18 @@ fn dot(a: Vector, b: Vector) -> F32 { a.x * b.x + a.y * b.y + a.z * b.z }
 
 fn up_to(reach: F64, edit rng: random.Rng) -> F64 { reach * (2.0 * rng.float() - 1.0) }
 
+// Plain tests run vector code a lane at a time, so this is where odd floats meet the real thing.
+fn spoiled(take splat: SceneSplat, edit rng: random.Rng) -> SceneSplat {
+  odd = [F32.nan(), F32.infinity(), -F32.infinity(), F32.max_value()][rng.below(4)]
+  match rng.below(3) {
+    0 => splat.center.z = odd
+    1 => splat.radius = odd
+    else => (splat.center.y, splat.radius) = (odd, odd)
+  }
+
+  splat
+}
+
 // Scatters each tile's splats all around a spot on the Earth's surface.
 fn made_up(size: Size, tile_size: Size) -> List<Tile> {
   var rng = random.new(1)
@@ -23,7 +35,8 @@ fn made_up(size: Size, tile_size: Size) -> List<Tile> {
     origin = Position { x: up_to(50.0, edit rng), y: earth_radius, z: up_to(50.0, edit rng) }
     splats = List.filled_by(min(tile_size, size - k * tile_size), _ => {
       center = vector(up_to(1000.0, edit rng), up_to(20.0, edit rng), up_to(1000.0, edit rng))
-      SceneSplat { center, radius: F32(rng.float()) }
+      splat = SceneSplat { center, radius: F32(rng.float()) }
+      if rng.below(10_000) == 0 { spoiled(splat, edit rng) } else { splat }
     })
 
     Tile { origin, splats }
