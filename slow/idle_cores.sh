@@ -67,3 +67,16 @@ is_caught_by test/no_way_around.sh "fill_slice("
 plant splatsort.stet 's/each_index(run_count, k => {/each_index(1, _ => { for k in 0..run_count {/
   s/^  })$/  } })/'
 is_caught_by test/sharing.sh "size: 5000000, threads: 4,"
+
+# Each of a drawing order's own steps is left to one thread.
+plant drawing.stet 's/useful_threads(scratch.size, threads)/1/'
+is_caught_by test/sharing.sh "the worked frame" "examining(5000000)"
+plant drawing.stet '/^  join_shares(/ s/useful_threads(count, threads)/1/'
+is_caught_by test/sharing.sh "the worked frame" "joining(2500000)"
+plant drawing.stet 's/useful_threads(@count, threads)/1/'
+is_caught_by test/sharing.sh "the worked frame" "writing(2500000)"
+
+# One odd number of threads writes the answer without the parallel loop.
+plant drawing.stet '/^  parallel.parts(/i\
+  if threads == 99 { return write_slice(splats, 0, edit numbers, 1) }'
+is_caught_by test/no_way_around.sh "write_slice("
