@@ -26,6 +26,8 @@ pub fn examine_shares(scene: [Tile], view: View, shares: [Int], edit found: [Spl
   claim terminates
 
   parallel.map_parts(edit found, shares, (k, edit share) => {
+    invariant are_filled(found, shares, placed, view, k)
+
     examine_share(scene, view, shares[k], edit share, shares.size - 1)
   })
 }
@@ -43,8 +45,9 @@ fn examine_share(
   proved require start + share.size <= placed.size <= max_splats
   proved require is_equal_share(share.size, placed.size, threads)
 
-  claim result <= share.size
-  claim share[..result] == keyed(placed[start..start + share.size], view, start)
+  spec visible = keyed_between(placed, view, start, start + (old share).size)
+  claim result == visible.size and result <= share.size
+  claim share[..result] == visible
   claim never panics
   claim terminates
   claim never allocates

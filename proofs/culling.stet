@@ -18,12 +18,26 @@ pub spec fn have_found(
   placed: [Placed],
   view: View,
 ) -> Bool {
-  found.size == placed.size and shares.size == counts.size + 1 and every k in 0..counts.size {
-    (start, end) = (shares[k], shares[k + 1])
-    0 <= start
-      and start + counts[k] <= end <= found.size
-      and found[start..start + counts[k]] == keyed(placed[start..end], view, start)
+  found.size == placed.size
+    and shares.size == counts.size + 1
+    and are_filled(found, shares, placed, view, counts.size)
+    and every k in 0..counts.size {
+      counts[k] == keyed_between(placed, view, shares[k], shares[k + 1]).size
+    }
+}
+
+// Says the same of the first `n` shares, without their counts.
+spec fn are_filled(found: [Splat], shares: [Int], placed: [Placed], view: View, n: Int) -> Bool {
+  0 <= n < shares.size and every k in 0..n {
+    own = keyed_between(placed, view, shares[k], shares[k + 1])
+    0 <= shares[k]
+      and shares[k] + own.size <= shares[k + 1] <= shares[n] <= found.size
+      and found[shares[k]..shares[k] + own.size] == own
   }
+}
+
+spec fn keyed_between(placed: [Placed], view: View, start: Int, end: Int) -> [Splat] {
+  if 0 <= start <= end <= placed.size { keyed(placed[start..end], view, start) } else { [] }
 }
 
 pub spec fn are_inside(found: [Splat], shares: [Int], counts: [Size]) -> Bool {
