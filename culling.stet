@@ -26,6 +26,7 @@ pub fn examine_shares(scene: [Tile], view: View, shares: [Int], edit found: [Spl
   claim terminates
 
   parallel.map_parts(edit found, shares, (k, edit share) => {
+    // The earlier shares keep what they found. An importer's proof needs to be told this.
     invariant are_filled(found, shares, placed, view, k)
 
     examine_share(scene, view, shares[k], edit share, shares.size - 1)
@@ -66,7 +67,6 @@ fn examine_share(
     if low < high {
       (splats, offset) = (tile.splats[low - first..high - first], tile.offset(view.eye))
       count += examine(splats, offset, view, low, edit share[count..])
-      prove identical(placed[low..high], placed_splats(splats, offset))
       proof keyed_joins(
         placed[start..high],
         placed[start..low],

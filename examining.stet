@@ -30,7 +30,6 @@ pub simd fn examine(
 
   var at: Size = 0, count: Size = 0
   while at + lanes <= splats.size {
-    invariant count <= at <= splats.size
     invariant out[..count] == keyed(placed[..at], view, first)
 
     for line in 0..lanes / splats_per_cache_line {
@@ -45,7 +44,6 @@ pub simd fn examine(
   }
 
   for i in at..splats.size {
-    invariant count <= i
     invariant out[..count] == keyed(placed[..i], view, first)
 
     place = splats[i].place(offset)
@@ -83,13 +81,11 @@ inline fn examine_row(
   }
 
   keys = keys_of(xs, ys, zs, view)
-  prove every k in 0..lanes { keys[k] == key_of(placed[k].place, view) }
 
   // Every splat is written, and the next one overwrites it unless it's seen. A branch would often
   // be guessed wrong.
   var count: Size = 0
   for k in 0..lanes {
-    invariant count <= k
     invariant out[..count] == keyed(placed[..k], view, first)
 
     out[count] = Splat { key: keys[k], number: u32(first + k) }
@@ -107,14 +103,7 @@ inline fn seen_lanes(xs: FloatRow, ys: FloatRow, zs: FloatRow, radii: FloatRow, 
   }
 
   var seen = bitmask_x16(k => view.is_in_range(place_at(xs, ys, zs, k)))
-  for done, side in view.sides {
-    invariant every k in 0..lanes {
-      place = place_at(xs, ys, zs, k)
-      has_bit(seen, k)
-        == (view.is_in_range(place)
-          and every s in 0..done { is_inside(view.sides[s], place, radii[k]) })
-    }
-
+  for side in view.sides {
     seen &= bitmask_x16(k => is_inside(side, place_at(xs, ys, zs, k), radii[k]))
   }
 

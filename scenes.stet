@@ -20,12 +20,7 @@ pub fn splat_count(scene: [Tile]) -> i128 {
   claim never panics
 
   var count: i128 = 0
-  for t, tile in scene {
-    invariant 0 <= count <= t * Size.max_items()
-
-    count += tile.splats.size
-  }
-
+  for tile in scene { count += tile.splats.size }
   count
 }
 

@@ -75,6 +75,7 @@ pub proof fn only_one_drawing_order(a: [u32], b: [u32], splats: [Placed], view: 
   orders_agree(b, a, splats, view, b.size)
 }
 
+// Where two orders first differed, each one's number would have to be drawn before the other's.
 proof fn orders_agree(a: [u32], b: [u32], splats: [Placed], view: View, n: Int) {
   require is_drawing_order(a, splats, view), is_drawing_order(b, splats, view), 0 <= n <= a.size
   decreases n

@@ -80,12 +80,6 @@ proof fn tile_is_in_scene(scene: [Tile], eye: Position, t: Int) {
   claim placed_scene(scene[..t + 1], eye).size == first + own.size
   claim first + own.size <= placed_scene(scene, eye).size
   claim identical(placed_scene(scene, eye)[first..first + own.size], own)
-
-  prove identical(placed_scene(scene[..t + 1], eye), placed_scene(scene[..t], eye) + own)
-  prove identical(
-    placed_scene(scene, eye),
-    placed_scene(scene[..t + 1], eye) + placed_scene(scene[t + 1..], eye),
-  )
 }
 
 pub proof fn joined_is_keyed(
