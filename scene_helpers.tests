@@ -31,6 +31,16 @@ pub fn eight_splats() -> List<Tile> {
   [tile_on_axis(0.0, [5.0, -3.0, 100.0, 5.0, 0.5, 1.0, 100.5, F32.nan()])]
 }
 
+// These four tiles have eight splats, of which all but numbers 3 and 6 are in the plain view.
+pub fn small_scene() -> List<Tile> {
+  [
+    tile_on_axis(0.0, [5.0, 30.0]),
+    tile_on_axis(10.0, [10.0, -9.5, 2.0]),
+    tile_on_axis(0.0, []),
+    tile_on_axis(50.0, [0.0, 60.0, -43.0]),
+  ]
+}
+
 // The model: each visible splat's number, with its depth or squared distance. It uses none of the
 // package's code.
 pub fn plain_visible(scene: [Tile], view: View) -> List<(u32, F32)> {
