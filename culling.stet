@@ -1,52 +1,61 @@
 // Finds a scene's visible splats, and gives each its key.
 //
-// The splats are cut into equal shares by number, wherever that falls among the tiles. Each thread
-// packs what it finds at the front of its share of a buffer.
+// A picked splat's rank is how many picked splats have a lower number. They're cut into equal
+// shares by rank, wherever that falls among the tiles. Each thread packs what it finds at the front
+// of its share of a buffer. So they're found in order of number, which the sort then keeps for
+// ties.
 
 part proofs/culling
 
 import parallel
 import ./examining { examine }
-import ./keying { keyed, keyed_joins }
-import ./scenes { Position, Tile, View, max_splats }
+import ./keying { keyed }
+import ./picking { Picked }
+import ./scenes { Tile, View, max_splats }
 import ./slices { bounds, is_equal_share }
 import ./splat { Splat }
-import ./view_model { Placed, placed_scene, placed_splats, plain_offset }
+import ./view_model { is_picked, picked_size, placed_splats, plain_offset }
 
 // Examines each share on a thread of its own, and returns how many visible splats each has.
-pub fn examine_shares(scene: [Tile], view: View, shares: [Int], edit found: [Splat]) -> List<Size> {
-  spec placed = placed_scene(scene, view.eye)
+pub fn examine_shares(
+  scene: [Tile],
+  picked: Picked,
+  view: View,
+  shares: [Int],
+  edit found: [Splat],
+) -> List<Size> {
   proved require every k in 1..shares.size { 0 <= shares[k - 1] <= shares[k] <= found.size }
-  proved require found.size == placed.size,
-    found.size <= max_splats,
+  proved require found.size == picked_size(scene, picked.pick),
+    scene.sum(tile => tile.splats.size) <= max_splats,
     are_equal_shares(shares, found.size)
 
-  claim have_found(found, shares, result, placed, view)
+  claim have_found(found, shares, result, scene, picked.pick, view)
   claim never panics
   claim terminates
 
   parallel.map_parts(edit found, shares, (k, edit share) => {
     // The earlier shares keep what they found. An importer's proof needs to be told this.
-    invariant are_filled(found, shares, placed, view, k)
+    invariant are_filled(found, shares, scene, picked.pick, view, k)
 
-    examine_share(scene, view, shares[k], edit share, shares.size - 1)
+    examine_share(scene, picked, view, shares[k], edit share, shares.size - 1)
   })
 }
 
-// Examines `share.size` splats, from number `start` on. Puts the visible ones at the front of
-// `share`, and returns how many there are.
+// Examines `share.size` of the picked splats, from rank `start` on. Puts the visible ones at the
+// front of `share`, and returns how many there are.
 fn examine_share(
   scene: [Tile],
+  picked: Picked,
   view: View,
   start: Size,
   edit share: [Splat],
   threads: Size,
 ) -> Size {
-  spec placed = placed_scene(scene, view.eye)
-  proved require start + share.size <= placed.size <= max_splats
-  proved require is_equal_share(share.size, placed.size, threads)
+  spec size = picked_size(scene, picked.pick)
+  proved require start + share.size <= size, scene.sum(tile => tile.splats.size) <= max_splats
+  proved require is_equal_share(share.size, size, threads)
 
-  spec visible = keyed_between(placed, view, start, start + (old share).size)
+  spec visible = keyed_between(scene, picked.pick, view, start, start + (old share).size)
   claim result == visible.size and result <= share.size
   claim share[..result] == visible
   claim never panics
@@ -54,29 +63,23 @@ fn examine_share(
   claim never allocates
 
   end = start + share.size
-  var first: Size = 0, count: Size = 0
+
+  // The number and the rank are those of the tile's first splat.
+  var number: Size = 0, rank: Size = 0, count: Size = 0
   for t, tile in scene {
-    invariant first == placed_scene(scene[..t], view.eye).size
-    invariant count <= first.clamp(start, end) - start
-    invariant share[..count] == keyed(placed[start..first.clamp(start, end)], view, start)
+    if rank >= end { break }
 
-    if first >= end { break }
+    if picked.has(t) {
+      (low, high) = (max(start - rank, 0), min(end - rank, tile.splats.size))
+      if low < high {
+        offset = tile.offset(view.eye)
+        count += examine(tile.splats[low..high], offset, view, number + low, edit share[count..])
+      }
 
-    proof tile_is_in_scene(scene, view.eye, t)
-    (low, high) = (max(first, start), min(first + tile.splats.size, end))
-    if low < high {
-      (splats, offset) = (tile.splats[low - first..high - first], tile.offset(view.eye))
-      count += examine(splats, offset, view, low, edit share[count..])
-      proof keyed_joins(
-        placed[start..high],
-        placed[start..low],
-        placed_splats(splats, offset),
-        view,
-        start,
-      )
+      rank += tile.splats.size
     }
 
-    first += tile.splats.size
+    number += tile.splats.size
   }
 
   count

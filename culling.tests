@@ -10,7 +10,7 @@ fn visible_on(scene: [Tile], view: View, examining: Threads, joining: Threads) -
   stale = Splat { key: 7, number: 7 }
   var found = List.filled(Size(splat_count(scene)), stale)
   shares = bounds(found.size, examining)
-  counts = examine_shares(scene, view, shares, edit found)
+  counts = examine_shares(scene, Picked(none), view, shares, edit found)
   var joined = List.filled(counts.sum(), stale)
   join_shares(found, shares, counts, edit joined, joining)
   joined

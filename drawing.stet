@@ -14,10 +14,13 @@ pub type Order = scenes.Order
 
 // Returns the numbers of the splats that are in view, back to front, with ties in order of number.
 // It uses up to `threads` threads, and gives the same result for any number of them.
-pub fn drawing_order(scene: [Tile], view: View, threads: Int) -> List<u32> {
-  require threads >= 1, splat_count(scene) <= max_splats
+//
+// A pick lists the indexes of the tiles to draw, in any order, and one that's repeated counts once.
+// The other tiles count as out of view, and every splat keeps its number in the whole scene.
+pub fn drawing_order(scene: [Tile], view: View, threads: Int, pick: [Int]? = none) -> List<u32> {
+  require threads >= 1, splat_count(scene) <= max_splats, is_pick_of(pick, scene)
 
-  claim is_drawing_order(result, placed_scene(scene, view.eye), view)
+  claim is_drawing_order(result, placed_scene(scene, view.eye, pick), view)
   claim never panics except ["deep recursion"]
   claim terminates
 
@@ -25,12 +28,14 @@ pub fn drawing_order(scene: [Tile], view: View, threads: Int) -> List<u32> {
   claim before sort_visible(threads: passed) { passed == threads }
   claim before write_numbers(sorted, _, sharing) { is_fair_use(sharing, sorted.size, threads) }
 
-  size = Size(splat_count(scene))
+  picked = Picked(pick)
+  size = Size(picked.splat_count(scene))
   var splats = new_scratch(size), scratch = new_scratch(size)
-  count = sort_visible(scene, view, edit splats, edit scratch, threads)
+  count = sort_visible(scene, picked, view, edit splats, edit scratch, threads)
   var numbers = List.filled(count, u32(0))
   write_numbers(splats[..count], edit numbers, useful_threads(count, threads))
-  proof sorting_gives_drawing_order(numbers, splats[..count], placed_scene(scene, view.eye), view)
+  spec placed = placed_scene(scene, view.eye, pick)
+  proof sorting_gives_drawing_order(numbers, splats[..count], placed, view)
   numbers
 }
 
@@ -52,10 +57,10 @@ pub fn Frame.capacity(self) -> Size { @numbers.size }
 pub fn Frame.drawing_order(self) -> [u32] { @numbers[..@count] }
 
 // Works out what `drawing_order` would give, in the frame's own memory.
-pub fn Frame.update(edit self, scene: [Tile], view: View, threads: Int) {
-  require threads >= 1, splat_count(scene) <= min(@capacity(), max_splats)
+pub fn Frame.update(edit self, scene: [Tile], view: View, threads: Int, pick: [Int]? = none) {
+  require threads >= 1, splat_count(scene) <= min(@capacity(), max_splats), is_pick_of(pick, scene)
 
-  claim is_drawing_order(@drawing_order(), placed_scene(scene, view.eye), view)
+  claim is_drawing_order(@drawing_order(), placed_scene(scene, view.eye, pick), view)
   claim @capacity() == (old self).capacity()
   claim never panics except ["deep recursion"]
   claim terminates
@@ -65,41 +70,43 @@ pub fn Frame.update(edit self, scene: [Tile], view: View, threads: Int) {
   claim before sort_visible(threads: passed) { passed == threads }
   claim before write_numbers(sorted, _, sharing) { is_fair_use(sharing, sorted.size, threads) }
 
-  size = Size(splat_count(scene))
-  @count = sort_visible(scene, view, edit @splats[..size], edit @scratch[..size], threads)
+  picked = Picked(pick)
+  size = Size(picked.splat_count(scene))
+  @count = sort_visible(scene, picked, view, edit @splats[..size], edit @scratch[..size], threads)
   write_numbers(@splats[..@count], edit @numbers[..@count], useful_threads(@count, threads))
-  spec placed = placed_scene(scene, view.eye)
+  spec placed = placed_scene(scene, view.eye, pick)
   proof sorting_gives_drawing_order(@numbers[..@count], @splats[..@count], placed, view)
 }
 
 // Leaves the visible splats at the front of `splats` in drawing order, and returns how many there
-// are. Each buffer is the size of the scene.
+// are. Each buffer has room for just the picked splats.
 fn sort_visible(
   scene: [Tile],
+  picked: Picked,
   view: View,
   edit splats: [Splat],
   edit scratch: [Splat],
   threads: Int,
 ) -> Size {
   require threads >= 1, scratch.size == splats.size
-  proved require splats.size == scene.sum(tile => tile.splats.size), splats.size <= max_splats
+  spec size = picked_size(scene, picked.pick)
+  proved require splats.size == size, scene.sum(tile => tile.splats.size) <= max_splats
 
-  spec placed = placed_scene(scene, view.eye)
-  claim result <= splats.size and placed.size == splats.size
+  spec placed = placed_scene(scene, view.eye, picked.pick)
+  claim result <= splats.size and size == splats.size
   claim is_stable_sort(splats[..result], keyed(placed, view, 0))
   claim never panics except ["deep recursion"]
   claim terminates
 
   // Every step has all the threads that its size allows, and only visible splats are sorted.
   spec visible = keyed(placed, view, 0).size
-  claim before examine_shares(shares: cuts) { is_fair_use(cuts.size - 1, placed.size, threads) }
+  claim before examine_shares(shares: cuts) { is_fair_use(cuts.size - 1, size, threads) }
   claim before join_shares(threads: sharing) { is_fair_use(sharing, visible, threads) }
   claim before sort_with_scratch(given, _, passed) { given.size == visible and passed == threads }
 
-  proof scene_has_its_splats(scene, view.eye)
   shares = bounds(scratch.size, useful_threads(scratch.size, threads))
-  counts = examine_shares(scene, view, shares, edit scratch)
-  proof joined_is_keyed(scratch, shares, counts, placed, view, counts.size)
+  counts = examine_shares(scene, picked, view, shares, edit scratch)
+  proof joined_is_keyed(scratch, shares, counts, scene, picked.pick, view, counts.size)
   count = counts.sum()
   join_shares(scratch, shares, counts, edit splats[..count], useful_threads(count, threads))
   sort_with_scratch(edit splats[..count], edit scratch, threads)

@@ -1,7 +1,7 @@
 import random
 import ./scene_helpers {
-  eight_splats, on_axis, plain_drawing_order, plain_view, random_scene, random_view, splat_at,
-  tile_on_axis, vector,
+  eight_splats, on_axis, plain_drawing_order, plain_view, random_scene, random_view, small_scene,
+  splat_at, tile_on_axis, vector,
 }
 
 fn one_tile(splats: [SceneSplat]) -> List<Tile> { [Tile { origin: on_axis(0.0), splats }] }
@@ -108,4 +108,55 @@ test "kept memory may be just the size of the scene" {
   frame.update(eight_splats(), plain_view(), threads)
   empty.update([], plain_view(), threads)
   expect frame.drawing_order() == [2, 0, 3, 5] and empty.drawing_order().is_empty()
+}
+
+fn drawn_of_small(pick: [Int]) -> List<u32> {
+  drawing_order(small_scene(), plain_view(), threads: 4, pick)
+}
+
+test "only the picked tiles are drawn, and their splats keep their numbers" {
+  expect drawn_of_small([1, 3]) == [5, 2, 4, 7]
+  expect drawn_of_small([3, 0]) == [5, 1, 7, 0]
+}
+
+test "picking every tile gives what no pick does" {
+  expect drawn_of_small([0, 1, 2, 3]) == [5, 1, 2, 4, 7, 0]
+  expect drawn(small_scene(), plain_view()) == [5, 1, 2, 4, 7, 0]
+}
+
+test "a pick with no splats gives an empty answer" {
+  expect drawn_of_small([]) == [] and drawn_of_small([2]) == []
+  expect drawing_order([], plain_view(), threads: 4, pick: []) == []
+}
+
+test "picked tiles are ordered together, by depth or by distance" {
+  scene = one_tile([splat_at(0.0, 0.0, 9.0)])
+    + one_tile([splat_at(0.0, 0.0, 5.0), splat_at(4.0, 0.0, 4.0)])
+    + one_tile([splat_at(-3.0, 0.0, 8.0), splat_at(0.0, 0.0, 6.0)])
+  view = View { ..plain_view(), sides: [vector(1.0, 0.0, 0.0)] }
+  by_distance = View { ..view, order: :by_distance }
+  expect drawing_order(scene, view, threads: 4, pick: [2, 1]) == [4, 1, 2]
+  expect drawing_order(scene, by_distance, threads: 4, pick: [2, 1]) == [4, 2, 1]
+}
+
+test "ties come in order of number, whatever the order of the pick" {
+  scene = List.filled(4, tile_on_axis(0.0, [5.0, 9.0]))
+  expect drawing_order(scene, plain_view(), threads: 4, pick: [3, 0, 2]) == [1, 5, 7, 0, 4, 6]
+}
+
+test "a tile that's picked again is drawn once" {
+  pick = [3, 1, 3, 3, 2, 1, 2, 3, 1]
+  var frame = Frame(8)
+  frame.update(small_scene(), plain_view(), threads: 4, pick)
+  expect frame.drawing_order() == [5, 2, 4, 7] and drawn_of_small(pick) == [5, 2, 4, 7]
+}
+
+test "kept memory forgets the last frame's pick" {
+  var frame = Frame(8)
+  frame.update(small_scene(), plain_view(), threads: 4, pick: [0, 1])
+  expect frame.drawing_order() == [1, 2, 4, 0]
+  frame.update(small_scene(), plain_view(), threads: 4, pick: [3])
+  expect frame.drawing_order() == [5, 7]
+  frame.update(small_scene(), plain_view(), threads: 4)
+  expect frame.drawing_order() == [5, 1, 2, 4, 7, 0]
 }

@@ -3,6 +3,11 @@
 import bitset { BitSet }
 import ./scenes { Tile }
 
+pub fn is_pick_of(pick: [Int]?, scene: [Tile]) -> Bool {
+  tiles = pick else return true
+  tiles.all(t => 0 <= t < scene.size)
+}
+
 // A pick may name its tiles in any order, and more than once. A bit for each tile settles both,
 // where a sorted copy of a long pick would break the limit on memory. With no pick, every tile
 // counts as picked.

@@ -43,16 +43,17 @@ pub fn small_scene() -> List<Tile> {
 
 // The model: each visible splat's number, with its depth or squared distance. It uses none of the
 // package's code.
-pub fn plain_visible(scene: [Tile], view: View) -> List<(u32, F32)> {
+pub fn plain_visible(scene: [Tile], view: View, pick: [Int]? = none) -> List<(u32, F32)> {
   var visible = List<(u32, F32)>(), number: u32 = 0
-  for tile in scene {
+  for t, tile in scene {
+    is_picked = if pick is some(tiles) { tiles.has(t) } else { true }
     for splat in tile.splats {
       x = splat.center.x + F32(tile.origin.x - view.eye.x)
       y = splat.center.y + F32(tile.origin.y - view.eye.y)
       z = splat.center.z + F32(tile.origin.z - view.eye.z)
       depth = x * view.forward.x + y * view.forward.y + z * view.forward.z
       is_inside = view.sides.all(side => x * side.x + y * side.y + z * side.z >= -splat.radius)
-      if view.near <= depth <= view.far and is_inside {
+      if is_picked and view.near <= depth <= view.far and is_inside {
         visible.push((number, if view.order is :by_depth { depth } else { x * x + y * y + z * z }))
       }
 
@@ -63,8 +64,8 @@ pub fn plain_visible(scene: [Tile], view: View) -> List<(u32, F32)> {
   visible
 }
 
-pub fn plain_drawing_order(scene: [Tile], view: View) -> List<u32> {
-  var visible = plain_visible(scene, view)
+pub fn plain_drawing_order(scene: [Tile], view: View, pick: [Int]? = none) -> List<u32> {
+  var visible = plain_visible(scene, view, pick)
   visible.sort_with((a, b) => a.1 > b.1)
   visible.map(((number, _)) => number)
 }

@@ -12,16 +12,17 @@ pub module
 part drawing, proofs/rounds
 
 import parallel
-import ./culling { examine_shares, join_shares, joined_is_keyed, scene_has_its_splats }
+import ./culling { examine_shares, join_shares, joined_is_keyed }
 import ./keying { keyed, sorting_gives_drawing_order }
 import ./merge_model { merge_is_stable, plain_merge }
 import ./merging { merge_shared }
 import ./order { has_same_ties, is_in_order, is_stable_sort, stable_sort_is_standard, ties_join }
+import ./picking { Picked, is_pick_of }
 import ./runs { Workspace, sort_run }
 import ./scenes { max_splats, splat_count }
 import ./slices { Pair, bounds, is_equal_share }
 import ./splat { Buffer }
-import ./view_model { is_drawing_order, placed_scene }
+import ./view_model { is_drawing_order, picked_size, placed_scene }
 
 // A depth key and a splat's number, in eight bytes. Make one with `Splat.at_depth(depth, number)`,
 // or as `Splat { key, number }` with a key of your own that's smallest for the farthest splat.

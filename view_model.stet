@@ -4,7 +4,7 @@
 import ./scenes { Position, SceneSplat, Tile, Vector, View }
 
 // A splat as the eye finds it.
-pub data Placed { place: Vector, radius: F32 }
+pub data Placed { place: Vector, radius: F32, is_picked: Bool = true }
 
 pub spec fn plain_offset(origin: Position, eye: Position) -> Vector {
   Vector { x: F32(origin.x - eye.x), y: F32(origin.y - eye.y), z: F32(origin.z - eye.z) }
@@ -20,15 +20,42 @@ pub spec fn placed_splats(splats: [SceneSplat], offset: Vector) -> List<Placed> 
   splats.map(splat => placed_splat(splat, offset))
 }
 
-// All of a scene's splats, so that each one's index is its number.
-pub spec fn placed_scene(scene: [Tile], eye: Position) -> [Placed] {
-  scene.flat_map(tile => placed_splats(tile.splats, plain_offset(tile.origin, eye)))
+pub spec fn is_picked(t: Int, pick: [Int]?) -> Bool {
+  if pick is some(tiles) { tiles.has(t) } else { true }
+}
+
+pub spec fn placed_tile(tile: Tile, eye: Position, is_in_pick: Bool) -> [Placed] {
+  splats = placed_splats(tile.splats, plain_offset(tile.origin, eye))
+  if is_in_pick { splats } else { splats.map(splat => Placed { ..splat, is_picked: false }) }
+}
+
+// All of a scene's splats, picked or not, so that each one's index is its number.
+pub spec fn placed_scene(scene: [Tile], eye: Position, pick: [Int]?) -> [Placed] {
+  decreases scene.size
+
+  claim result.size == scene.sum(tile => tile.splats.size)
+
+  if scene.size == 0 { return [] }
+  last = scene.size - 1
+  placed_scene(scene[..last], eye, pick) + placed_tile(scene[last], eye, is_picked(last, pick))
+}
+
+pub spec fn picked_size(scene: [Tile], pick: [Int]?) -> Int {
+  decreases scene.size
+
+  claim 0 <= result <= scene.sum(tile => tile.splats.size)
+  claim if pick is none { result == scene.sum(tile => tile.splats.size) }
+
+  if scene.size == 0 { return 0 }
+  last = scene.size - 1
+  picked_size(scene[..last], pick) + if is_picked(last, pick) { scene[last].splats.size } else { 0 }
 }
 
 spec fn plain_dot(a: Vector, b: Vector) -> F32 { (a.x * b.x + a.y * b.y) + a.z * b.z }
 
 pub spec fn Placed.is_visible(self, view: View) -> Bool {
-  view.near <= plain_dot(@place, view.forward) <= view.far
+  @is_picked
+    and view.near <= plain_dot(@place, view.forward) <= view.far
     and every side in view.sides { plain_dot(@place, side) >= -@radius }
 }
 

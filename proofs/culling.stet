@@ -15,29 +15,54 @@ pub spec fn have_found(
   found: [Splat],
   shares: [Int],
   counts: [Size],
-  placed: [Placed],
+  scene: [Tile],
+  pick: [Int]?,
   view: View,
 ) -> Bool {
-  found.size == placed.size
+  found.size == picked_size(scene, pick)
     and shares.size == counts.size + 1
-    and are_filled(found, shares, placed, view, counts.size)
+    and are_filled(found, shares, scene, pick, view, counts.size)
     and every k in 0..counts.size {
-      counts[k] == keyed_between(placed, view, shares[k], shares[k + 1]).size
+      counts[k] == keyed_between(scene, pick, view, shares[k], shares[k + 1]).size
     }
 }
 
 // Says the same of the first `n` shares, without their counts.
-spec fn are_filled(found: [Splat], shares: [Int], placed: [Placed], view: View, n: Int) -> Bool {
+spec fn are_filled(
+  found: [Splat],
+  shares: [Int],
+  scene: [Tile],
+  pick: [Int]?,
+  view: View,
+  n: Int,
+) -> Bool {
   0 <= n < shares.size and every k in 0..n {
-    own = keyed_between(placed, view, shares[k], shares[k + 1])
+    own = keyed_between(scene, pick, view, shares[k], shares[k + 1])
     0 <= shares[k]
       and shares[k] + own.size <= shares[k + 1] <= shares[n] <= found.size
       and found[shares[k]..shares[k] + own.size] == own
   }
 }
 
-spec fn keyed_between(placed: [Placed], view: View, start: Int, end: Int) -> [Splat] {
-  if 0 <= start <= end <= placed.size { keyed(placed[start..end], view, start) } else { [] }
+// The visible splats with ranks from `start` up to `end`.
+spec fn keyed_between(scene: [Tile], pick: [Int]?, view: View, start: Int, end: Int) -> [Splat] {
+  decreases scene.size
+
+  if scene.size == 0 { return [] }
+  last = scene.size - 1
+  earlier = keyed_between(scene[..last], pick, view, start, end)
+  if not is_picked(last, pick) { return earlier }
+
+  (number, rank) = (scene[..last].sum(tile => tile.splats.size), picked_size(scene[..last], pick))
+  earlier + keyed_in_tile(scene[last], view, number, start - rank, end - rank)
+}
+
+// The same for a range of one tile's splats, which may reach past either end of it.
+spec fn keyed_in_tile(tile: Tile, view: View, number: Int, start: Int, end: Int) -> [Splat] {
+  (low, high) = (max(start, 0), min(end, tile.splats.size))
+  if low >= high { return [] }
+  offset = plain_offset(tile.origin, view.eye)
+  keyed(placed_splats(tile.splats[low..high], offset), view, number + low)
 }
 
 pub spec fn are_inside(found: [Splat], shares: [Int], counts: [Size]) -> Bool {
@@ -68,37 +93,23 @@ proof fn share_is_in_joined(found: [Splat], shares: [Int], counts: [Size], k: In
   if k < n - 1 { share_is_in_joined(found, shares, counts, k, n - 1) }
 }
 
-pub proof fn scene_has_its_splats(scene: [Tile], eye: Position) {
-  claim placed_scene(scene, eye).size == scene.sum(tile => tile.splats.size)
-}
-
-proof fn tile_is_in_scene(scene: [Tile], eye: Position, t: Int) {
-  require 0 <= t < scene.size
-
-  spec first = placed_scene(scene[..t], eye).size
-  spec own = placed_splats(scene[t].splats, plain_offset(scene[t].origin, eye))
-  claim placed_scene(scene[..t + 1], eye).size == first + own.size
-  claim first + own.size <= placed_scene(scene, eye).size
-  claim identical(placed_scene(scene, eye)[first..first + own.size], own)
-}
-
 pub proof fn joined_is_keyed(
   found: [Splat],
   shares: [Int],
   counts: [Size],
-  placed: [Placed],
+  scene: [Tile],
+  pick: [Int]?,
   view: View,
   n: Int,
 ) {
-  require have_found(found, shares, counts, placed, view), shares[0] == 0, 0 <= n <= counts.size
+  require have_found(found, shares, counts, scene, pick, view), shares[0] == 0
+  require 0 <= n <= counts.size
   decreases n
 
-  claim are_inside(found, shares, counts) and 0 <= shares[n] <= placed.size
-  claim joined(found, shares, counts, n) == keyed(placed[..shares[n]], view, 0)
+  claim are_inside(found, shares, counts) and 0 <= shares[n] <= found.size
+  claim joined(found, shares, counts, n) == keyed_between(scene, pick, view, 0, shares[n])
 
   if n > 0 {
-    joined_is_keyed(found, shares, counts, placed, view, n - 1)
-    (start, end) = (shares[n - 1], shares[n])
-    keyed_joins(placed[..end], placed[..start], placed[start..end], view, 0)
+    joined_is_keyed(found, shares, counts, scene, pick, view, n - 1)
   }
 }
