@@ -1,23 +1,31 @@
 import random
-import ./scene_helpers { plain_view, plain_visible, random_scene, random_view, tile_on_axis }
-import ./scenes { splat_count }
+import ./scene_helpers {
+  plain_view, plain_visible, random_pick, random_scene, random_view, tile_on_axis,
+}
 
 type Threads = Int where 1 <= it <= 40
 type TileSize = Int where 0 <= it <= 70
 
 // Uses all the threads however few the splats are, in buffers that hold stale splats.
-fn visible_on(scene: [Tile], view: View, examining: Threads, joining: Threads) -> List<Splat> {
+fn visible_on(
+  scene: [Tile],
+  view: View,
+  examining: Threads,
+  joining: Threads,
+  pick: [Int]? = none,
+) -> List<Splat> {
   stale = Splat { key: 7, number: 7 }
-  var found = List.filled(Size(splat_count(scene)), stale)
+  picked = Picked(pick)
+  var found = List.filled(Size(picked.splat_count(scene)), stale)
   shares = bounds(found.size, examining)
-  counts = examine_shares(scene, Picked(none), view, shares, edit found)
+  counts = examine_shares(scene, picked, view, shares, edit found)
   var joined = List.filled(counts.sum(), stale)
   join_shares(found, shares, counts, edit joined, joining)
   joined
 }
 
-fn plain_keyed(scene: [Tile], view: View) -> List<Splat> {
-  plain_visible(scene, view).map(((number, farness)) => Splat.at_depth(farness, number))
+fn plain_keyed(scene: [Tile], view: View, pick: [Int]? = none) -> List<Splat> {
+  plain_visible(scene, view, pick).map(((number, farness)) => Splat.at_depth(farness, number))
 }
 
 test "any shares find what the model does" (
@@ -30,6 +38,9 @@ test "any shares find what the model does" (
   for _ in 0..4 {
     view = random_view(edit rng)
     expect visible_on(scene, view, threads[0], threads[1]) == plain_keyed(scene, view)
+
+    pick = random_pick(scene, edit rng)
+    expect visible_on(scene, view, threads[0], threads[1], pick) == plain_keyed(scene, view, pick)
   }
 }
 

@@ -1,7 +1,7 @@
 import random
 import ./scene_helpers {
-  eight_splats, on_axis, plain_drawing_order, plain_view, random_scene, random_view, small_scene,
-  splat_at, tile_on_axis, vector,
+  eight_splats, on_axis, plain_drawing_order, plain_view, random_pick, random_scene, random_view,
+  small_scene, splat_at, tile_on_axis, vector,
 }
 
 fn one_tile(splats: [SceneSplat]) -> List<Tile> { [Tile { origin: on_axis(0.0), splats }] }
@@ -159,4 +159,25 @@ test "kept memory forgets the last frame's pick" {
   expect frame.drawing_order() == [5, 7]
   frame.update(small_scene(), plain_view(), threads: 4)
   expect frame.drawing_order() == [5, 1, 2, 4, 7, 0]
+}
+
+test "any picks are drawn in the model's order" (sizes: List<u8>, seed: u32) {
+  var rng = random.new(seed), frame = Frame(sizes.sum(size => Int(size)))
+  scene = random_scene(sizes.map(size => Int(size)), edit rng)
+  for _ in 0..3 {
+    (view, pick) = (random_view(edit rng), random_pick(scene, edit rng))
+    expected = plain_drawing_order(scene, view, pick)
+    expect drawing_order(scene, view, threads: 4, pick) == expected
+    frame.update(scene, view, threads: 4, pick)
+    expect frame.drawing_order() == expected
+  }
+}
+
+test "a pick that's large enough to share every step is drawn in the model's order" {
+  var rng = random.new(1)
+  (scene, pick) = (random_scene([70, 21_000, 0, 500, 19_000, 98], edit rng), [4, 2, 1, 4])
+  view = View { ..plain_view(), eye: on_axis(6.4e6), near: -1.0, order: each(Order.all) }
+  numbers = drawing_order(scene, view, threads: 4, pick)
+  expect useful_threads(numbers.size, 4) == 2
+  expect numbers == plain_drawing_order(scene, view, pick)
 }

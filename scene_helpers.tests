@@ -100,6 +100,11 @@ pub fn random_scene(tile_sizes: [Int], edit rng: random.Rng) -> List<Tile> {
   })
 }
 
+// Most of these are out of order, leave tiles out and name others twice.
+pub fn random_pick(scene: [Tile], edit rng: random.Rng) -> List<Int> {
+  List.filled_by(rng.below(2 * scene.size + 1), _ => rng.below(scene.size))
+}
+
 pub fn random_view(edit rng: random.Rng) -> View {
   View {
     eye: random_position(edit rng),
