@@ -1,7 +1,9 @@
 // Times whole frames of a moving camera, beside a renderer that does the work around the sort by
 // hand. It exits with 1 if their drawing orders differ on any number of threads.
 //
-//     frames SPLATS TILE_SIZE FRAMES
+//     frames SPLATS TILE_SIZE FRAMES [PICKED_TILES]
+
+part picks
 
 import cores
 import random
@@ -95,6 +97,20 @@ fn median_ms(times: [Duration]) -> Text {
   (1000.0 * times.sorted()[times.size / 2].float_seconds()).to_fixed(1)
 }
 
+fn timed_update(
+  edit frame: Frame,
+  scene: [Tile],
+  view: View,
+  threads: Int,
+  pick: [Int]? = none,
+) -> Duration {
+  start = Clock.monotonic()
+
+  // allow(slow-guard): the checks only go through the tiles and the pick.
+  frame.update(scene, view, threads, pick)
+  Clock.monotonic() - start
+}
+
 // Prints the median times, and returns whether every order was the one that's made by hand.
 fn measure(size: Size, tile_size: Size, frames: Size) -> Bool {
   scene = made_up(size, tile_size)
@@ -107,11 +123,7 @@ fn measure(size: Size, tile_size: Size, frames: Size) -> Bool {
     hand_times.push(Clock.monotonic() - hand_start)
 
     for k, threads in thread_counts {
-      start = Clock.monotonic()
-
-      // allow(slow-guard): the check only adds up the sizes of the tiles.
-      frame.update(scene, view, threads)
-      times[k].push(Clock.monotonic() - start)
+      times[k].push(timed_update(edit frame, scene, view, threads))
       if frame.drawing_order() != by_hand.numbers { return false }
     }
 
@@ -129,15 +141,21 @@ fn measure(size: Size, tile_size: Size, frames: Size) -> Bool {
 
 fn main() -> u8 {
   numbers = Env.args().map(arg => u32.of(try arg.to_int()))
-  [some(size), some(tile_size), some(frames)] = numbers else return usage()
+  [some(size), some(tile_size), some(frames), ..] = numbers else return usage()
   if tile_size == 0 or frames == 0 { return usage() }
-  if measure(size, tile_size, frames) { return 0 }
+  is_same = match numbers[3..] {
+    [] => measure(size, tile_size, frames)
+    [some(picked_tiles)] => measure_pick(size, tile_size, frames, picked_tiles)
+    else => return usage()
+  }
+
+  if is_same { return 0 }
 
   Log.line("a drawing order differs from the one that's made by hand")
   1
 }
 
 fn usage() -> u8 {
-  Log.line("usage: frames SPLATS TILE_SIZE FRAMES, with at least 1 of the last two")
+  Log.line("usage: frames SPLATS TILE_SIZE FRAMES [PICKED_TILES], with TILE_SIZE and FRAMES over 0")
   2
 }

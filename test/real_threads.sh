@@ -25,3 +25,8 @@ tmp/frames 100000000 50021 2
 
 stet build frames/main.stet --no-avx512 -o tmp/frames_avx2
 tmp/frames_avx2 5000003 1001 4
+
+# These fail if a pick gives another order than a scene of just its tiles does.
+tmp/frames 1000003 7 2 60000
+tmp/frames 100000000 50000 2 20
+tmp/frames_avx2 5000003 1001 2 1500
