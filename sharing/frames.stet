@@ -12,6 +12,7 @@ data FrameJob {
   far: Int = 100,
   order: Order = :by_depth,
   is_memory_kept: Bool = true,
+  picks_every: Int? = none,  // With 3, the pick has tiles 0, 3, 6 and so on.
 }
 
 // The last of these has empty tiles and tiny ones between tiles that keep doubling.
@@ -53,9 +54,8 @@ fn passes_worked_frame() -> Bool {
       return false
     }
 
-    if threads == 4 and not are_same_events("the worked frame", events, on_four_threads()) {
-      return false
-    }
+    expected = on_four_threads(examined: 1_250_000, visible: 625_000)
+    if threads == 4 and not are_same_events("the worked frame", events, expected) { return false }
   }
 
   small = tile_at([5.0, -3.0, 100.0, 5.0, 0.5, 1.0, 100.5, F32.nan()])
@@ -66,13 +66,35 @@ fn passes_worked_frame() -> Bool {
   false
 }
 
-fn on_four_threads() -> List<Event> {
+// A fifth of the tiles are picked, so a share of the whole scene would hold nearly all of them.
+fn passes_worked_pick() -> Bool {
+  (scene, view) = (repeating_scene(List.filled(2000, 2500), 200), view_up_to(100))
+  pick = List.filled_by(400, k => 100 + k)
+  var frame = Frame(5_000_000)
+  for threads in [1, 4, 8] {
+    events = recorded_update(edit frame, scene, view, threads, pick)
+    numbers = frame.drawing_order()
+    found = (numbers.size, numbers.first_items(3) + numbers.last_items(2))
+    if found != (500_000, [250_100, 250_300, 250_500, 1_249_601, 1_249_801]) {
+      Log.line("on {threads} threads, the worked pick's size and ends are {found}")
+      return false
+    }
+
+    expected = on_four_threads(examined: 250_000, visible: 125_000)
+    if threads == 4 and not are_same_events("the worked pick", events, expected) { return false }
+  }
+
+  true
+}
+
+// The sizes are those of one thread's share.
+fn on_four_threads(examined: Int, visible: Int) -> List<Event> {
   handouts = [
-    List.filled(4, Work.examining(1_250_000)),
-    List.filled(4, Work.joining(625_000)),
-    runs(4, 625_000),
-    slices(4, 625_000),
-    List.filled(4, Work.writing(625_000)),
+    List.filled(4, Work.examining(examined)),
+    List.filled(4, Work.joining(visible)),
+    runs(4, visible),
+    slices(4, visible),
+    List.filled(4, Work.writing(visible)),
   ]
   handouts.flat_map(events_of)
 }
@@ -98,6 +120,28 @@ fn other_frames() -> List<FrameJob> {
   jobs
 }
 
+// The sparsest of these picks are too small to share, or have no splats at all.
+fn picked_frames() -> List<FrameJob> {
+  var jobs = List<FrameJob>()
+  for tiling in [Tiling.small_tiles, Tiling.doubling] {
+    for picks_every in [1, 2, 7, 400] {
+      for threads in [3, Int.max_value()] {
+        job = FrameJob { tiling, size: 5_000_003, threads, picks_every }
+        jobs.extend([job, FrameJob { ..job, is_memory_kept: false }])
+      }
+    }
+  }
+
+  jobs
+}
+
+// The pick names its tiles backward, and then again.
+fn FrameJob.pick(self) -> List<Int>? {
+  spacing = try @picks_every
+  tiles = List.filled_by(@tile_sizes().size.ceil_div(spacing), k => k * spacing)
+  tiles.reversed() + tiles
+}
+
 fn FrameJob.tile_sizes(self) -> List<Int> {
   var sizes = List<Int>(), left = Int(@size)
   while left > 0 {
@@ -116,44 +160,61 @@ fn FrameJob.tile_sizes(self) -> List<Int> {
 
 // The model: how NOTES.md says that a drawing order is shared.
 fn FrameJob.planned(self) -> List<Handout> {
-  var visible = 0
-  for i in 0..@size { visible += Int(1 <= i % @period <= @far) }
+  var first = 0, picked = 0, visible = 0
+  for t, size in @tile_sizes() {
+    if t % (@picks_every else 1) == 0 {
+      picked += size
+      for i in first..first + size { visible += Int(1 <= i % @period <= @far) }
+    }
 
-  of_scene = equal_shares(@size, allowed_threads(@size, @threads))
+    first += size
+  }
+
+  of_picked = equal_shares(picked, allowed_threads(picked, @threads))
   of_visible = equal_shares(visible, allowed_threads(visible, @threads))
-  var handouts: List<Handout> = [of_scene.map(size => Work.examining(size))]
+  var handouts: List<Handout> = [of_picked.map(size => Work.examining(size))]
   handouts.push(of_visible.map(size => Work.joining(size)))
-  handouts.append(Job { size: visible, threads: @threads }.planned())
+  if visible > 0 {
+    handouts.append(Job { size: visible, threads: @threads }.planned())
+  }
+
   handouts.push(of_visible.map(size => Work.writing(size)))
   handouts
 }
 
-fn recorded_update(edit frame: Frame, scene: [Tile], view: View, threads: Int) -> List<Event> {
+fn recorded_update(
+  edit frame: Frame,
+  scene: [Tile],
+  view: View,
+  threads: Int,
+  pick: [Int]? = none,
+) -> List<Event> {
   var recorder = Recorder {}
 
-  // allow(slow-guard): the check only adds up the sizes of the tiles.
-  with Watch = edit recorder { frame.update(scene, view, threads) }
+  // allow(slow-guard): the checks only go through the tiles and the pick.
+  with Watch = edit recorder { frame.update(scene, view, threads, pick) }
   recorder.events
 }
 
 fn FrameJob.recorded(self) -> List<Event> {
   (scene, view) = (repeating_scene(@tile_sizes(), @period), view_up_to(@far, @order))
+  pick = @pick()
   if @is_memory_kept {
     var frame = Frame(@size + 100_000)
-    return recorded_update(edit frame, scene, view, @threads)
+    return recorded_update(edit frame, scene, view, @threads, pick)
   }
 
   var recorder = Recorder {}
 
-  // allow(slow-guard): the check only adds up the sizes of the tiles.
-  with Watch = edit recorder { _ = splatsort.drawing_order(scene, view, @threads) }
+  // allow(slow-guard): the checks only go through the tiles and the pick.
+  with Watch = edit recorder { _ = splatsort.drawing_order(scene, view, @threads, pick) }
   recorder.events
 }
 
 fn frame_failures() -> Int {
-  failures = other_frames().count(job => {
+  failures = (other_frames() + picked_frames()).count(job => {
     not are_same_events("{job}", job.recorded(), job.planned().flat_map(events_of))
   })
 
-  failures + Int(not passes_worked_frame())
+  failures + Int(not passes_worked_frame()) + Int(not passes_worked_pick())
 }

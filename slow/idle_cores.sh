@@ -76,6 +76,10 @@ is_caught_by test/sharing.sh "the worked frame" "joining(2500000)"
 plant drawing.stet 's/useful_threads(@count, threads)/1/'
 is_caught_by test/sharing.sh "the worked frame" "writing(2500000)"
 
+# A pick is examined on the threads that the whole scene would get.
+plant drawing.stet 's/useful_threads(scratch.size, /useful_threads(Size(splat_count(scene)), /'
+is_caught_by test/sharing.sh "picks_every: some(400)"
+
 # One odd number of threads writes the answer without the parallel loop.
 plant drawing.stet '/^  parallel.parts(/i\
   if threads == 99 { return write_slice(splats, 0, edit numbers, 1) }'
