@@ -1,5 +1,5 @@
 import ./helpers { FewKeys, numbered, plain_sorted, random_splats }
-import ./scene_helpers { eight_splats, on_axis, plain_view, splat_at }
+import ./scene_helpers { eight_splats, on_axis, plain_view, small_scene, splat_at }
 
 type Threads = Int where 1 <= it <= 40
 
@@ -108,5 +108,6 @@ fn draws_a_frame(tiles: Size, tile_size: Size, spacing: Int, threads: Int, is_ke
 
 expect draws_a_frame(10, 100, 4, 2, each(false, true)) == 250
 
-// test/refusals.sh makes this call on no threads.
+// test/refusals.sh makes these calls on no threads.
 expect drawing_order(eight_splats(), plain_view(), threads: 1) == [2, 0, 3, 5]
+expect drawing_order(small_scene(), plain_view(), threads: 1, pick: [3]) == [5, 7]

@@ -20,6 +20,20 @@ order_is_refused drawing_order 0 "drawing_order: require threads >= 1"
 order_is_refused "var frame = Frame(8); frame.update" 0 "Frame.update: require threads >= 1"
 order_is_refused "var frame = Frame(7); frame.update" 1 "Frame.update: require splat_count(scene)"
 
+pick_is_refused() {
+  stet eval splatsort.stet "{ $1(small_scene(), plain_view(), $2, $3) }" \
+    | grep -F "PANIC: Requires ($4"
+}
+
+for pick in "[0, 4]" "[-1]" "[Int.max_value()]"; do
+  pick_is_refused drawing_order 1 "$pick" "drawing_order: require is_pick_of"
+  pick_is_refused "var frame = Frame(8); frame.update" 1 "$pick" "Frame.update: require is_pick_of"
+done
+
+pick_is_refused drawing_order 0 "[3]" "drawing_order: require threads >= 1"
+pick_is_refused "var frame = Frame(8); frame.update" 0 "[3]" "Frame.update: require threads >= 1"
+pick_is_refused "var frame = Frame(7); frame.update" 1 "[3]" "Frame.update: require splat_count"
+
 # A scene with too many splats to number takes 64 GB, so this tries a copy whose limit is lower.
 folder=$(mktemp -d)
 trap 'rm -rf "$folder"' EXIT
@@ -28,3 +42,4 @@ cd "$folder"
 sed -i 's/max_splats = 1 << 32$/max_splats = 7/' scenes.stet
 order_is_refused drawing_order 1 "drawing_order: require splat_count(scene)"
 order_is_refused "var frame = Frame(8); frame.update" 1 "Frame.update: require splat_count(scene)"
+pick_is_refused drawing_order 1 "[0]" "drawing_order: require splat_count(scene)"
