@@ -86,10 +86,9 @@ fn sorts_a_frame(size: Size, threads: Int, is_scratch_kept: Bool) -> Bool {
 
 expect sorts_a_frame(1000, 2, each(false, true))
 
-// Makes a scene in which one splat of every `spacing` is visible, and returns how many are drawn.
-// It allocates nothing else. test/memory.sh measures it.
-fn draws_a_frame(tiles: Size, tile_size: Size, spacing: Int, threads: Int, is_kept: Bool) -> Int {
-  scene = List.filled_by(tiles, t => {
+// One splat of every `spacing` is visible.
+fn spaced_scene(tiles: Size, tile_size: Size, spacing: Int) -> List<Tile> {
+  List.filled_by(tiles, t => {
     splats = List.filled_by(tile_size, i => {
       number = t * tile_size + i
       depth = if number % spacing == 0 { 1.0 + F32(number * 7919 % 99_000) / 1000.0 } else { 0.0 }
@@ -98,15 +97,45 @@ fn draws_a_frame(tiles: Size, tile_size: Size, spacing: Int, threads: Int, is_ke
 
     Tile { origin: on_axis(0.0), splats }
   })
+}
 
-  if not is_kept { return drawing_order(scene, plain_view(), threads).size }
+// Makes such a scene, and returns how many splats are drawn. It allocates nothing else.
+// test/memory.sh measures it.
+fn draws_a_frame(
+  tiles: Size,
+  tile_size: Size,
+  spacing: Int,
+  threads: Int,
+  is_kept: Bool,
+  pick: [Int]? = none,
+) -> Int {
+  scene = spaced_scene(tiles, tile_size, spacing)
+  if not is_kept {
+    return drawing_order(scene, plain_view(), threads, pick).size
+  }
 
   var frame = Frame(tiles * tile_size)
-  frame.update(scene, plain_view(), threads)
+  frame.update(scene, plain_view(), threads, pick)
   frame.drawing_order().size
 }
 
 expect draws_a_frame(10, 100, 4, 2, each(false, true)) == 250
+expect draws_a_frame(10, 100, 4, 2, each(false, true), [7, 2]) == 50
+
+// Draws the same frame again and again in kept memory, and returns how many splats that was in all.
+// test/pick_work.sh measures it.
+fn draws_frames(frames: Size, tiles: Size, tile_size: Size, pick: [Int]?) -> Int {
+  scene = spaced_scene(tiles, tile_size, spacing: 4)
+  var frame = Frame(tiles * tile_size), drawn = 0
+  for _ in 0..frames {
+    frame.update(scene, plain_view(), threads: 4, pick)
+    drawn += frame.drawing_order().size
+  }
+
+  drawn
+}
+
+expect draws_frames(3, 10, 100, [7, 2]) == 150
 
 // test/refusals.sh makes these calls on no threads.
 expect drawing_order(eight_splats(), plain_view(), threads: 1) == [2, 0, 3, 5]

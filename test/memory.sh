@@ -36,3 +36,22 @@ draws_within_limit() {
 draws_within_limit 1 1 1 true
 draws_within_limit 1 4 3 false
 draws_within_limit 250000 4 20 true
+
+# A pick is never copied, however long it is. Without kept memory, only its splats need the buffers.
+# The arguments are how many of the tiles are picked, and whether the memory is kept.
+tiles=250000
+pick_size=500000
+picks_within_limit() {
+  pick="List.filled_by($pick_size, k => $tiles - 1 - k % $1)"
+  report=$(stet eval splatsort.stet --cost "draws_a_frame($tiles, 4, 4, 20, $2, $pick)")
+  echo "$report" | grep -qw "=> $1"
+  peak=$(echo "$report" | sed -n 's/.* and \([0-9]*\) bytes of heap.*/\1/p')
+  if $2; then needed=$((20 * size)); else needed=$((16 * 4 * $1 + 4 * $1)); fi
+  extra=$((peak - (48 * tiles + 16 * size) - 8 * pick_size - needed))
+  echo "$*: $extra bytes besides the scene, the pick, the answer and the two buffers"
+  test $extra -le 1000000
+  test $((extra + 4 * $1)) -ge 0
+}
+
+picks_within_limit 250000 true
+picks_within_limit 10000 false
