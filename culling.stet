@@ -9,12 +9,14 @@ part proofs/culling
 
 import parallel
 import ./examining { examine }
-import ./keying { keyed }
+import ./keying { keyed, keyed_joins, none_are_keyed }
 import ./picking { Picked }
 import ./scenes { Tile, View, max_splats }
 import ./slices { bounds, is_equal_share }
 import ./splat { Splat }
-import ./view_model { is_picked, picked_size, placed_splats, plain_offset }
+import ./view_model {
+  is_picked, picked_size, placed_scene, placed_splats, placed_tile, plain_offset,
+}
 
 // Examines each share on a thread of its own, and returns how many visible splats each has.
 pub fn examine_shares(
@@ -67,7 +69,15 @@ fn examine_share(
   // The number and the rank are those of the tile's first splat.
   var number: Size = 0, rank: Size = 0, count: Size = 0
   for t, tile in scene {
-    if rank >= end { break }
+    invariant number == scene[..t].sum(earlier => earlier.splats.size)
+    invariant rank == picked_size(scene[..t], picked.pick)
+    invariant count <= rank.clamp(start, end) - start
+    invariant share[..count] == keyed_between(scene[..t], picked.pick, view, start, end)
+
+    if rank >= end {
+      proof later_tiles_add_nothing(scene, picked.pick, view, start, end, t)
+      break
+    }
 
     if picked.has(t) {
       (low, high) = (max(start - rank, 0), min(end - rank, tile.splats.size))

@@ -107,6 +107,7 @@ fn sort_visible(
   shares = bounds(scratch.size, useful_threads(scratch.size, threads))
   counts = examine_shares(scene, picked, view, shares, edit scratch)
   proof joined_is_keyed(scratch, shares, counts, scene, picked.pick, view, counts.size)
+  proof all_ranks_are_keyed(scene, picked.pick, view, size)
   count = counts.sum()
   join_shares(scratch, shares, counts, edit splats[..count], useful_threads(count, threads))
   sort_with_scratch(edit splats[..count], edit scratch, threads)

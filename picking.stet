@@ -2,6 +2,7 @@
 
 import bitset { BitSet }
 import ./scenes { Tile }
+import ./view_model { is_picked, picked_size }
 
 pub fn is_pick_of(pick: [Int]?, scene: [Tile]) -> Bool {
   tiles = pick else return true
@@ -12,22 +13,40 @@ pub fn is_pick_of(pick: [Int]?, scene: [Tile]) -> Bool {
 // where a sorted copy of a long pick would break the limit on memory. With no pick, every tile
 // counts as picked.
 pub type Picked { pub readonly pick: [Int]?, marks: BitSet }
+  claim if @pick is some(tiles) {
+    every t: Int { @marks.has(t) == tiles.has(t) }
+  }
 
 pub fn Picked.new(pick: [Int]?) -> Picked {
+  claim identical(result.pick, pick)
+
   var marks = BitSet()
   if pick is some(tiles) {
-    for t in tiles { marks.add(t) }
+    for k, t in tiles {
+      invariant every other: Int { marks.has(other) == tiles[..k].has(other) }
+
+      marks.add(t)
+    }
   }
 
   Picked { pick, marks }
 }
 
-pub inline fn Picked.has(self, t: Int) -> Bool { @pick is none or @marks.has(t) }
+pub inline fn Picked.has(self, t: Int) -> Bool {
+  claim result == is_picked(t, @pick)
+
+  @pick is none or @marks.has(t)
+}
 
 // The count is wide enough that no scene can overflow it.
 pub fn Picked.splat_count(self, scene: [Tile]) -> i128 {
+  claim result == picked_size(scene, @pick)
+  claim never panics
+
   var count: i128 = 0
   for t, tile in scene {
+    invariant count == picked_size(scene[..t], @pick)
+
     if @has(t) { count += tile.splats.size }
   }
 

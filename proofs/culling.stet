@@ -65,6 +65,94 @@ spec fn keyed_in_tile(tile: Tile, view: View, number: Int, start: Int, end: Int)
   keyed(placed_splats(tile.splats[low..high], offset), view, number + low)
 }
 
+// No splat has a rank in an empty range, or in one that starts past the last picked splat.
+proof fn none_are_between(scene: [Tile], pick: [Int]?, view: View, start: Int, end: Int) {
+  require start >= min(end, picked_size(scene, pick))
+  decreases scene.size
+
+  claim keyed_between(scene, pick, view, start, end) == []
+
+  if scene.size > 0 {
+    none_are_between(scene[..scene.size - 1], pick, view, start, end)
+  }
+}
+
+// Once the first `t` tiles have all the ranks up to `end`, the others needn't be looked at.
+proof fn later_tiles_add_nothing(
+  scene: [Tile],
+  pick: [Int]?,
+  view: View,
+  start: Int,
+  end: Int,
+  t: Int,
+) {
+  require 0 <= t <= scene.size, end <= picked_size(scene[..t], pick)
+  decreases scene.size
+
+  claim end <= picked_size(scene, pick)
+  claim keyed_between(scene, pick, view, start, end)
+    == keyed_between(scene[..t], pick, view, start, end)
+
+  if t < scene.size {
+    later_tiles_add_nothing(scene[..scene.size - 1], pick, view, start, end, t)
+  }
+}
+
+proof fn ranges_join_in_tile(tile: Tile, view: View, number: Int, start: Int, cut: Int, end: Int) {
+  require start <= cut <= end
+
+  claim keyed_in_tile(tile, view, number, start, end)
+    == keyed_in_tile(tile, view, number, start, cut) + keyed_in_tile(tile, view, number, cut, end)
+
+  (low, high) = (max(start, 0), min(end, tile.splats.size))
+  if low < cut < high {
+    offset = plain_offset(tile.origin, view.eye)
+    keyed_joins(
+      placed_splats(tile.splats[low..high], offset),
+      placed_splats(tile.splats[low..cut], offset),
+      placed_splats(tile.splats[cut..high], offset),
+      view,
+      number + low,
+    )
+  }
+}
+
+proof fn ranges_join(scene: [Tile], pick: [Int]?, view: View, start: Int, cut: Int, end: Int) {
+  require start <= cut <= end
+  decreases scene.size
+
+  claim keyed_between(scene, pick, view, start, end)
+    == keyed_between(scene, pick, view, start, cut) + keyed_between(scene, pick, view, cut, end)
+
+  if scene.size > 0 {
+    last = scene.size - 1
+    (number, rank) = (scene[..last].sum(tile => tile.splats.size), picked_size(scene[..last], pick))
+    ranges_join(scene[..last], pick, view, start, cut, end)
+    ranges_join_in_tile(scene[last], view, number, start - rank, cut - rank, end - rank)
+
+    // The cut is in the last tile or before it, so one side of it has nothing from the other part.
+    if cut >= rank { none_are_between(scene[..last], pick, view, cut, end) }
+  }
+}
+
+// A range that has every rank has all of the scene's visible splats.
+pub proof fn all_ranks_are_keyed(scene: [Tile], pick: [Int]?, view: View, end: Int) {
+  require end >= picked_size(scene, pick)
+  decreases scene.size
+
+  spec placed = placed_scene(scene, view.eye, pick)
+  claim keyed_between(scene, pick, view, 0, end) == keyed(placed, view, 0)
+
+  if scene.size > 0 {
+    last = scene.size - 1
+    earlier = placed_scene(scene[..last], view.eye, pick)
+    own = placed_tile(scene[last], view.eye, is_picked(last, pick))
+    all_ranks_are_keyed(scene[..last], pick, view, end)
+    keyed_joins(placed, earlier, own, view, 0)
+    if not is_picked(last, pick) { none_are_keyed(own, view, earlier.size) }
+  }
+}
+
 pub spec fn are_inside(found: [Splat], shares: [Int], counts: [Size]) -> Bool {
   counts.size <= shares.size
     and every k in 0..counts.size { 0 <= shares[k] <= found.size - counts[k] }
@@ -106,10 +194,13 @@ pub proof fn joined_is_keyed(
   require 0 <= n <= counts.size
   decreases n
 
-  claim are_inside(found, shares, counts) and 0 <= shares[n] <= found.size
+  claim are_inside(found, shares, counts) and 0 <= counts[..n].sum() <= shares[n] <= found.size
   claim joined(found, shares, counts, n) == keyed_between(scene, pick, view, 0, shares[n])
 
-  if n > 0 {
+  if n == 0 {
+    none_are_between(scene, pick, view, 0, 0)
+  } else {
     joined_is_keyed(found, shares, counts, scene, pick, view, n - 1)
+    ranges_join(scene, pick, view, 0, shares[n - 1], shares[n])
   }
 }
