@@ -21,6 +21,10 @@ pub fn drawing_order(scene: [Tile], view: View, threads: Int, pick: [Int]? = non
   require threads >= 1, splat_count(scene) <= max_splats, is_pick_of(pick, scene)
 
   claim is_drawing_order(result, placed_scene(scene, view.eye, pick), view)
+  claim if pick is some(tiles) {
+    every number in result { is_in_tiles(number, scene, tiles) }
+  }
+
   claim never panics except ["deep recursion"]
   claim terminates
 
@@ -36,6 +40,7 @@ pub fn drawing_order(scene: [Tile], view: View, threads: Int, pick: [Int]? = non
   write_numbers(splats[..count], edit numbers, useful_threads(count, threads))
   spec placed = placed_scene(scene, view.eye, pick)
   proof sorting_gives_drawing_order(numbers, splats[..count], placed, view)
+  proof only_picked_are_drawn(numbers, scene, pick, view)
   numbers
 }
 
@@ -61,6 +66,10 @@ pub fn Frame.update(edit self, scene: [Tile], view: View, threads: Int, pick: [I
   require threads >= 1, splat_count(scene) <= min(@capacity(), max_splats), is_pick_of(pick, scene)
 
   claim is_drawing_order(@drawing_order(), placed_scene(scene, view.eye, pick), view)
+  claim if pick is some(tiles) {
+    every number in @drawing_order() { is_in_tiles(number, scene, tiles) }
+  }
+
   claim @capacity() == (old self).capacity()
   claim never panics except ["deep recursion"]
   claim terminates
@@ -76,6 +85,7 @@ pub fn Frame.update(edit self, scene: [Tile], view: View, threads: Int, pick: [I
   write_numbers(@splats[..@count], edit @numbers[..@count], useful_threads(@count, threads))
   spec placed = placed_scene(scene, view.eye, pick)
   proof sorting_gives_drawing_order(@numbers[..@count], @splats[..@count], placed, view)
+  proof only_picked_are_drawn(@numbers[..@count], scene, pick, view)
 }
 
 // Leaves the visible splats at the front of `splats` in drawing order, and returns how many there

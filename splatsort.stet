@@ -22,7 +22,9 @@ import ./runs { Workspace, sort_run }
 import ./scenes { max_splats, splat_count }
 import ./slices { Pair, bounds, is_equal_share }
 import ./splat { Buffer }
-import ./view_model { is_drawing_order, picked_size, placed_scene }
+import ./view_model {
+  is_drawing_order, is_in_tiles, only_picked_are_drawn, picked_size, placed_scene,
+}
 
 // A depth key and a splat's number, in eight bytes. Make one with `Splat.at_depth(depth, number)`,
 // or as `Splat { key, number }` with a key of your own that's smallest for the farthest splat.

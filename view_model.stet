@@ -116,3 +116,53 @@ proof fn orders_agree(a: [u32], b: [u32], splats: [Placed], view: View, n: Int) 
     prove a.has(b[n - 1])
   }
 }
+
+// Says that the splat with this number is in one of these tiles. It goes only by the tiles' sizes.
+pub spec fn is_in_tiles(number: Int, scene: [Tile], tiles: [Int]) -> Bool {
+  any t in 0..scene.size {
+    first = scene[..t].sum(tile => tile.splats.size)
+    tiles.has(t) and first <= number < first + scene[t].splats.size
+  }
+}
+
+pub proof fn only_picked_are_drawn(numbers: [u32], scene: [Tile], pick: [Int]?, view: View) {
+  require is_drawing_order(numbers, placed_scene(scene, view.eye, pick), view)
+
+  claim if pick is some(tiles) {
+    every number in numbers { is_in_tiles(number, scene, tiles) }
+  }
+
+  if pick is some(tiles) { pick_moves_nothing(scene, view.eye, tiles) }
+}
+
+// A pick only leaves splats out, so each of the others has the number and the turn that it has with
+// no pick.
+pub proof fn pick_only_leaves_out(
+  drawn: [u32],
+  whole: [u32],
+  scene: [Tile],
+  pick: [Int],
+  view: View,
+) {
+  require is_drawing_order(drawn, placed_scene(scene, view.eye, pick), view)
+  require is_drawing_order(whole, placed_scene(scene, view.eye, none), view)
+
+  claim drawn == whole.filter(number => is_in_tiles(number, scene, pick))
+
+  splats = placed_scene(scene, view.eye, pick)
+  kept = whole.filter(number => is_in_tiles(number, scene, pick))
+  pick_moves_nothing(scene, view.eye, pick)
+  prove is_drawing_order(kept, splats, view)
+  only_one_drawing_order(drawn, kept, splats, view)
+}
+
+proof fn pick_moves_nothing(scene: [Tile], eye: Position, pick: [Int]) {
+  decreases scene.size
+
+  spec splats = placed_scene(scene, eye, pick)
+  spec whole = placed_scene(scene, eye, none)
+  claim every n in 0..splats.size { splats[n].is_picked == is_in_tiles(n, scene, pick) }
+  claim every n in 0..splats.size { identical(whole[n], Placed { ..splats[n], is_picked: true }) }
+
+  if scene.size > 0 { pick_moves_nothing(scene[..scene.size - 1], eye, pick) }
+}

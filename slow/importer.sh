@@ -78,6 +78,18 @@ pub fn update(edit frame: Frame, scene: [Tile], view: View, threads: Int) {
   frame.update(scene, view, threads)
 }
 
+pub fn first_tile_alone(edit frame: Frame, scene: [Tile], view: View) -> List<u32> {
+  require scene.size >= 1, scene.sum(tile => tile.splats.size) <= frame.capacity() <= 1 << 32
+
+  claim every number in result { number < scene[0].splats.size }
+  claim every number in frame.drawing_order() { number < scene[0].splats.size }
+  claim never panics except ["deep recursion"]
+  claim terminates
+
+  frame.update(scene, view, threads: 4, pick: [0])
+  splatsort.drawing_order(scene, view, threads: 4, pick: [0])
+}
+
 fn print_a_frame() {
   depths: List<F32> = [5.0, -3.0, 9.0]
   eye = Position { x: 0.0, y: 0.0, z: 0.0 }
@@ -88,6 +100,9 @@ fn print_a_frame() {
   var frame = Frame(3)
   update(edit frame, scene, view, threads: 4)
   Console.print("{frame.drawing_order()} {drawing_order(scene, view, threads: 4)}")
+
+  var larger = Frame(6)
+  Console.print("{first_tile_alone(edit larger, scene[..] + scene, view)} {larger.drawing_order()}")
 }
 
 fn main() {
@@ -98,4 +113,5 @@ END
 
 stet release
 test "$(out/main)" = "[1, 0, 2, 3]
+[2, 0] [2, 0]
 [2, 0] [2, 0]"
