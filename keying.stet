@@ -79,7 +79,7 @@ proof fn keys_follow_farness(a: Placed, b: Placed, view: View) {
   claim if key_of(a.place, view) == key_of(b.place, view) { a_farness == b_farness }
 
   visible_is_comparable(a, view)
-  visible_is_comparable(b, view)
+  visible_is_comparable(b, view)  // So neither is NaN, whose key wouldn't follow a comparison.
   keys_follow_depths(a_farness, b_farness, 0, 0)
 }
 

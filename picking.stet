@@ -45,8 +45,6 @@ pub fn Picked.splat_count(self, scene: [Tile]) -> i128 {
 
   var count: i128 = 0
   for t, tile in scene {
-    invariant count == picked_size(scene[..t], @pick)
-
     if @has(t) { count += tile.splats.size }
   }
 

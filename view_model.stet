@@ -98,8 +98,8 @@ pub proof fn only_one_drawing_order(a: [u32], b: [u32], splats: [Placed], view: 
 
   claim a == b
 
-  orders_agree(a, b, splats, view, a.size)
-  orders_agree(b, a, splats, view, b.size)
+  orders_agree(a, b, splats, view, a.size)  // So b begins with a,
+  orders_agree(b, a, splats, view, b.size)  // and a begins with b.
 }
 
 // Where two orders first differed, each one's number would have to be drawn before the other's.

@@ -103,18 +103,6 @@ proof fn ranges_join_in_tile(tile: Tile, view: View, number: Int, start: Int, cu
 
   claim keyed_in_tile(tile, view, number, start, end)
     == keyed_in_tile(tile, view, number, start, cut) + keyed_in_tile(tile, view, number, cut, end)
-
-  (low, high) = (max(start, 0), min(end, tile.splats.size))
-  if low < cut < high {
-    offset = plain_offset(tile.origin, view.eye)
-    keyed_joins(
-      placed_splats(tile.splats[low..high], offset),
-      placed_splats(tile.splats[low..cut], offset),
-      placed_splats(tile.splats[cut..high], offset),
-      view,
-      number + low,
-    )
-  }
 }
 
 proof fn ranges_join(scene: [Tile], pick: [Int]?, view: View, start: Int, cut: Int, end: Int) {
