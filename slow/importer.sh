@@ -1,6 +1,6 @@
 #!/bin/sh
 # A program that relies on the package's claims has to prove them again, without proofs/found/, so
-# this releases one. It takes about a minute. Run it from the project's top after changing a proof.
+# this releases one. It takes two minutes. Run it from the project's top after changing a proof.
 set -e
 package=$PWD
 folder=$(mktemp -d)
