@@ -43,3 +43,44 @@ says that these things are only tested.
 | `Frame.update` makes a new buffer on each call, without `new_scratch` | test/memory.sh |
 | A pick that's longer than the scene is refused | drawing.tests |
 | A scene may have only 2^30 splats | examining.tests |
+
+## 2027-01-07, a second review, at a7d5288
+**No bug was found.** It looked where the first one didn't, and left "What's proved" as it was.
+
+### What was tried
+- **A host in C,** through a small wrapper. 6,500 sorts and 6,500 views matched a model in C.
+  - Many splats were exactly on a side's edge, or one float to either side, and some were exactly at
+    `near` or `far`. Scenes had scales from 1e-43 to 1e38.
+  - Buffers lay against unreadable pages, the scene was read-only, and the splats of unpicked tiles
+    were unreadable. Nothing touched them, and valgrind found nothing in a shorter run.
+  - The host flushed denormals, rounded in other directions, trapped on float exceptions, called
+    from eight threads at once with 256 KB stacks, and forked. No answer changed.
+- **Every F32 depth** gets a key in the right order, and every NaN gets the first one.
+- **Other targets.** All 90 tests pass as Wasm and as JavaScript. The wrapper builds for arm64 Linux,
+  macOS and Windows, but none of those was run. Neither the x86-64 nor the arm64 Linux code fuses a
+  product with a sum.
+- **Real memory.** A sort of 100 million splats needed at most 8 MB besides its two buffers, and a
+  frame of that size 12 MB besides its 20 bytes a splat. Over 40,000 frames with changing picks, the
+  process grew by 1 MB after the first 5,000.
+- **Real cores.** In a profile of 100 million splats on 2, 3 and 4 threads, every thread worked
+  through the last merge, and they finished within 10 ms of each other.
+- **Inputs against the sample.** Grids, voxels, a period equal to the sample's stride and six other
+  shapes of 100 million keys took at most 0.7 s on four threads. Keys that were built to hide from
+  the sample at every level took 1.3 s, and 4 s on one thread. All came out right.
+- **Interruptions.** After a call was stopped midway by a limit on CPU time, the next one was right.
+  A call in a task that's past its deadline gives the whole answer.
+- **Callers with no pick keep their speed.** README.md's time for one-splat tiles went from 56 to
+  134 ms when picks came, but that's from a change in the benchmark. One caller took about 143 ms
+  both before and after, and larger tiles agreed within a tenth.
+- **Strict callers.** A program under `must only panic explicitly` can be released. One under
+  `must not panic` is refused, as README.md says.
+
+### For the owner to decide
+The answers are right, and only the time suffers.
+1. **Should a sort in the background get its threads?** A renderer may well sort in `cores.compute`,
+   so that it can go on drawing. There, and in `tasks.isolated`, Stet runs it on one core, whatever
+   `threads` says. Copying and sorting five million splats took 52 ms, against 26 in `main`.
+   NOTES.md allows this, but it and README.md name only a server's request as such a place.
+2. **Should empty tiles cost time?** This is the first review's second question, for a scene that
+   keeps an empty tile for each one that isn't loaded. Five million splats in 100 tiles took 12 ms,
+   and 36 ms when those were among a million empty ones.
