@@ -87,6 +87,30 @@ fn passes_worked_pick() -> Bool {
   true
 }
 
+// Nearly all of the tiles are empty, and one that isn't lies unpicked between the two picked ones.
+fn passes_sparse_pick() -> Bool {
+  var sizes = List.filled(300_003, 0)
+  (sizes[100_000], sizes[200_001], sizes[300_002]) = (50_000, 30_000, 50_000)
+  (scene, view) = (repeating_scene(sizes, 200), view_up_to(100))
+  var frame = Frame(130_000)
+  for threads in [1, 4] {
+    events = recorded_update(edit frame, scene, view, threads, pick: [300_002, 5, 100_000, 300_002])
+    numbers = frame.drawing_order()
+    found = (numbers.size, numbers.first_items(3) + numbers.last_items(2), numbers.get(250))
+    if found != (50_000, [100, 300, 500, 129_601, 129_801], 80_100) {
+      Log.line("on {threads} threads, the sparse pick's size, ends and 251st number are {found}")
+      return false
+    }
+
+    expected = events_of(List.filled(threads, Work.examining(100_000 / threads)))
+    if not are_same_events("the sparse pick", events.first_items(expected.size), expected) {
+      return false
+    }
+  }
+
+  true
+}
+
 // The sizes are those of one thread's share.
 fn on_four_threads(examined: Int, visible: Int) -> List<Event> {
   handouts = [
@@ -216,5 +240,6 @@ fn frame_failures() -> Int {
     not are_same_events("{job}", job.recorded(), job.planned().flat_map(events_of))
   })
 
-  failures + Int(not passes_worked_frame()) + Int(not passes_worked_pick())
+  worked = [passes_worked_frame(), passes_worked_pick(), passes_sparse_pick()]
+  failures + worked.count(has_passed => not has_passed)
 }

@@ -30,3 +30,7 @@ tmp/frames_avx2 5000003 1001 4
 tmp/frames 1000003 7 2 60000
 tmp/frames 100000000 50000 2 20
 tmp/frames_avx2 5000003 1001 2 1500
+
+# This fails if a scene of a million tiles or more gives a wrong answer, with or without a pick.
+stet build tiles/main.stet -o tmp/tiles
+tmp/tiles 1

@@ -1,0 +1,104 @@
+// Times frames of scenes that have very many tiles. It exits with 1 if an answer is wrong.
+//
+//     tiles FRAMES
+
+import hint
+import splatsort { Frame, Position, SceneSplat, Tile, Vector, View }
+
+const thread_counts = [1, 4, 64]
+const world_origin = Position { x: 0.0, y: 0.0, z: 0.0 }
+
+// What's known of a drawing order: its size, its first three numbers and its last two.
+data Outline { size: Size, ends: List<u32> }
+
+fn outline_of(numbers: [u32]) -> Outline {
+  Outline { size: numbers.size, ends: numbers.first_items(3) + numbers.last_items(2) }
+}
+
+// Splat number i is at the depth i mod 200.
+fn repeating_scene(tile_sizes: [Int]) -> List<Tile> {
+  var scene = List<Tile>(), first = 0
+  for size in tile_sizes {
+    splats = List.filled_by(size, i => {
+      SceneSplat { center: Vector { x: 0.0, y: 0.0, z: F32((first + i) % 200) }, radius: 0.0 }
+    })
+
+    scene.push(Tile { origin: world_origin, splats })
+    first += size
+  }
+
+  scene
+}
+
+// Keeping this out of its caller's loop keeps the checks of the scene inside the time.
+fn timed_update(edit frame: Frame, scene: [Tile], threads: Int, pick: [Int]?) -> Duration {
+  hint.no_inline()
+  forward = Vector { x: 0.0, y: 0.0, z: 1.0 }
+  view = View { eye: world_origin, forward, near: 1.0, far: 100.0, sides: [], order: :by_depth }
+  start = Clock.monotonic()
+
+  // allow(slow-guard): the checks only go through the tiles and the pick.
+  frame.update(scene, view, threads, pick)
+  Clock.monotonic() - start
+}
+
+data Bench { frames: Size, frame: Frame, failures: Int = 0 }
+
+// Prints the median time on each number of threads.
+fn Bench.measure(edit self, name: Str, scene: [Tile], expected: Outline, pick: [Int]? = none) {
+  var line = name.pad_end(28)
+  for threads in thread_counts {
+    times = List.filled_by(@frames, _ => timed_update(edit @frame, scene, threads, pick))
+    median = times.sorted()[times.size / 2]
+    line.add((1000.0 * median.float_seconds()).to_fixed(1).pad_start(8))
+    found = outline_of(@frame.drawing_order())
+    if found != expected {
+      Log.line("{name}, on {threads} threads: expected {expected}, and found {found}")
+      @failures += 1
+    }
+  }
+
+  Console.print(line)
+}
+
+// These pick 10,000 of a million tiles.
+fn Bench.measure_picks(edit self) {
+  scene = repeating_scene(List.filled(1_000_000, 100))
+  first = Outline { size: 500_000, ends: [100, 300, 500, 999_601, 999_801] }
+  @measure("the first tiles alone", scene[..10_000], first)
+  @measure("a pick of the first", scene, first, List.filled_by(10_000, k => Int(k)))
+
+  ends: List<u32> = [99_000_100, 99_000_300, 99_000_500, 99_999_601, 99_999_801]
+  last = Outline { size: 500_000, ends }
+  @measure("a pick of the last", scene, last, List.filled_by(10_000, k => 990_000 + k))
+
+  scattered = Outline { size: 990_000, ends: [99, 10_099, 20_099, 99_980_001, 99_990_001] }
+  @measure("a pick of every hundredth", scene, scattered, List.filled_by(10_000, k => 100 * k))
+}
+
+// These all have the same five million splats.
+fn Bench.measure_tilings(edit self) {
+  expected = Outline { size: 2_500_000, ends: [100, 300, 500, 4_999_601, 4_999_801] }
+  @measure("100 tiles", repeating_scene(List.filled(100, 50_000)), expected)
+
+  sizes = List.filled_by(100 * 10_001, t => if t % 10_001 == 0 { 50_000 } else { 0 })
+  @measure("those and a million empty", repeating_scene(sizes), expected)
+  @measure("tiles of one splat", repeating_scene(List.filled(5_000_000, 1)), expected)
+}
+
+fn main() -> u8 {
+  [some(frames)] = Env.args().map(arg => u32.of(try arg.to_int())) else return usage()
+  if frames == 0 { return usage() }
+
+  headings = thread_counts.map(threads => "{threads}".pad_start(8))
+  Console.print("{"Milliseconds, by threads".pad_end(28)}{headings.join("")}")
+  var bench = Bench { frames, frame: Frame(100_000_000) }
+  bench.measure_picks()
+  bench.measure_tilings()
+  if bench.failures == 0 { 0 } else { 1 }
+}
+
+fn usage() -> u8 {
+  Log.line("usage: tiles FRAMES, with FRAMES over 0")
+  2
+}
