@@ -1,5 +1,5 @@
 import ./helpers { FewKeys, numbered, plain_sorted, random_splats }
-import ./scene_helpers { eight_splats, on_axis, plain_view, small_scene, splat_at }
+import ./scene_helpers { eight_splats, on_axis, plain_view, small_scene, splat_at, tile_on_axis }
 
 type Threads = Int where 1 <= it <= 40
 
@@ -136,6 +136,34 @@ fn draws_frames(frames: Size, tiles: Size, tile_size: Size, pick: [Int]?) -> Int
 }
 
 expect draws_frames(3, 10, 100, [7, 2]) == 150
+
+// Splat number i is at the depth i mod 200.
+fn repeating_scene(tile_sizes: [Int]) -> List<Tile> {
+  var scene = List<Tile>(), first = 0
+  for size in tile_sizes {
+    scene.push(tile_on_axis(0.0, List.filled_by(size, i => F32((first + i) % 200))))
+    first += size
+  }
+
+  scene
+}
+
+// Makes such a scene and its memory, and returns how many splats are drawn, if it draws them at
+// all. test/tile_work.sh measures the difference.
+fn draws_tiles(is_drawn: Bool, tile_sizes: [Int], threads: Int, pick: [Int]? = none) -> Int {
+  scene = repeating_scene(tile_sizes)
+  var frame = Frame(tile_sizes.sum())
+  if is_drawn { frame.update(scene, plain_view(), threads, pick) }
+  frame.drawing_order().size
+}
+
+fn neighbors(first: Int, count: Size) -> List<Int> { List.filled_by(count, k => first + k) }
+
+fn with_empty_tiles(tile_sizes: [Int], after_each: Size) -> List<Int> {
+  tile_sizes.flat_map(size => List.filled(1, size) + List.filled(after_each, 0))
+}
+
+expect draws_tiles(true, with_empty_tiles([200, 400], 3), 4, neighbors(2, 3)) == 200
 
 // test/refusals.sh makes these calls on no threads.
 expect drawing_order(eight_splats(), plain_view(), threads: 1) == [2, 0, 3, 5]

@@ -1,0 +1,47 @@
+#!/bin/sh
+# What a scene's tiles add to a frame's work mustn't grow with the number of threads, or depend on
+# where a pick is. `stet eval` counts the work of all the threads together, and gets the same number
+# on any machine.
+set -e
+status=0
+
+# Prints the work of drawing a frame, without that of making its scene and its memory. The function $1
+# is given the arguments $2, and has to draw $3 splats.
+frame_work() {
+  report=$(stet eval splatsort.stet --cost "$1(each(false, true), $2)")
+  echo "$report" | grep -q "true => $3\$" || { echo "$report" >&2; return 1; }
+  set -- $(echo "$report" | sed -n 's/.*: \([0-9]*\) units of work.*/\1/p')
+  echo $(($2 - $1))
+}
+
+# Prints how much more work five million splats are in the tiles $1 than in 100, on $2 threads.
+large="List.filled(100, 50_000)"
+added_work() {
+  more=$(frame_work draws_tiles "$1, $2" 2500000) &&
+    less=$(frame_work draws_tiles "$large, $2" 2500000) &&
+    echo $((more - less))
+}
+
+# The work $3 may be at most a quarter more than $2.
+compare() {
+  echo "$1: $2 and $3 units of work"
+  if [ "$2" -le 0 ] || [ "$3" -gt $(($2 + $2 / 4)) ]; then
+    echo "  the second is too much"
+    status=1
+  fi
+}
+
+# The count makes a splat far dearer than real vector code does. So these tiles have 8 splats, where
+# 100 would hide what the tiles cost.
+scene="List.filled(1_000_000, 8)"
+first=$(frame_work draws_tiles "$scene, 4, neighbors(0, 10_000)" 40000)
+last=$(frame_work draws_tiles "$scene, 4, neighbors(990_000, 10_000)" 40000)
+compare "a pick of the first tiles and of the last" $first $last
+
+for scene in "List.filled(5_000_000, 1)" "with_empty_tiles($large, 10_000)"; do
+  on_4=$(added_work "$scene" 4)
+  on_64=$(added_work "$scene" 64)
+  compare "what $scene adds on 4 threads and on 64" $on_4 $on_64
+done
+
+exit $status
