@@ -26,6 +26,8 @@
     at most 16 bytes for each of the scene's splats, and little else.
 14. No splat is drawn from a tile that wasn't picked, and such a tile's splats aren't read.
 15. A splat's number never depends on the pick.
+16. What a scene's tiles add to a frame's work doesn't grow with the number of threads.
+17. A pick of neighboring tiles is about as much work wherever in the scene they are.
 
 ## Other rules
 - A sort keeps a depth that isn't a number. All such depths tie, and count as farther than any number.

@@ -1,3 +1,4 @@
+import random
 import ./helpers { FewKeys, numbered, plain_sorted, random_splats }
 import ./scene_helpers { eight_splats, on_axis, plain_view, small_scene, splat_at, tile_on_axis }
 
@@ -164,6 +165,60 @@ fn with_empty_tiles(tile_sizes: [Int], after_each: Size) -> List<Int> {
 }
 
 expect draws_tiles(true, with_empty_tiles([200, 400], 3), 4, neighbors(2, 3)) == 200
+
+// Runs of empty, tiny and larger tiles, in any order. Each run has at most 100,000 splats.
+fn random_tile_sizes(tiles: Size, edit rng: random.Rng) -> List<Int> {
+  var sizes = List<Int>()
+  while sizes.size < tiles {
+    size = [0, 0, 0, 1, 3, 40, 5000][rng.below(7)]
+    longest = min(tiles - sizes.size, 100_000 / max(size, 1))
+    sizes.grow_by(1 + rng.below(longest), size)
+  }
+
+  sizes
+}
+
+// Does what `draws_tiles` does with nothing in view, so that there's no sort to hide the tiles'
+// work.
+fn examines_tiles(
+  is_drawn: Bool,
+  tile_sizes: [Int],
+  threads: Int,
+  is_kept: Bool,
+  pick: [Int]?,
+) -> Int {
+  (scene, view) = (repeating_scene(tile_sizes), View { ..plain_view(), far: 0.0 })
+  var frame = Frame(tile_sizes.sum())
+  if not is_drawn { return 0 }
+  if not is_kept { return drawing_order(scene, view, threads, pick).size }
+  frame.update(scene, view, threads, pick)
+  frame.drawing_order().size
+}
+
+// The seed chooses the scene, the call, and whether to pick all, scattered or neighboring tiles.
+fn examines_any_pick(is_drawn: Bool, seed: Int, tiles: Size, threads: Int) -> Int {
+  var rng = random.new(seed)
+  sizes = random_tile_sizes(tiles, edit rng)
+  pick: List<Int>? = match seed % 3 {
+    0 => none
+    1 => List.filled_by(tiles / 2, _ => rng.below(tiles))
+    else => neighbors(rng.below(tiles / 2), tiles / 2)
+  }
+
+  examines_tiles(is_drawn, sizes, threads, is_kept: seed % 2 == 0, pick)
+}
+
+// Picks some neighboring tiles that are put `at` tiles into a scene. The seed chooses the rest.
+fn examines_pick_at(is_drawn: Bool, seed: Int, tiles: Size, at: Size) -> Int {
+  var rng = random.new(seed)
+  others = random_tile_sizes(tiles, edit rng)
+  own = List.filled_by(1 + rng.below(tiles / 50), _ => rng.below(40))
+  (sizes, threads) = (others[..at] + own + others[at..], [1, 4, 64][seed % 3])
+  examines_tiles(is_drawn, sizes, threads, is_kept: seed % 2 == 0, neighbors(at, own.size))
+}
+
+expect examines_any_pick(true, each(0..6), 100, threads: 4) == 0
+expect examines_pick_at(true, each(0..6), 100, at: 50) == 0
 
 // test/refusals.sh makes these calls on no threads.
 expect drawing_order(eight_splats(), plain_view(), threads: 1) == [2, 0, 3, 5]

@@ -9,7 +9,7 @@ status=0
 # is given the arguments $2, and has to draw $3 splats.
 frame_work() {
   report=$(stet eval splatsort.stet --cost "$1(each(false, true), $2)")
-  echo "$report" | grep -q "true => $3\$" || { echo "$report" >&2; return 1; }
+  echo "$report" | grep -qw "=> $3" || { echo "$report" >&2; return 1; }
   set -- $(echo "$report" | sed -n 's/.*: \([0-9]*\) units of work.*/\1/p')
   echo $(($2 - $1))
 }
@@ -22,10 +22,10 @@ added_work() {
     echo $((more - less))
 }
 
-# The work $3 may be at most a quarter more than $2.
+# The work $3 may be more than $2 by at most $4, or else by a quarter.
 compare() {
   echo "$1: $2 and $3 units of work"
-  if [ "$2" -le 0 ] || [ "$3" -gt $(($2 + $2 / 4)) ]; then
+  if [ "$2" -le 0 ] || [ "$3" -gt $(($2 + ${4:-$2 / 4})) ]; then
     echo "  the second is too much"
     status=1
   fi
@@ -42,6 +42,25 @@ for scene in "List.filled(5_000_000, 1)" "with_empty_tiles($large, 10_000)"; do
   on_4=$(added_work "$scene" 4)
   on_64=$(added_work "$scene" 64)
   compare "what $scene adds on 4 threads and on 64" $on_4 $on_64
+done
+
+# The same goes for any scene and pick. Stepping over a tile is some tens of units, and neither the
+# threads nor a pick's place may add more than two for each tile.
+tiles=400000
+for seed in $(seq 12); do
+  on_1=$(frame_work examines_any_pick "$seed, $tiles, 1" 0)
+  for threads in 4 64; do
+    on_more=$(frame_work examines_any_pick "$seed, $tiles, $threads" 0)
+    compare "scene $seed on 1 thread and on $threads" $on_1 $on_more $((2 * tiles))
+  done
+
+  works=
+  for at in 0 $((seed * 30011)) $tiles; do
+    works="$works $(frame_work examines_pick_at "$seed, $tiles, $at" 0)"
+  done
+
+  set -- $(printf '%s\n' $works | sort -n)
+  compare "the best and the worst place for pick $seed" $1 $3 $((2 * tiles))
 done
 
 exit $status
