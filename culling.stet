@@ -10,8 +10,8 @@ part proofs/culling
 import parallel
 import ./examining { examine }
 import ./keying { keyed, keyed_joins, none_are_keyed }
-import ./picking { Picked }
 import ./scenes { Tile, View, max_splats }
+import ./sections { Sections }
 import ./slices { bounds, is_equal_share }
 import ./splat { Splat }
 import ./view_model {
@@ -21,25 +21,25 @@ import ./view_model {
 // Examines each share on a thread of its own, and returns how many visible splats each has.
 pub fn examine_shares(
   scene: [Tile],
-  picked: Picked,
+  sections: Sections,
   view: View,
   shares: [Int],
   edit found: [Splat],
 ) -> List<Size> {
   proved require every k in 1..shares.size { 0 <= shares[k - 1] <= shares[k] <= found.size }
-  proved require found.size == picked_size(scene, picked.pick),
+  proved require found.size == picked_size(scene, sections.picked.pick),
     scene.sum(tile => tile.splats.size) <= max_splats,
     are_equal_shares(shares, found.size)
 
-  claim have_found(found, shares, result, scene, picked.pick, view)
+  claim have_found(found, shares, result, scene, sections.picked.pick, view)
   claim never panics
   claim terminates
 
   parallel.map_parts(edit found, shares, (k, edit share) => {
     // The earlier shares keep what they found. An importer's proof needs to be told this.
-    invariant are_filled(found, shares, scene, picked.pick, view, k)
+    invariant are_filled(found, shares, scene, sections.picked.pick, view, k)
 
-    examine_share(scene, picked, view, shares[k], edit share, shares.size - 1)
+    examine_share(scene, sections, view, shares[k], edit share, shares.size - 1)
   })
 }
 
@@ -47,17 +47,17 @@ pub fn examine_shares(
 // front of `share`, and returns how many there are.
 fn examine_share(
   scene: [Tile],
-  picked: Picked,
+  sections: Sections,
   view: View,
   start: Size,
   edit share: [Splat],
   threads: Size,
 ) -> Size {
-  spec size = picked_size(scene, picked.pick)
+  spec size = picked_size(scene, sections.picked.pick)
   proved require start + share.size <= size, scene.sum(tile => tile.splats.size) <= max_splats
   proved require is_equal_share(share.size, size, threads)
 
-  spec visible = keyed_between(scene, picked.pick, view, start, start + (old share).size)
+  spec visible = keyed_between(scene, sections.picked.pick, view, start, start + (old share).size)
   claim result == visible.size and result <= share.size
   claim share[..result] == visible
   claim never panics
@@ -65,25 +65,37 @@ fn examine_share(
   claim never allocates
 
   end = start + share.size
-
-  // The number and the rank are those of the tile's first splat.
-  var number: Size = 0, rank: Size = 0, count: Size = 0
-  for t, tile in scene {
-    invariant number == scene[..t].sum(earlier => earlier.splats.size)
-    invariant rank == picked_size(scene[..t], picked.pick)
-    invariant count <= rank.clamp(start, end) - start
-    invariant share[..count] == keyed_between(scene[..t], picked.pick, view, start, end)
-
-    if rank >= end {
-      proof later_tiles_add_nothing(scene, picked.pick, view, start, end, t)
-      break
+  var count: Size = 0
+  for s in sections.first_after(start)..sections.count() {
+    rank = sections.before[s].picked
+    if rank >= end { break }
+    if rank < sections.before[s + 1].picked {
+      count += examine_section(scene, sections, s, view, start, end, edit share[count..])
     }
+  }
 
-    if picked.has(t) {
+  count
+}
+
+// Does the same for the splats of section `s` that have ranks from `start` up to `end`.
+fn examine_section(
+  scene: [Tile],
+  sections: Sections,
+  s: Size,
+  view: View,
+  start: Size,
+  end: Size,
+  edit out: [Splat],
+) -> Size {
+  // The number and the rank are those of the tile's first splat.
+  var number = sections.before[s].all, rank = sections.before[s].picked, count: Size = 0
+  for t in sections.starts[s]..sections.starts[s + 1] {
+    tile = scene[t]
+    if sections.picked.has(t) {
       (low, high) = (max(start - rank, 0), min(end - rank, tile.splats.size))
       if low < high {
         offset = tile.offset(view.eye)
-        count += examine(tile.splats[low..high], offset, view, number + low, edit share[count..])
+        count += examine(tile.splats[low..high], offset, view, number + low, edit out[count..])
       }
 
       rank += tile.splats.size

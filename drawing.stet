@@ -32,10 +32,10 @@ pub fn drawing_order(scene: [Tile], view: View, threads: Int, pick: [Int]? = non
   claim before sort_visible(threads: passed) { passed == threads }
   claim before write_numbers(sorted, _, sharing) { is_fair_use(sharing, sorted.size, threads) }
 
-  picked = Picked(pick)
-  size = Size(picked.splat_count(scene))
+  sections = Sections(scene, pick, useful_threads(scene.size, threads))
+  size = sections.picked_splats()
   var splats = new_scratch(size), scratch = new_scratch(size)
-  count = sort_visible(scene, picked, view, edit splats, edit scratch, threads)
+  count = sort_visible(scene, sections, view, edit splats, edit scratch, threads)
   var numbers = List.filled(count, u32(0))
   write_numbers(splats[..count], edit numbers, useful_threads(count, threads))
   spec placed = placed_scene(scene, view.eye, pick)
@@ -79,9 +79,9 @@ pub fn Frame.update(edit self, scene: [Tile], view: View, threads: Int, pick: [I
   claim before sort_visible(threads: passed) { passed == threads }
   claim before write_numbers(sorted, _, sharing) { is_fair_use(sharing, sorted.size, threads) }
 
-  picked = Picked(pick)
-  size = Size(picked.splat_count(scene))
-  @count = sort_visible(scene, picked, view, edit @splats[..size], edit @scratch[..size], threads)
+  sections = Sections(scene, pick, useful_threads(scene.size, threads))
+  size = sections.picked_splats()
+  @count = sort_visible(scene, sections, view, edit @splats[..size], edit @scratch[..size], threads)
   write_numbers(@splats[..@count], edit @numbers[..@count], useful_threads(@count, threads))
   spec placed = placed_scene(scene, view.eye, pick)
   proof sorting_gives_drawing_order(@numbers[..@count], @splats[..@count], placed, view)
@@ -92,17 +92,17 @@ pub fn Frame.update(edit self, scene: [Tile], view: View, threads: Int, pick: [I
 // are. Each buffer has room for just the picked splats.
 fn sort_visible(
   scene: [Tile],
-  picked: Picked,
+  sections: Sections,
   view: View,
   edit splats: [Splat],
   edit scratch: [Splat],
   threads: Int,
 ) -> Size {
   require threads >= 1, scratch.size == splats.size
-  spec size = picked_size(scene, picked.pick)
+  spec size = picked_size(scene, sections.picked.pick)
   proved require splats.size == size, scene.sum(tile => tile.splats.size) <= max_splats
 
-  spec placed = placed_scene(scene, view.eye, picked.pick)
+  spec placed = placed_scene(scene, view.eye, sections.picked.pick)
   claim result <= splats.size and size == splats.size
   claim is_stable_sort(splats[..result], keyed(placed, view, 0))
   claim never panics except ["deep recursion"]
@@ -115,9 +115,9 @@ fn sort_visible(
   claim before sort_with_scratch(given, _, passed) { given.size == visible and passed == threads }
 
   shares = bounds(scratch.size, useful_threads(scratch.size, threads))
-  counts = examine_shares(scene, picked, view, shares, edit scratch)
-  proof joined_is_keyed(scratch, shares, counts, scene, picked.pick, view, counts.size)
-  proof all_ranks_are_keyed(scene, picked.pick, view, size)
+  counts = examine_shares(scene, sections, view, shares, edit scratch)
+  proof joined_is_keyed(scratch, shares, counts, scene, sections.picked.pick, view, counts.size)
+  proof all_ranks_are_keyed(scene, sections.picked.pick, view, size)
   count = counts.sum()
   join_shares(scratch, shares, counts, edit splats[..count], useful_threads(count, threads))
   sort_with_scratch(edit splats[..count], edit scratch, threads)

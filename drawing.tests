@@ -181,3 +181,14 @@ test "a pick that's large enough to share every step is drawn in the model's ord
   expect useful_threads(numbers.size, 4) == 2
   expect numbers == plain_drawing_order(scene, view, pick)
 }
+
+test "a scene whose tiles are counted on several threads is drawn in the model's order" {
+  var rng = random.new(1)
+  sizes = List.filled_by(40_001, t => if t / 500 % 3 == 1 { 0 } else { rng.below(4) })
+  scene = random_scene(sizes, edit rng)
+  pick = List.filled_by(300, k => 39_701 + k) + List.filled_by(100, _ => rng.below(scene.size))
+  view = View { ..plain_view(), eye: on_axis(6.4e6), near: -1.0 }
+  expect useful_threads(scene.size, 4) == 3
+  expect drawn(scene, view) == plain_drawing_order(scene, view)
+  expect drawing_order(scene, view, threads: 4, pick) == plain_drawing_order(scene, view, pick)
+}

@@ -2,7 +2,7 @@
 
 import bitset { BitSet }
 import ./scenes { Tile }
-import ./view_model { is_picked, picked_size }
+import ./view_model { is_picked }
 
 pub fn is_pick_of(pick: [Int]?, scene: [Tile]) -> Bool {
   tiles = pick else return true
@@ -36,17 +36,4 @@ pub inline fn Picked.has(self, t: Int) -> Bool {
   claim result == is_picked(t, @pick)
 
   @pick is none or @marks.has(t)
-}
-
-// The count is wide enough that no scene can overflow it.
-pub fn Picked.splat_count(self, scene: [Tile]) -> i128 {
-  claim result == picked_size(scene, @pick)
-  claim never panics
-
-  var count: i128 = 0
-  for t, tile in scene {
-    if @has(t) { count += tile.splats.size }
-  }
-
-  count
 }

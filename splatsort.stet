@@ -17,9 +17,10 @@ import ./keying { keyed, sorting_gives_drawing_order }
 import ./merge_model { merge_is_stable, plain_merge }
 import ./merging { merge_shared }
 import ./order { has_same_ties, is_in_order, is_stable_sort, stable_sort_is_standard, ties_join }
-import ./picking { Picked, is_pick_of }
+import ./picking { is_pick_of }
 import ./runs { Workspace, sort_run }
 import ./scenes { max_splats, splat_count }
+import ./sections { Sections }
 import ./slices { Pair, bounds, is_equal_share }
 import ./splat { Buffer }
 import ./view_model {

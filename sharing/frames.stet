@@ -54,7 +54,7 @@ fn passes_worked_frame() -> Bool {
       return false
     }
 
-    expected = on_four_threads(examined: 1_250_000, visible: 625_000)
+    expected = on_four_threads(tiles: 1001, examined: 1_250_000, visible: 625_000)
     if threads == 4 and not are_same_events("the worked frame", events, expected) { return false }
   }
 
@@ -80,7 +80,7 @@ fn passes_worked_pick() -> Bool {
       return false
     }
 
-    expected = on_four_threads(examined: 250_000, visible: 125_000)
+    expected = on_four_threads(tiles: 2000, examined: 250_000, visible: 125_000)
     if threads == 4 and not are_same_events("the worked pick", events, expected) { return false }
   }
 
@@ -102,7 +102,9 @@ fn passes_sparse_pick() -> Bool {
       return false
     }
 
-    expected = events_of(List.filled(threads, Work.examining(100_000 / threads)))
+    expected = events_of(List.filled(threads, Work.tallying(4096 / threads)))
+      + events_of(List.filled(threads, Work.examining(100_000 / threads)))
+
     if not are_same_events("the sparse pick", events.first_items(expected.size), expected) {
       return false
     }
@@ -111,9 +113,10 @@ fn passes_sparse_pick() -> Bool {
   true
 }
 
-// The sizes are those of one thread's share.
-fn on_four_threads(examined: Int, visible: Int) -> List<Event> {
+// The tiles are too few to share. The other sizes are those of one thread's share.
+fn on_four_threads(tiles: Int, examined: Int, visible: Int) -> List<Event> {
   handouts = [
+    List.filled(1, Work.tallying(tiles)),
     List.filled(4, Work.examining(examined)),
     List.filled(4, Work.joining(visible)),
     runs(4, visible),
@@ -194,9 +197,12 @@ fn FrameJob.planned(self) -> List<Handout> {
     first += size
   }
 
+  tiles = @tile_sizes().size
+  of_sections = equal_shares(min(tiles, 4096), allowed_threads(tiles, @threads))
   of_picked = equal_shares(picked, allowed_threads(picked, @threads))
   of_visible = equal_shares(visible, allowed_threads(visible, @threads))
-  var handouts: List<Handout> = [of_picked.map(size => Work.examining(size))]
+  var handouts: List<Handout> = [of_sections.map(size => Work.tallying(size))]
+  handouts.push(of_picked.map(size => Work.examining(size)))
   handouts.push(of_visible.map(size => Work.joining(size)))
   if visible > 0 {
     handouts.append(Job { size: visible, threads: @threads }.planned())

@@ -2,8 +2,8 @@
 // in the place of std's `parallel`, and has each run and each slice report to it.
 
 // A first run to sort, a slice of a merge to fill, or a share of one of a drawing order's other
-// steps. Each has its number of splats.
-pub type Work = run(Int) | slice(Int) | examining(Int) | joining(Int) | writing(Int)
+// steps. Each has its number of splats, except that tallying has its number of sections.
+pub type Work = run(Int) | slice(Int) | tallying(Int) | examining(Int) | joining(Int) | writing(Int)
 
 // A pass is one call of a parallel loop's closure, which is the least that a thread can be handed.
 pub type Event = loop_begins | pass_begins | does(Work) | loop_ends

@@ -3,7 +3,7 @@
 # threads has a path of its own to a run, a share or a slice: each call has to be in a parallel loop.
 set -e
 
-awk -v names='sort_run|fill_slice|examine_share|join_slice|write_slice' '
+awk -v names='sort_run|fill_slice|tally_share|examine_share|join_slice|write_slice' '
   { sub(/\/\/.*/, "") }
 
   # The formatter ends a block at the depth where it began. A lone run has nobody to share with.

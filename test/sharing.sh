@@ -15,6 +15,7 @@ for file in *.stet; do
     -e 's|parallel\.\([a-z_]*(\)|watch.\1|' \
     -e '/fn sort_run(/,/^}/ s|claim never allocates$|watch.report(:run(input.size))|' \
     -e '/fn fill_slice(/,/^}/ s|claim never allocates$|watch.report(:slice(slice.size))|' \
+    -e '/fn tally_share(/,/^}/ s|claim never allocates$|watch.report(:tallying(share.size))|' \
     -e '/fn examine_share(/,/^}/ s|claim never allocates$|watch.report(:examining(share.size))|' \
     -e '/fn join_slice(/,/^}/ s|claim never allocates$|watch.report(:joining(slice.size))|' \
     -e '/fn write_slice(/,/^}/ s|claim never allocates$|watch.report(:writing(slice.size))|' \

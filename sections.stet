@@ -1,0 +1,90 @@
+// Lets a thread find its share of the picked splats without going through the tiles before it.
+//
+// The scene is cut into sections of neighboring tiles, and the threads count each section's splats
+// once. They count them all, whatever the pick, so that where it is makes no difference to the
+// time.
+
+import parallel
+import ./picking { Picked }
+import ./scenes { Tile, max_splats }
+import ./slices { bounds, is_equal_share }
+import ./view_model { picked_size }
+
+// This limits the memory, however many tiles there are. Two threads both go through the section
+// where their shares meet, so it's also well above the 1,024 threads that a scene can use.
+const max_sections = 4096
+
+// How many splats some tiles have, and how many of those are picked.
+pub data Tally { all: Size, picked: Size }
+
+// Section s has the tiles from `starts[s]` up to `starts[s + 1]`, and `before[s]` counts the splats
+// that come before it. Both lists have a last item for the end of the scene.
+pub type Sections {
+  pub readonly picked: Picked,
+  pub readonly starts: List<Int>,
+  pub readonly before: List<Tally>,
+} where starts.size >= 2 and before.size == starts.size
+
+pub fn Sections.new(
+  scene: [Tile],
+  pick: [Int]?,
+  threads: Size,
+  at_most: Size = max_sections,
+) -> Sections {
+  require threads >= 1, at_most >= 1
+
+  picked = Picked(pick)
+  starts = bounds(scene.size, scene.size.clamp(1, at_most))
+
+  // Each section's own tally goes in the next one's place, and then they're added up.
+  var before = List.filled(starts.size, Tally { all: 0, picked: 0 })
+  tally_sections(scene, picked, starts, edit before[1..], threads)
+  for s in 1..before.size {
+    before[s].all += before[s - 1].all
+    before[s].picked += before[s - 1].picked
+  }
+
+  Sections { picked, starts, before }
+}
+
+pub fn Sections.count(self) -> Size { @starts.size - 1 }
+
+pub fn Sections.picked_splats(self) -> Size { @before[@count()].picked }
+
+// Returns the first section that has a picked splat besides the scene's first `skipped` ones, or
+// else the number of sections.
+pub fn Sections.first_after(self, skipped: Size) -> Size {
+  @before[1..].partition_point(tally => tally.picked <= skipped)
+}
+
+fn tally_sections(
+  scene: [Tile],
+  picked: Picked,
+  starts: [Int],
+  edit tallies: [Tally],
+  threads: Size,
+) {
+  shares = bounds(tallies.size, threads)
+  parallel.parts(edit tallies, shares, (k, edit share) => {
+    tally_share(scene, picked, starts, shares[k], edit share)
+  })
+}
+
+// Tallies `share.size` sections, from section `first` on.
+fn tally_share(scene: [Tile], picked: Picked, starts: [Int], first: Size, edit share: [Tally]) {
+  claim never allocates
+
+  for i in 0..share.size {
+    share[i] = tally_tiles(scene, picked, starts[first + i], starts[first + i + 1])
+  }
+}
+
+fn tally_tiles(scene: [Tile], picked: Picked, start: Int, end: Int) -> Tally {
+  var tally = Tally { all: 0, picked: 0 }
+  for t in start..end {
+    tally.all += scene[t].splats.size
+    if picked.has(t) { tally.picked += scene[t].splats.size }
+  }
+
+  tally
+}
