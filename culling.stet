@@ -11,7 +11,7 @@ import parallel
 import ./examining { examine }
 import ./keying { keyed, keyed_joins, none_are_keyed }
 import ./scenes { Tile, View, max_splats }
-import ./sections { Sections }
+import ./sections { Sections, sizes_rise }
 import ./slices { bounds, is_equal_share }
 import ./splat { Splat }
 import ./view_model {
@@ -26,6 +26,7 @@ pub fn examine_shares(
   shares: [Int],
   edit found: [Splat],
 ) -> List<Size> {
+  proved require sections.are_of(scene)
   proved require every k in 1..shares.size { 0 <= shares[k - 1] <= shares[k] <= found.size }
   proved require found.size == picked_size(scene, sections.picked.pick),
     scene.sum(tile => tile.splats.size) <= max_splats,
@@ -55,7 +56,7 @@ fn examine_share(
 ) -> Size {
   spec size = picked_size(scene, sections.picked.pick)
   proved require start + share.size <= size, scene.sum(tile => tile.splats.size) <= max_splats
-  proved require is_equal_share(share.size, size, threads)
+  proved require is_equal_share(share.size, size, threads), sections.are_of(scene)
 
   spec visible = keyed_between(scene, sections.picked.pick, view, start, start + (old share).size)
   claim result == visible.size and result <= share.size
@@ -65,12 +66,33 @@ fn examine_share(
   claim never allocates
 
   end = start + share.size
+  first = sections.first_after(start)
+  spec pick = sections.picked.pick
+  proof none_are_between(scene[..sections.starts[first]], pick, view, start, end)
+
   var count: Size = 0
-  for s in sections.first_after(start)..sections.count() {
+  for s in first..sections.count() {
+    invariant count <= sections.before[s].picked.clamp(start, end) - start
+    invariant share[..count] == keyed_between(scene[..sections.starts[s]], pick, view, start, end)
+    invariant s == first or start < sections.before[s].picked
+
     rank = sections.before[s].picked
-    if rank >= end { break }
+    if rank >= end {
+      proof later_tiles_add_nothing(scene, pick, view, start, end, sections.starts[s])
+      break
+    }
+
     if rank < sections.before[s + 1].picked {
       count += examine_section(scene, sections, s, view, start, end, edit share[count..])
+    } else {
+      proof later_tiles_add_nothing(
+        scene[..sections.starts[s + 1]],
+        pick,
+        view,
+        start,
+        end,
+        sections.starts[s],
+      )
     }
   }
 
@@ -87,9 +109,36 @@ fn examine_section(
   end: Size,
   edit out: [Splat],
 ) -> Size {
+  proved require sections.are_of(scene), s < sections.count(), start <= end
+  proved require scene.sum(tile => tile.splats.size) <= max_splats
+
+  // A thread goes through no section that's outside its share, or that has no picked splat.
+  spec first_rank = sections.before[s].picked
+  spec end_rank = sections.before[s + 1].picked
+  proved require first_rank < end, start < end_rank, first_rank < end_rank
+
+  spec own = min(end_rank, end) - max(first_rank, start)
+  proved require own <= out.size
+
+  spec pick = sections.picked.pick
+  spec earlier = keyed_between(scene[..sections.starts[s]], pick, view, start, end)
+  claim result <= own
+  claim earlier + out[..result]
+    == keyed_between(scene[..sections.starts[s + 1]], pick, view, start, end)
+  claim never panics
+  claim terminates
+
   // The number and the rank are those of the tile's first splat.
   var number = sections.before[s].all, rank = sections.before[s].picked, count: Size = 0
   for t in sections.starts[s]..sections.starts[s + 1] {
+    invariant number == scene[..t].sum(tile => tile.splats.size)
+    invariant rank == picked_size(scene[..t], pick)
+    invariant count <= rank.clamp(start, end) - max(first_rank, start)
+    invariant count <= own
+    invariant earlier + out[..count] == keyed_between(scene[..t], pick, view, start, end)
+
+    proof sizes_rise(scene, pick, t + 1, sections.starts[s + 1])
+    proof sizes_rise(scene, pick, t + 1, scene.size)
     tile = scene[t]
     if sections.picked.has(t) {
       (low, high) = (max(start - rank, 0), min(end - rank, tile.splats.size))

@@ -29,6 +29,7 @@ pub fn drawing_order(scene: [Tile], view: View, threads: Int, pick: [Int]? = non
   claim terminates
 
   // Every step has all the threads that its size allows.
+  claim before Sections.new(threads: sharing) { is_fair_use(sharing, scene.size, threads) }
   claim before sort_visible(threads: passed) { passed == threads }
   claim before write_numbers(sorted, _, sharing) { is_fair_use(sharing, sorted.size, threads) }
 
@@ -76,6 +77,7 @@ pub fn Frame.update(edit self, scene: [Tile], view: View, threads: Int, pick: [I
   claim never uses new_scratch
 
   // Every step has all the threads that its size allows.
+  claim before Sections.new(threads: sharing) { is_fair_use(sharing, scene.size, threads) }
   claim before sort_visible(threads: passed) { passed == threads }
   claim before write_numbers(sorted, _, sharing) { is_fair_use(sharing, sorted.size, threads) }
 
@@ -100,6 +102,7 @@ fn sort_visible(
 ) -> Size {
   require threads >= 1, scratch.size == splats.size
   spec size = picked_size(scene, sections.picked.pick)
+  proved require sections.are_of(scene)
   proved require splats.size == size, scene.sum(tile => tile.splats.size) <= max_splats
 
   spec placed = placed_scene(scene, view.eye, sections.picked.pick)

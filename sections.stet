@@ -4,8 +4,10 @@
 // once. They count them all, whatever the pick, so that where it is makes no difference to the
 // time.
 
+part proofs/sections
+
 import parallel
-import ./picking { Picked }
+import ./picking { Picked, is_pick_of }
 import ./scenes { Tile, max_splats }
 import ./slices { bounds, is_equal_share }
 import ./view_model { picked_size }
@@ -32,6 +34,17 @@ pub fn Sections.new(
   at_most: Size = max_sections,
 ) -> Sections {
   require threads >= 1, at_most >= 1
+  proved require scene.sum(tile => tile.splats.size) <= max_splats, is_pick_of(pick, scene)
+
+  claim identical(result.picked.pick, pick) and result.are_of(scene)
+  claim result.count() == scene.size.clamp(1, at_most)
+  claim every s in 0..result.count() {
+    is_equal_share(result.starts[s + 1] - result.starts[s], scene.size, result.count())
+  }
+
+  claim never panics
+  claim terminates
+  claim before tally_sections(threads: passed) { passed == threads }
 
   picked = Picked(pick)
   starts = bounds(scene.size, scene.size.clamp(1, at_most))
@@ -40,6 +53,12 @@ pub fn Sections.new(
   var before = List.filled(starts.size, Tally { all: 0, picked: 0 })
   tally_sections(scene, picked, starts, edit before[1..], threads)
   for s in 1..before.size {
+    invariant every i in 0..s { is_tally(before[i], scene, pick, 0, starts[i]) }
+    invariant every i in s..before.size {
+      is_tally(before[i], scene, pick, starts[i - 1], starts[i])
+    }
+
+    proof sizes_rise(scene, pick, starts[s], scene.size)
     before[s].all += before[s - 1].all
     before[s].picked += before[s - 1].picked
   }
@@ -54,6 +73,10 @@ pub fn Sections.picked_splats(self) -> Size { @before[@count()].picked }
 // Returns the first section that has a picked splat besides the scene's first `skipped` ones, or
 // else the number of sections.
 pub fn Sections.first_after(self, skipped: Size) -> Size {
+  claim result <= @count()
+  claim result == 0 or @before[result].picked <= skipped
+  claim result == @count() or @before[result + 1].picked > skipped
+
   @before[1..].partition_point(tally => tally.picked <= skipped)
 }
 
@@ -64,14 +87,42 @@ fn tally_sections(
   edit tallies: [Tally],
   threads: Size,
 ) {
+  require threads >= 1
+  proved require are_starts(starts, scene), tallies.size == starts.size - 1
+  proved require scene.sum(tile => tile.splats.size) <= max_splats
+
+  claim every s in 0..tallies.size {
+    is_tally(tallies[s], scene, picked.pick, starts[s], starts[s + 1])
+  }
+
+  claim never panics
+  claim terminates
+
   shares = bounds(tallies.size, threads)
   parallel.parts(edit tallies, shares, (k, edit share) => {
-    tally_share(scene, picked, starts, shares[k], edit share)
+    tally_share(scene, picked, starts, shares[k], edit share, threads)
   })
 }
 
 // Tallies `share.size` sections, from section `first` on.
-fn tally_share(scene: [Tile], picked: Picked, starts: [Int], first: Size, edit share: [Tally]) {
+fn tally_share(
+  scene: [Tile],
+  picked: Picked,
+  starts: [Int],
+  first: Size,
+  edit share: [Tally],
+  threads: Size,
+) {
+  proved require are_starts(starts, scene), first + share.size < starts.size
+  proved require scene.sum(tile => tile.splats.size) <= max_splats
+  proved require is_equal_share(share.size, starts.size - 1, threads)
+
+  claim every i in 0..share.size {
+    is_tally(share[i], scene, picked.pick, starts[first + i], starts[first + i + 1])
+  }
+
+  claim never panics
+  claim terminates
   claim never allocates
 
   for i in 0..share.size {
@@ -80,8 +131,16 @@ fn tally_share(scene: [Tile], picked: Picked, starts: [Int], first: Size, edit s
 }
 
 fn tally_tiles(scene: [Tile], picked: Picked, start: Int, end: Int) -> Tally {
+  proved require 0 <= start <= end <= scene.size, scene.sum(tile => tile.splats.size) <= max_splats
+
+  claim is_tally(result, scene, picked.pick, start, end)
+  claim never panics
+
   var tally = Tally { all: 0, picked: 0 }
   for t in start..end {
+    invariant is_tally(tally, scene, picked.pick, start, t)
+
+    proof sizes_rise(scene, picked.pick, t + 1, scene.size)
     tally.all += scene[t].splats.size
     if picked.has(t) { tally.picked += scene[t].splats.size }
   }

@@ -77,7 +77,8 @@ proof fn none_are_between(scene: [Tile], pick: [Int]?, view: View, start: Int, e
   }
 }
 
-// Once the first `t` tiles have all the ranks up to `end`, the others needn't be looked at.
+// Once the first `t` tiles have all the ranks up to `end`, or all that there are, the others
+// needn't be looked at.
 proof fn later_tiles_add_nothing(
   scene: [Tile],
   pick: [Int]?,
@@ -86,10 +87,10 @@ proof fn later_tiles_add_nothing(
   end: Int,
   t: Int,
 ) {
-  require 0 <= t <= scene.size, end <= picked_size(scene[..t], pick)
+  require 0 <= t <= scene.size, min(end, picked_size(scene, pick)) <= picked_size(scene[..t], pick)
   decreases scene.size
 
-  claim end <= picked_size(scene, pick)
+  claim picked_size(scene[..t], pick) <= picked_size(scene, pick)
   claim keyed_between(scene, pick, view, start, end)
     == keyed_between(scene[..t], pick, view, start, end)
 
