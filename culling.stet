@@ -85,21 +85,16 @@ fn examine_share(
     if rank < sections.before[s + 1].picked {
       count += examine_section(scene, sections, s, view, start, end, edit share[count..])
     } else {
-      proof later_tiles_add_nothing(
-        scene[..sections.starts[s + 1]],
-        pick,
-        view,
-        start,
-        end,
-        sections.starts[s],
-      )
+      spec so_far = scene[..sections.starts[s + 1]]
+      proof later_tiles_add_nothing(so_far, pick, view, start, end, sections.starts[s])
     }
   }
 
   count
 }
 
-// Does the same for the splats of section `s` that have ranks from `start` up to `end`.
+// Examines the splats of section `s` that have ranks from `start` up to `end`. Puts the visible
+// ones at the front of `out`, and returns how many there are.
 fn examine_section(
   scene: [Tile],
   sections: Sections,
@@ -134,11 +129,9 @@ fn examine_section(
     invariant number == scene[..t].sum(tile => tile.splats.size)
     invariant rank == picked_size(scene[..t], pick)
     invariant count <= rank.clamp(start, end) - max(first_rank, start)
-    invariant count <= own
     invariant earlier + out[..count] == keyed_between(scene[..t], pick, view, start, end)
 
-    proof sizes_rise(scene, pick, t + 1, sections.starts[s + 1])
-    proof sizes_rise(scene, pick, t + 1, scene.size)
+    proof sizes_rise(scene, pick, t + 1, sections.starts[s + 1])  // So `out` has room.
     tile = scene[t]
     if sections.picked.has(t) {
       (low, high) = (max(start - rank, 0), min(end - rank, tile.splats.size))

@@ -140,7 +140,6 @@ fn tally_tiles(scene: [Tile], picked: Picked, start: Int, end: Int) -> Tally {
   for t in start..end {
     invariant is_tally(tally, scene, picked.pick, start, t)
 
-    proof sizes_rise(scene, picked.pick, t + 1, scene.size)
     tally.all += scene[t].splats.size
     if picked.has(t) { tally.picked += scene[t].splats.size }
   }
