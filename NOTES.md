@@ -42,6 +42,8 @@
 - One merge may join up to four runs, so long as it's cut into equal slices for all the job's threads.
 - The number of threads is the caller's choice, and isn't capped at the cores. Asking for more threads
   than there are cores makes more runs and slices, and no more real threads.
-- Where the runtime runs parallel loops in order, as in a server's request, the sort uses one core.
+- Where the runtime runs parallel loops in order, a sort or a drawing order uses one core, with no
+  warning. It does so in a background computation (`cores.compute`), an isolated task
+  (`tasks.isolated`), an item of `tasks.workers`, and a server's request or background work.
 - Code under `must not panic` needn't be able to call the sort.
 - Running out of memory stops the program. There's no fallback sort.
