@@ -69,6 +69,8 @@ plant splatsort.stet 's/each_index(run_count, k => {/each_index(1, _ => { for k 
 is_caught_by test/sharing.sh "size: 5000000, threads: 4,"
 
 # Each of a drawing order's own steps is left to one thread.
+plant drawing.stet 's/useful_threads(scene.size, threads)/1/'
+is_caught_by test/sharing.sh "the sparse pick" "tallying(4096)"
 plant drawing.stet 's/useful_threads(scratch.size, threads)/1/'
 is_caught_by test/sharing.sh "the worked frame" "examining(5000000)"
 plant drawing.stet '/^  join_shares(/ s/useful_threads(count, threads)/1/'

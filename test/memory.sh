@@ -36,6 +36,7 @@ draws_within_limit() {
 draws_within_limit 1 1 1 true
 draws_within_limit 1 4 3 false
 draws_within_limit 250000 4 20 true
+draws_within_limit 1000000 1 1 true
 
 # A pick is never copied, however long it is. Without kept memory, only its splats need the buffers.
 # The arguments are how many of the tiles are picked, and whether the memory is kept.
