@@ -1,8 +1,7 @@
 # Notes
 
 ## Open questions
-- Should a pick be allowed to name a tile twice? A renderer passes it just as it gathered it, so
-  today it may, and the tile counts once. Drawing the tile twice would break rule 9.
+None.
 
 ## Rules that must always hold
 1. Splats come out back to front: none is drawn before one that's farther away.
@@ -28,6 +27,7 @@
 15. A splat's number never depends on the pick.
 16. What a scene's tiles add to a frame's work doesn't grow with the number of threads.
 17. A pick of neighboring tiles is about as much work wherever in the scene they are.
+18. A pick may name a tile more than once, and the tile counts once.
 
 ## Other rules
 - A sort keeps a depth that isn't a number. All such depths tie, and count as farther than any number.
@@ -36,8 +36,9 @@
 - A splat's number is never compared, so numbers may repeat or be out of order.
 - A job of fewer than 16,384 splats runs on one thread. A larger one uses at most
   sqrt(splats / 4096) threads, which is 15 for a million and 156 for a hundred million.
-- Each step of a drawing order is a job of its own. Examining goes by the picked splats, which are
-  all of the scene's if there's no pick, and sorting and writing go by the visible ones.
+- Each step of a drawing order is a job of its own. Counting the tiles' splats goes by the number of
+  tiles. Examining goes by the picked splats, which are all of the scene's if there's no pick, and
+  sorting and writing go by the visible ones.
 - A scene may have up to 4,294,967,296 splats, since 32 bits number that many from 0.
 - One merge may join up to four runs, so long as it's cut into equal slices for all the job's threads.
 - The number of threads is the caller's choice, and isn't capped at the cores. Asking for more threads
