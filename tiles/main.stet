@@ -2,7 +2,6 @@
 //
 //     tiles FRAMES
 
-import hint
 import splatsort { Frame, Position, SceneSplat, Tile, Vector, View }
 
 const thread_counts = [1, 4, 64]
@@ -30,9 +29,7 @@ fn repeating_scene(tile_sizes: [Int]) -> List<Tile> {
   scene
 }
 
-// Keeping this out of its caller's loop keeps the checks of the scene inside the time.
 fn timed_update(edit frame: Frame, scene: [Tile], threads: Int, pick: [Int]?) -> Duration {
-  hint.no_inline()
   forward = Vector { x: 0.0, y: 0.0, z: 1.0 }
   view = View { eye: world_origin, forward, near: 1.0, far: 100.0, sides: [], order: :by_depth }
   start = Clock.monotonic()
@@ -46,9 +43,11 @@ data Bench { frames: Size, frame: Frame, failures: Int = 0 }
 
 // Prints the median time on each number of threads.
 fn Bench.measure(edit self, name: Str, scene: [Tile], expected: Outline, pick: [Int]? = none) {
+  // If the compiler saw that the scene stays the same, it would check it once, outside the time.
+  scenes = List.filled(@frames, scene)
   var line = name.pad_end(28)
   for threads in thread_counts {
-    times = List.filled_by(@frames, _ => timed_update(edit @frame, scene, threads, pick))
+    times = scenes.map(tiles => timed_update(edit @frame, tiles, threads, pick))
     median = times.sorted()[times.size / 2]
     line.add((1000.0 * median.float_seconds()).to_fixed(1).pad_start(8))
     found = outline_of(@frame.drawing_order())
