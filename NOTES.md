@@ -1,50 +1,30 @@
 # Notes
 
-## Open questions
-None.
-
 ## Rules that must always hold
-1. Splats come out back to front: none is drawn before one that's farther away.
-2. Splats at equal depth never trade places.
-3. No splat is lost, repeated or changed.
-4. The order is the same for any number of threads, and is what a plain stable sort gives.
-5. The slices of a merge never overlap and leave no gaps, even when every depth is the same.
-6. Every merge is shared evenly, the last one too: its slices differ in size by one splat at most.
-7. A sort needs one scratch buffer the size of the input, and little else.
-8. When a job is large enough to share, its first runs and every one of its merges really are handed
-   to the threads.
-9. A drawing order has every visible splat exactly once, and no other. With a pick, a tile that isn't
-   in it counts as out of view.
-10. It's back to front with ties in order of number, whatever the number of threads, the order of the
-    pick, and the frames that came before.
-11. A view's arithmetic is fixed, as README.md gives it. No product is fused with a sum, and no sum is
-    reordered.
-12. Examining a scene's splats, sorting the visible ones and writing their numbers are each shared
-    evenly, however uneven the tiles are, and really are handed to the threads.
-13. A drawing order neither changes nor copies the scene. Besides the scene and the answer, it needs
-    at most 16 bytes for each of the scene's splats, and little else.
-14. No splat is drawn from a tile that wasn't picked, and such a tile's splats aren't read.
-15. A splat's number never depends on the pick.
-16. What a scene's tiles add to a frame's work doesn't grow with the number of threads.
-17. A pick of neighboring tiles is about as much work wherever in the scene they are.
-18. A pick may name a tile more than once, and the tile counts once.
+1. A sort gives what a plain stable sort does, on any number of threads. Splats come out back to
+   front, those at equal depth never trade places, and none is lost, repeated or changed.
+2. A merge's slices never overlap and leave no gaps, even when every depth is the same. They differ
+   in size by one splat at most, in the last merge too.
+3. When a job is large enough to share, it's shared evenly, and really is handed to the threads. That
+   goes for a sort's first runs and every one of its merges. It also goes for examining a scene's
+   splats, sorting the visible ones and writing their numbers, however uneven the tiles are.
+4. A sort needs one scratch buffer the size of the input, and little else.
+5. A drawing order has every visible splat exactly once, and no other. A tile that a pick leaves out
+   counts as out of view, and its splats aren't read. A tile that's picked more than once counts once.
+6. A drawing order is back to front with ties in order of number, whatever the number of threads, the
+   order of the pick, and the frames that came before. A splat's number never depends on the pick.
+7. A view's arithmetic is fixed, as README.md gives it. No product is fused with a sum, and no sum is
+   reordered.
+8. A drawing order neither changes nor copies the scene. Besides the scene and the answer, it needs
+   at most 16 bytes for each of the scene's splats, and little else.
+9. What a scene's tiles add to a frame's work doesn't grow with the number of threads, and a pick of
+   neighboring tiles is about as much work wherever in the scene they are.
 
 ## Other rules
-- A sort keeps a depth that isn't a number. All such depths tie, and count as farther than any number.
-  A drawing order leaves them out.
 - Zero and minus zero are the same depth. A negative depth is nearer than zero, and a sort keeps it.
-- A splat's number is never compared, so numbers may repeat or be out of order.
 - A job of fewer than 16,384 splats runs on one thread. A larger one uses at most
-  sqrt(splats / 4096) threads, which is 15 for a million and 156 for a hundred million.
+  sqrt(splats / 4096) threads, which is 15 for a million and 156 for a hundred million. Each of its
+  merges joins up to four runs, and has a slice for every one of those threads.
 - Each step of a drawing order is a job of its own. Counting the tiles' splats goes by the number of
   tiles. Examining goes by the picked splats, which are all of the scene's if there's no pick, and
   sorting and writing go by the visible ones.
-- A scene may have up to 4,294,967,296 splats, since 32 bits number that many from 0.
-- One merge may join up to four runs, so long as it's cut into equal slices for all the job's threads.
-- The number of threads is the caller's choice, and isn't capped at the cores. Asking for more threads
-  than there are cores makes more runs and slices, and no more real threads.
-- Where the runtime runs parallel loops in order, a sort or a drawing order uses one core, with no
-  warning. It does so in a background computation (`cores.compute`), an isolated task
-  (`tasks.isolated`), an item of `tasks.workers`, and a server's request or background work.
-- Code under `must not panic` needn't be able to call the sort.
-- Running out of memory stops the program. There's no fallback sort.
