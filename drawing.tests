@@ -74,6 +74,39 @@ test "the order of a dot product's sums decides what's drawn" {
   expect drawn(scene, view) == [2, 1]
 }
 
+test "forward isn't rescaled" {
+  scene = [tile_on_axis(0.0, [0.5, 50.0, 51.0, 0.25])]
+  view = View { ..plain_view(), forward: vector(0.0, 0.0, 2.0) }
+  expect drawing_order(scene, view, threads: each(1, 4)) == [1, 0]
+}
+
+test "squared distances that overflow are both infinity, and tie" {
+  (scene, threads) = ([tile_on_axis(0.0, [2e19, 5.0, 3e19, 1e19])], each(1, 4))
+  view = View { ..plain_view(), far: F32.infinity() }
+  expect drawing_order(scene, view, threads) == [2, 0, 3, 1]
+  expect drawing_order(scene, View { ..view, order: :by_distance }, threads) == [0, 2, 3, 1]
+}
+
+fn around_the_eye() -> List<Tile> { [tile_on_axis(0.0, [-3.0, 2.0, 3.0, 0.0, -11.0])] }
+
+test "a splat behind the eye is drawn if near is negative" {
+  (scene, view, threads) = (around_the_eye(), View { ..plain_view(), near: -10.0 }, each(1, 4))
+  expect drawing_order(scene, view, threads) == [2, 1, 3, 0]
+  expect drawing_order(scene, View { ..view, order: :by_distance }, threads) == [0, 2, 1, 3]
+}
+
+test "a tile whose origin is NaN or huge isn't drawn, and still uses up its numbers" {
+  scene = [
+    tile_on_axis(0.0, [5.0]),
+    tile_on_axis(F64.nan(), [5.0, 6.0]),
+    tile_on_axis(1e300, [5.0]),
+    tile_on_axis(0.0, [7.0]),
+  ]
+  threads = each(1, 4)
+  expect drawing_order(scene, plain_view(), threads) == [4, 0]
+  expect drawing_order(scene, plain_view(), threads, pick: [1, 2]) == []
+}
+
 test "a scene with no splats gives an empty answer" {
   expect drawn(List.filled(each(0, 1, 3), tile_on_axis(5.0, [])), plain_view()) == []
 }
@@ -108,6 +141,18 @@ test "kept memory may be just the size of the scene" {
   frame.update(eight_splats(), plain_view(), threads)
   empty.update([], plain_view(), threads)
   expect frame.drawing_order() == [2, 0, 3, 5] and empty.drawing_order().is_empty()
+}
+
+test "kept memory starts empty, and keeps its capacity through an empty frame" {
+  var frame = Frame(5)
+  expect frame.drawing_order().is_empty()
+
+  threads = each(1, 4)
+  steps: List<(F32, List<u32>)> = [(100.0, [2, 1]), (1.5, []), (100.0, [2, 1])]
+  for (far, expected) in steps {
+    frame.update(around_the_eye(), View { ..plain_view(), far }, threads)
+    expect frame.drawing_order() == expected and frame.capacity() == 5
+  }
 }
 
 fn drawn_of_small(pick: [Int]) -> List<u32> {

@@ -28,6 +28,14 @@ test "depths that aren't numbers are kept, tie, and come before infinity" {
   expect splats.map(splat => splat.number) == [1, 3, 2, 0, 4]
 }
 
+test "a caller's own keys are sorted, and their numbers are never compared" {
+  pairs: List<(u32, u32)> = [(4_294_967_295, 9), (0, 9), (7, 3), (0, 1), (7, 3)]
+  var splats = pairs.map(((key, number)) => Splat { key, number })
+  sort(edit splats, threads: each(1, 4))
+  expect splats.map(splat => (splat.key, splat.number))
+    == [(0, 9), (0, 1), (7, 3), (7, 3), (4_294_967_295, 9)]
+}
+
 test "any splats are sorted as a plain stable sort would" (splats: List<Splat>, threads: Threads) {
   expect sorted_on(splats, threads) == plain_sorted(splats)
 }
