@@ -60,7 +60,7 @@ test "a run whose sample misses most of its depths is split again" {
   expect sorted_run(splats, each(Buffer.all), max_cached: 0) == plain_sorted(splats)
 }
 
-// stack/main.stet hides splats from the sample, so it has to change along with these.
+// test_support/stack/main.stet hides splats from the sample, so it has to change along with these.
 expect sample_size == 1024 and sampled(5, 100_000) == 510 and sampled(1023, 90_000) == 89_007
 
 // Makes a few objects, each with its own size, spread and spacing of keys, and often near a power

@@ -5,7 +5,7 @@ set -e
 project=$PWD
 folder=$(mktemp -d)
 trap 'rm -rf "$folder"' EXIT
-cp -R proofs sharing test "$folder"
+cp -R proofs test test_support "$folder"
 cd "$folder"
 
 # Starts again from the project's code, and edits the file $1 by the sed script $2.

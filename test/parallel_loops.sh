@@ -17,4 +17,4 @@ has_parallel_loops() {
 }
 
 has_parallel_loops demo/main.stet sort_runs merge_shared
-has_parallel_loops frames/main.stet tally_sections examine_shares join_shares write_numbers
+has_parallel_loops bench/frames/main.stet tally_sections examine_shares join_shares write_numbers

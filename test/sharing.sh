@@ -1,17 +1,17 @@
 #!/bin/sh
-# Checks that jobs hand their runs and slices to parallel loops (sharing/main.stet). No claim can
-# name such a loop, and its passes can't report anything. So this builds a copy of the package with
-# stand-ins for the loops, which record what they're handed.
+# Checks that jobs hand their runs and slices to parallel loops (test_support/sharing/main.stet). No
+# claim can name such a loop, and its passes can't report anything. So this builds a copy of the
+# package with stand-ins for the loops, which record what they're handed.
 set -e
 folder=$(mktemp -d)
 trap 'rm -rf "$folder"' EXIT
-cp -R proofs sharing "$folder"
+cp -R proofs test_support "$folder"
 
 # Where a pass does its work, a report replaces the last claim, which it would break. The copy
 # is no longer a public module, whose functions would have to list the port that takes the reports.
 for file in *.stet; do
   sed -e '/^pub module$/d' \
-    -e 's|^import parallel$|import ./sharing/watch|' \
+    -e 's|^import parallel$|import ./test_support/sharing/watch|' \
     -e 's|parallel\.\([a-z_]*(\)|watch.\1|' \
     -e '/fn sort_run(/,/^}/ s|claim never allocates$|watch.report(:run(input.size))|' \
     -e '/fn fill_slice(/,/^}/ s|claim never allocates$|watch.report(:slice(slice.size))|' \
@@ -23,6 +23,6 @@ for file in *.stet; do
 done
 
 cd "$folder"
-sed -i '1i import ./sharing/watch' runs.stet
-stet build sharing/main.stet -o tmp/sharing
+sed -i '1i import ./test_support/sharing/watch' runs.stet
+stet build test_support/sharing/main.stet -o tmp/sharing
 tmp/sharing

@@ -5,7 +5,7 @@
 part frames
 
 import random
-import ../splatsort { Frame, Order, Position, SceneSplat, Splat, Tile, Vector, View }
+import ../../splatsort { Frame, Order, Position, SceneSplat, Splat, Tile, Vector, View }
 import ./watch { Event, Recorder, Watch, Work }
 
 type Scene = scattered | same_depth | back_to_front | front_to_back

@@ -1,7 +1,7 @@
 // Times the sort on real threads, for depths of several shapes, and exits with 1 if any result
 // differs from a plain stable sort's.
 //
-//     bench SPLATS [SHAPE]
+//     sort SPLATS [SHAPE]
 
 import random
 import splatsort { Splat }
@@ -73,7 +73,7 @@ fn measure(shape: Shape, size: u32) -> Bool {
 fn cell(number: Int) -> Text { "{number}".pad_start(7) }
 
 fn usage() -> u8 {
-  Log.line("usage: bench SPLATS [SHAPE], where SHAPE is one of {Shape.all}")
+  Log.line("usage: sort SPLATS [SHAPE], where SHAPE is one of {Shape.all}")
   2
 }
 
