@@ -1,7 +1,6 @@
 import random
-import ./scene_helpers {
-  plain_view, plain_visible, random_pick, random_scene, random_view, tile_on_axis,
-}
+import ./scene_helpers { plain_visible, random_pick, random_scene, random_view }
+import ./test_support/sample_scenes { plain_view, tile_on_axis }
 
 type Threads = Int where 1 <= it <= 40
 type SectionCount = Int where 1 <= it <= 20

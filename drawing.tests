@@ -1,7 +1,7 @@
 import random
-import ./scene_helpers {
-  eight_splats, on_axis, plain_drawing_order, plain_view, random_pick, random_scene, random_view,
-  small_scene, splat_at, tile_on_axis, vector,
+import ./scene_helpers { plain_drawing_order, random_pick, random_scene, random_view }
+import ./test_support/sample_scenes {
+  eight_splats, on_axis, plain_view, small_scene, splat_at, tile_on_axis, vector,
 }
 
 fn one_tile(splats: [SceneSplat]) -> List<Tile> { [Tile { origin: on_axis(0.0), splats }] }

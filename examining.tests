@@ -1,4 +1,4 @@
-import ./scene_helpers { plain_view, tile_on_axis }
+import ./test_support/sample_scenes { plain_view, tile_on_axis }
 
 test "the last splat that 32 bits can number is found" {
   tile = tile_on_axis(0.0, List.filled(each(1, 32, 35), F32(5)))

@@ -1,4 +1,4 @@
-import ./scene_helpers { on_axis, plain_view, tile_on_axis, vector }
+import ./test_support/sample_scenes { on_axis, plain_view, tile_on_axis, vector }
 
 test "an offset is worked out in 64 bits before it's rounded" {
   expect tile_on_axis(6_378_139.01, []).offset(on_axis(6_378_137.0)) == vector(0.0, 0.0, 2.01)

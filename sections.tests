@@ -1,5 +1,6 @@
 import random
-import ./scene_helpers { random_pick, random_scene, small_scene, tile_on_axis }
+import ./scene_helpers { random_pick, random_scene }
+import ./test_support/sample_scenes { small_scene, tile_on_axis }
 
 type Few = Int where 1 <= it <= 12
 

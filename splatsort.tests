@@ -1,6 +1,8 @@
 import random
 import ./helpers { FewKeys, numbered, plain_sorted, random_splats }
-import ./scene_helpers { eight_splats, on_axis, plain_view, small_scene, splat_at, tile_on_axis }
+import ./test_support/sample_scenes {
+  eight_splats, on_axis, plain_view, repeating_scene, small_scene, splat_at, tile_on_axis,
+}
 
 type Threads = Int where 1 <= it <= 40
 
@@ -146,19 +148,8 @@ fn draws_frames(frames: Size, tiles: Size, tile_size: Size, pick: [Int]?) -> Int
 
 expect draws_frames(3, 10, 100, [7, 2]) == 150
 
-// Splat number i is at the depth i mod 200.
-fn repeating_scene(tile_sizes: [Int]) -> List<Tile> {
-  var scene = List<Tile>(), first = 0
-  for size in tile_sizes {
-    scene.push(tile_on_axis(0.0, List.filled_by(size, i => F32((first + i) % 200))))
-    first += size
-  }
-
-  scene
-}
-
-// Makes such a scene and its memory, and returns how many splats are drawn, if it draws them at
-// all. test/tile_work.sh measures the difference.
+// Makes a repeating scene and its memory, and returns how many splats are drawn, if it draws them
+// at all. test/tile_work.sh measures the difference.
 fn draws_tiles(is_drawn: Bool, tile_sizes: [Int], threads: Int, pick: [Int]? = none) -> Int {
   scene = repeating_scene(tile_sizes)
   var frame = Frame(tile_sizes.sum())

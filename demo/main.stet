@@ -5,6 +5,7 @@
 import cores
 import random
 import splatsort { Splat }
+import ../bench/measuring { fingerprint }
 
 const planet_radius = 6_371_000.0
 const camera_height = 400_000.0
@@ -19,13 +20,6 @@ fn planet(size: u32) -> List<Splat> {
     squared = orbit * orbit + planet_radius * planet_radius - 2.0 * orbit * planet_radius * cosine
     Splat.at_depth(F32(squared.sqrt()), u32(number))
   })
-}
-
-// Returns a number that changes if any two splats trade places.
-fn fingerprint(splats: [Splat]) -> u64 {
-  var hash: u64 = 0
-  for splat in splats { hash = (hash +% u64(splat.number)) *% 0x9e37_79b9_7f4a_7c15 }
-  hash
 }
 
 fn usage() -> u8 {

@@ -37,7 +37,7 @@ pick_is_refused "var frame = Frame(7); frame.update" 1 "[3]" "Frame.update: requ
 # A scene with too many splats to number takes 64 GB, so this tries a copy whose limit is lower.
 folder=$(mktemp -d)
 trap 'rm -rf "$folder"' EXIT
-cp -R proofs *.stet *.tests "$folder"
+cp -R proofs test_support *.stet *.tests "$folder"
 cd "$folder"
 sed -i 's/max_splats = 1 << 32$/max_splats = 7/' scenes.stet
 order_is_refused drawing_order 1 "drawing_order: require splat_count(scene)"

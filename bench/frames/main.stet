@@ -8,6 +8,7 @@ part picks
 import cores
 import random
 import splatsort { Frame, Order, Position, SceneSplat, Splat, Tile, Vector, View }
+import ../measuring { median_ms, timed_update }
 
 const thread_counts = [1, 2, 3, 4, 7, 64]
 const earth_radius = 6_378_137.0
@@ -91,24 +92,6 @@ fn ByHand.update(edit self, scene: [Tile], view: View) {
   splatsort.sort_with_scratch(edit @splats, edit @scratch, cores.count())
   @numbers.clear()
   for splat in @splats { @numbers.push(splat.number) }
-}
-
-fn median_ms(times: [Duration]) -> Text {
-  (1000.0 * times.sorted()[times.size / 2].float_seconds()).to_fixed(1)
-}
-
-fn timed_update(
-  edit frame: Frame,
-  scene: [Tile],
-  view: View,
-  threads: Int,
-  pick: [Int]? = none,
-) -> Duration {
-  start = Clock.monotonic()
-
-  // allow(slow-guard): the checks only go through the tiles and the pick.
-  frame.update(scene, view, threads, pick)
-  Clock.monotonic() - start
 }
 
 // Prints the median times, and returns whether every order was the one that's made by hand.

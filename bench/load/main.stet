@@ -7,6 +7,7 @@ import cores
 import math { tau }
 import random
 import splatsort { Splat }
+import ../measuring { fingerprint }
 
 table Scene | splats: u32 | frames: Int {
   planet    | 100_000_000 | 10
@@ -73,15 +74,6 @@ fn project(scene: Scene, frame: Int, points: [Point], edit splats: [Splat]) {
   })
 }
 
-// Returns a number that changes if any two splats trade places, or none if two are out of order.
-fn fingerprint(splats: [Splat]) -> u64? {
-  if not splats.is_sorted_by(splat => (splat.key, splat.number)) { return none }
-
-  var hash: u64 = 0
-  for splat in splats { hash = (hash +% u64(splat.number)) *% 0x9e37_79b9_7f4a_7c15 }
-  hash
-}
-
 // Prints the time spent in sorting, and returns whether every frame was in order.
 fn render(scene: Scene, size: u32, frames: Int) -> Bool {
   points = if scene is :planet { planet(size) } else { street(size) }
@@ -96,7 +88,8 @@ fn render(scene: Scene, size: u32, frames: Int) -> Bool {
 
     total += elapsed
     best = min(best, elapsed)
-    hash = hash.rotate_left(1) ^ (fingerprint(splats) else return false)
+    if not splats.is_sorted_by(splat => (splat.key, splat.number)) { return false }
+    hash = hash.rotate_left(1) ^ fingerprint(splats)
   }
 
   Console.print("{scene.name}: fingerprint {hash.hex(16)}")

@@ -2,42 +2,11 @@
 //
 //     tiles FRAMES
 
-import splatsort { Frame, Position, SceneSplat, Tile, Vector, View }
+import splatsort { Frame, Tile }
+import ../../test_support/sample_scenes { Outline, outline_of, plain_view, repeating_scene }
+import ../measuring { median_ms, timed_update }
 
 const thread_counts = [1, 4, 64]
-const world_origin = Position { x: 0.0, y: 0.0, z: 0.0 }
-
-// What's known of a drawing order: its size, its first three numbers and its last two.
-data Outline { size: Size, ends: List<u32> }
-
-fn outline_of(numbers: [u32]) -> Outline {
-  Outline { size: numbers.size, ends: numbers.first_items(3) + numbers.last_items(2) }
-}
-
-// Splat number i is at the depth i mod 200.
-fn repeating_scene(tile_sizes: [Int]) -> List<Tile> {
-  var scene = List<Tile>(), first = 0
-  for size in tile_sizes {
-    splats = List.filled_by(size, i => {
-      SceneSplat { center: Vector { x: 0.0, y: 0.0, z: F32((first + i) % 200) }, radius: 0.0 }
-    })
-
-    scene.push(Tile { origin: world_origin, splats })
-    first += size
-  }
-
-  scene
-}
-
-fn timed_update(edit frame: Frame, scene: [Tile], threads: Int, pick: [Int]?) -> Duration {
-  forward = Vector { x: 0.0, y: 0.0, z: 1.0 }
-  view = View { eye: world_origin, forward, near: 1.0, far: 100.0, sides: [], order: :by_depth }
-  start = Clock.monotonic()
-
-  // allow(slow-guard): the checks only go through the tiles and the pick.
-  frame.update(scene, view, threads, pick)
-  Clock.monotonic() - start
-}
 
 data Bench { frames: Size, frame: Frame, failures: Int = 0 }
 
@@ -47,9 +16,8 @@ fn Bench.measure(edit self, name: Str, scene: [Tile], expected: Outline, pick: [
   scenes = List.filled(@frames, scene)
   var line = name.pad_end(28)
   for threads in thread_counts {
-    times = scenes.map(tiles => timed_update(edit @frame, tiles, threads, pick))
-    median = times.sorted()[times.size / 2]
-    line.add((1000.0 * median.float_seconds()).to_fixed(1).pad_start(8))
+    times = scenes.map(tiles => timed_update(edit @frame, tiles, plain_view(), threads, pick))
+    line.add(median_ms(times).pad_start(8))
     found = outline_of(@frame.drawing_order())
     if found != expected {
       Log.line("{name}, on {threads} threads: expected {expected}, and found {found}")

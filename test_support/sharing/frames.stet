@@ -18,32 +18,10 @@ data FrameJob {
 // The last of these has empty tiles and tiny ones between tiles that keep doubling.
 type Tiling = one_tile | small_tiles | doubling
 
-const world_origin = Position { x: 0.0, y: 0.0, z: 0.0 }
-
-fn view_up_to(far: Int, order: Order = :by_depth) -> View {
-  forward = Vector { x: 0.0, y: 0.0, z: 1.0 }
-  View { eye: world_origin, forward, near: 1.0, far: F32(far), sides: [], order }
-}
-
-fn tile_at(depths: [F32]) -> Tile {
-  splats = depths.map(z => SceneSplat { center: Vector { x: 0.0, y: 0.0, z }, radius: 0.0 })
-  Tile { origin: world_origin, splats }
-}
-
-fn repeating_scene(tile_sizes: [Int], period: Int) -> List<Tile> {
-  var scene = List<Tile>(), first = 0
-  for size in tile_sizes {
-    scene.push(tile_at(List.filled_by(size, i => F32((first + i) % period))))
-    first += size
-  }
-
-  scene
-}
-
 // One large tile is followed by a thousand small ones. This checks the answers too, since the scene
 // is too large for a plain test.
 fn passes_worked_frame() -> Bool {
-  (scene, view) = (repeating_scene([4_900_000] + List.filled(1000, 100), 200), view_up_to(100))
+  (scene, view) = (repeating_scene([4_900_000] + List.filled(1000, 100)), plain_view())
   var frame = Frame(5_000_000)
   for threads in [1, 4, 8] {
     events = recorded_update(edit frame, scene, view, threads)
@@ -58,8 +36,7 @@ fn passes_worked_frame() -> Bool {
     if threads == 4 and not are_same_events("the worked frame", events, expected) { return false }
   }
 
-  small = tile_at([5.0, -3.0, 100.0, 5.0, 0.5, 1.0, 100.5, F32.nan()])
-  _ = recorded_update(edit frame, [small], view, threads: 4)
+  _ = recorded_update(edit frame, eight_splats(), view, threads: 4)
   if frame.drawing_order() == [2, 0, 3, 5] { return true }
 
   Log.line("after the worked frame, a small one begins {frame.drawing_order().first_items(9)}")
@@ -68,7 +45,7 @@ fn passes_worked_frame() -> Bool {
 
 // A fifth of the tiles are picked, so a share of the whole scene would hold nearly all of them.
 fn passes_worked_pick() -> Bool {
-  (scene, view) = (repeating_scene(List.filled(2000, 2500), 200), view_up_to(100))
+  (scene, view) = (repeating_scene(List.filled(2000, 2500)), plain_view())
   pick = List.filled_by(400, k => 100 + k)
   var frame = Frame(5_000_000)
   for threads in [1, 4, 8] {
@@ -91,7 +68,7 @@ fn passes_worked_pick() -> Bool {
 fn passes_sparse_pick() -> Bool {
   var sizes = List.filled(300_003, 0)
   (sizes[100_000], sizes[200_001], sizes[300_002]) = (50_000, 30_000, 50_000)
-  (scene, view) = (repeating_scene(sizes, 200), view_up_to(100))
+  (scene, view) = (repeating_scene(sizes), plain_view())
   var frame = Frame(130_000)
   for threads in [1, 4] {
     events = recorded_update(edit frame, scene, view, threads, pick: [300_002, 5, 100_000, 300_002])
@@ -227,7 +204,8 @@ fn recorded_update(
 }
 
 fn FrameJob.recorded(self) -> List<Event> {
-  (scene, view) = (repeating_scene(@tile_sizes(), @period), view_up_to(@far, @order))
+  scene = repeating_scene(@tile_sizes(), @period)
+  view = View { ..plain_view(), far: F32(@far), order: @order }
   pick = @pick()
   if @is_memory_kept {
     var frame = Frame(@size + 100_000)

@@ -5,7 +5,8 @@
 part frames
 
 import random
-import ../../splatsort { Frame, Order, Position, SceneSplat, Splat, Tile, Vector, View }
+import ../../splatsort { Frame, Order, Splat, Tile, View }
+import ../sample_scenes { eight_splats, plain_view, repeating_scene }
 import ./watch { Event, Recorder, Watch, Work }
 
 type Scene = scattered | same_depth | back_to_front | front_to_back
