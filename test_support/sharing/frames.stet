@@ -18,91 +18,6 @@ data FrameJob {
 // The last of these has empty tiles and tiny ones between tiles that keep doubling.
 type Tiling = one_tile | small_tiles | doubling
 
-// One large tile is followed by a thousand small ones. This checks the answers too, since the scene
-// is too large for a plain test.
-fn passes_worked_frame() -> Bool {
-  (scene, view) = (repeating_scene([4_900_000] + List.filled(1000, 100)), plain_view())
-  var frame = Frame(5_000_000)
-  for threads in [1, 4, 8] {
-    events = recorded_update(edit frame, scene, view, threads)
-    numbers = frame.drawing_order()
-    found = (numbers.size, numbers.first_items(3) + numbers.last_items(2))
-    if found != (2_500_000, [100, 300, 500, 4_999_601, 4_999_801]) {
-      Log.line("on {threads} threads, the worked frame's size and ends are {found}")
-      return false
-    }
-
-    expected = on_four_threads(tiles: 1001, examined: 1_250_000, visible: 625_000)
-    if threads == 4 and not are_same_events("the worked frame", events, expected) { return false }
-  }
-
-  _ = recorded_update(edit frame, eight_splats(), view, threads: 4)
-  if frame.drawing_order() == [2, 0, 3, 5] { return true }
-
-  Log.line("after the worked frame, a small one begins {frame.drawing_order().first_items(9)}")
-  false
-}
-
-// A fifth of the tiles are picked, so a share of the whole scene would hold nearly all of them.
-fn passes_worked_pick() -> Bool {
-  (scene, view) = (repeating_scene(List.filled(2000, 2500)), plain_view())
-  pick = List.filled_by(400, k => 100 + k)
-  var frame = Frame(5_000_000)
-  for threads in [1, 4, 8] {
-    events = recorded_update(edit frame, scene, view, threads, pick)
-    numbers = frame.drawing_order()
-    found = (numbers.size, numbers.first_items(3) + numbers.last_items(2))
-    if found != (500_000, [250_100, 250_300, 250_500, 1_249_601, 1_249_801]) {
-      Log.line("on {threads} threads, the worked pick's size and ends are {found}")
-      return false
-    }
-
-    expected = on_four_threads(tiles: 2000, examined: 250_000, visible: 125_000)
-    if threads == 4 and not are_same_events("the worked pick", events, expected) { return false }
-  }
-
-  true
-}
-
-// Nearly all of the tiles are empty, and one that isn't lies unpicked between the two picked ones.
-fn passes_sparse_pick() -> Bool {
-  var sizes = List.filled(300_003, 0)
-  (sizes[100_000], sizes[200_001], sizes[300_002]) = (50_000, 30_000, 50_000)
-  (scene, view) = (repeating_scene(sizes), plain_view())
-  var frame = Frame(130_000)
-  for threads in [1, 4] {
-    events = recorded_update(edit frame, scene, view, threads, pick: [300_002, 5, 100_000, 300_002])
-    numbers = frame.drawing_order()
-    found = (numbers.size, numbers.first_items(3) + numbers.last_items(2), numbers.get(250))
-    if found != (50_000, [100, 300, 500, 129_601, 129_801], 80_100) {
-      Log.line("on {threads} threads, the sparse pick's size, ends and 251st number are {found}")
-      return false
-    }
-
-    expected = events_of(List.filled(threads, Work.tallying(4096 / threads)))
-      + events_of(List.filled(threads, Work.examining(100_000 / threads)))
-
-    if not are_same_events("the sparse pick", events.first_items(expected.size), expected) {
-      return false
-    }
-  }
-
-  true
-}
-
-// The tiles are too few to share. The other sizes are those of one thread's share.
-fn on_four_threads(tiles: Int, examined: Int, visible: Int) -> List<Event> {
-  handouts = [
-    List.filled(1, Work.tallying(tiles)),
-    List.filled(4, Work.examining(examined)),
-    List.filled(4, Work.joining(visible)),
-    runs(4, visible),
-    slices(4, visible),
-    List.filled(4, Work.writing(visible)),
-  ]
-  handouts.flat_map(events_of)
-}
-
 fn other_frames() -> List<FrameJob> {
   var jobs = List<FrameJob>()
   for tiling in Tiling.all {
@@ -220,10 +135,7 @@ fn FrameJob.recorded(self) -> List<Event> {
 }
 
 fn frame_failures() -> Int {
-  failures = (other_frames() + picked_frames()).count(job => {
+  (other_frames() + picked_frames()).count(job => {
     not are_same_events("{job}", job.recorded(), job.planned().flat_map(events_of))
   })
-
-  worked = [passes_worked_frame(), passes_worked_pick(), passes_sparse_pick()]
-  failures + worked.count(has_passed => not has_passed)
 }

@@ -2,11 +2,11 @@
 // another, with a pass for each of them. It exits with 1 if they don't. Run it by test/sharing.sh,
 // since only the copy of the package that's made there reports its work.
 
-part frames
+part frames, worked_frames
 
 import random
 import ../../splatsort { Frame, Order, Splat, Tile, View }
-import ../sample_scenes { eight_splats, plain_view, repeating_scene }
+import ../sample_scenes { Outline, eight_splats, outline_of, plain_view, repeating_scene }
 import ./watch { Event, Recorder, Watch, Work }
 
 type Scene = scattered | same_depth | back_to_front | front_to_back
@@ -150,6 +150,7 @@ fn are_same_events(job: Str, found: [Event], expected: [Event]) -> Bool {
 fn main() -> u8 {
   failures = worked_examples().count(((job, handouts)) => not job.hands_out(handouts))
     + other_jobs().count(job => not job.hands_out(job.planned()))
+    + [worked_frame(), worked_pick(), sparse_pick()].count(frame => not frame.passes())
     + frame_failures()
 
   if failures == 0 { 0 } else { 1 }
