@@ -107,6 +107,10 @@ test "a tile whose origin is NaN or huge isn't drawn, and still uses up its numb
   expect drawing_order(scene, plain_view(), threads, pick: [1, 2]) == []
 }
 
+// test/refusals.sh makes these calls on no threads.
+expect drawing_order(eight_splats(), plain_view(), threads: 1) == [2, 0, 3, 5]
+expect drawing_order(small_scene(), plain_view(), threads: 1, pick: [3]) == [5, 7]
+
 test "a scene with no splats gives an empty answer" {
   expect drawn(List.filled(each(0, 1, 3), tile_on_axis(5.0, [])), plain_view()) == []
 }

@@ -1,24 +1,20 @@
 #!/bin/sh
 # What a scene's tiles add to a frame's work mustn't grow with the number of threads, or depend on
-# where a pick is. `stet eval` counts the work of all the threads together, and gets the same number
-# on any machine.
+# where a pick is.
 set -e
+. test_support/cost.sh
 status=0
 
-# Prints the work of drawing a frame, without that of making its scene and its memory. The function $1
-# is given the arguments $2, and has to draw $3 splats.
-frame_work() {
-  report=$(stet eval splatsort.stet --cost "$1(each(false, true), $2)")
-  echo "$report" | grep -qw "=> $3" || { echo "$report" >&2; return 1; }
-  set -- $(echo "$report" | sed -n 's/.*: \([0-9]*\) units of work.*/\1/p')
-  echo $(($2 - $1))
+# Prints the work of drawing the pick $3 from tiles of the sizes $1, on $2 threads. It has $4 splats.
+tiles_work() {
+  frame_work "Drawing { scene: repeating_scene($1), threads: $2, pick: $3 }" $4
 }
 
 # Prints how much more work five million splats are in the tiles $1 than in 100, on $2 threads.
 large="List.filled(100, 50_000)"
 added_work() {
-  more=$(frame_work draws_tiles "$1, $2" 2500000) &&
-    less=$(frame_work draws_tiles "$large, $2" 2500000) &&
+  more=$(tiles_work "$1" $2 none 2500000) &&
+    less=$(tiles_work "$large" $2 none 2500000) &&
     echo $((more - less))
 }
 
@@ -34,8 +30,8 @@ compare() {
 # The count makes a splat far dearer than real vector code does. So these tiles have 8 splats, where
 # 100 would hide what the tiles cost.
 scene="List.filled(1_000_000, 8)"
-first=$(frame_work draws_tiles "$scene, 4, neighbors(0, 10_000)" 40000)
-last=$(frame_work draws_tiles "$scene, 4, neighbors(990_000, 10_000)" 40000)
+first=$(tiles_work "$scene" 4 "neighbors(0, 10_000)" 40000)
+last=$(tiles_work "$scene" 4 "neighbors(990_000, 10_000)" 40000)
 compare "a pick of the first tiles and of the last" $first $last
 
 for scene in "List.filled(5_000_000, 1)" "with_empty_tiles($large, 10_000)"; do
@@ -48,15 +44,15 @@ done
 # threads nor a pick's place may add more than two for each tile.
 tiles=400000
 for seed in $(seq 12); do
-  on_1=$(frame_work examines_any_pick "$seed, $tiles, 1" 0)
+  on_1=$(frame_work "any_pick($seed, $tiles, 1)" 0)
   for threads in 4 64; do
-    on_more=$(frame_work examines_any_pick "$seed, $tiles, $threads" 0)
+    on_more=$(frame_work "any_pick($seed, $tiles, $threads)" 0)
     compare "scene $seed on 1 thread and on $threads" $on_1 $on_more $((2 * tiles))
   done
 
   works=
   for at in 0 $((seed * 30011)) $tiles; do
-    works="$works $(frame_work examines_pick_at "$seed, $tiles, $at" 0)"
+    works="$works $(frame_work "pick_at($seed, $tiles, $at)" 0)"
   done
 
   set -- $(printf '%s\n' $works | sort -n)
