@@ -33,15 +33,8 @@ pub fn drawing_order(scene: [Tile], view: View, threads: Int, pick: [Int]? = non
   claim before sort_visible(threads: passed) { passed == threads }
   claim before write_numbers(sorted, _, sharing) { is_fair_use(sharing, sorted.size, threads) }
 
-  sections = Sections(scene, pick, useful_threads(scene.size, threads))
-  size = sections.picked_splats()
-  var splats = new_scratch(size), scratch = new_scratch(size)
-  count = sort_visible(scene, sections, view, edit splats, edit scratch, threads)
-  var numbers = List.filled(count, u32(0))
-  write_numbers(splats[..count], edit numbers, useful_threads(count, threads))
-  spec placed = placed_scene(scene, view.eye, pick)
-  proof sorting_gives_drawing_order(numbers, splats[..count], placed, view)
-  proof only_picked_are_drawn(numbers, scene, pick, view)
+  var splats = List<Splat>(), scratch = List<Splat>(), numbers = List<u32>()
+  _ = work_out(scene, view, threads, pick, edit splats, edit scratch, edit numbers)
   numbers
 }
 
@@ -74,20 +67,61 @@ pub fn Frame.update(edit self, scene: [Tile], view: View, threads: Int, pick: [I
   claim @capacity() == (old self).capacity()
   claim never panics except ["deep recursion"]
   claim terminates
-  claim never uses new_scratch
+  claim new_scratch never called
 
   // Every step has all the threads that its size allows.
   claim before Sections.new(threads: sharing) { is_fair_use(sharing, scene.size, threads) }
   claim before sort_visible(threads: passed) { passed == threads }
   claim before write_numbers(sorted, _, sharing) { is_fair_use(sharing, sorted.size, threads) }
 
+  @count = work_out(scene, view, threads, pick, edit @splats, edit @scratch, edit @numbers)
+}
+
+// Puts the drawing order at the front of `numbers`, and returns its size. A list that's too short
+// is replaced by one of just the size that's needed, which never happens to a frame's.
+fn work_out(
+  scene: [Tile],
+  view: View,
+  threads: Int,
+  pick: [Int]?,
+  edit splats: List<Splat>,
+  edit scratch: List<Splat>,
+  edit numbers: List<u32>,
+) -> Size {
+  require threads >= 1, scratch.size == splats.size
+  proved require scene.sum(tile => tile.splats.size) <= max_splats, is_pick_of(pick, scene)
+
+  spec placed = placed_scene(scene, view.eye, pick)
+  claim numbers.size == max((old numbers).size, result)
+  claim is_drawing_order(numbers[..result], placed, view)
+  claim if pick is some(tiles) {
+    every number in numbers[..result] { is_in_tiles(number, scene, tiles) }
+  }
+
+  claim never panics except ["deep recursion"]
+  claim terminates
+
+  spec has_room = min((old splats).size, (old numbers).size) >= picked_size(scene, pick)
+  claim if has_room { new_scratch never called }
+  claim if has_room {
+    splats.size == (old splats).size
+      and scratch.size == (old scratch).size
+      and numbers.size == (old numbers).size
+  }
+
   sections = Sections(scene, pick, useful_threads(scene.size, threads))
   size = sections.picked_splats()
-  @count = sort_visible(scene, sections, view, edit @splats[..size], edit @scratch[..size], threads)
-  write_numbers(@splats[..@count], edit @numbers[..@count], useful_threads(@count, threads))
-  spec placed = placed_scene(scene, view.eye, pick)
-  proof sorting_gives_drawing_order(@numbers[..@count], @splats[..@count], placed, view)
-  proof only_picked_are_drawn(@numbers[..@count], scene, pick, view)
+  if splats.size < size { (splats, scratch) = (new_scratch(size), new_scratch(size)) }
+  count = sort_visible(scene, sections, view, edit splats[..size], edit scratch[..size], threads)
+  if numbers.size < count {
+    scratch = []  // Freeing this first keeps the answer from adding to the peak.
+    numbers = List.filled(count, u32(0))
+  }
+
+  write_numbers(splats[..count], edit numbers[..count], useful_threads(count, threads))
+  proof sorting_gives_drawing_order(numbers[..count], splats[..count], placed, view)
+  proof only_picked_are_drawn(numbers[..count], scene, pick, view)
+  count
 }
 
 // Leaves the visible splats at the front of `splats` in drawing order, and returns how many there

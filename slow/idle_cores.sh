@@ -75,7 +75,7 @@ plant drawing.stet 's/useful_threads(scratch.size, threads)/1/'
 is_caught_by test/sharing.sh "the worked frame" "examining(5000000)"
 plant drawing.stet '/^  join_shares(/ s/useful_threads(count, threads)/1/'
 is_caught_by test/sharing.sh "the worked frame" "joining(2500000)"
-plant drawing.stet 's/useful_threads(@count, threads)/1/'
+plant drawing.stet '/^  write_numbers(/ s/useful_threads(count, threads)/1/'
 is_caught_by test/sharing.sh "the worked frame" "writing(2500000)"
 
 # A pick is examined on the threads that the whole scene would get.
