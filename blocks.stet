@@ -7,8 +7,9 @@
 part proofs/blocks
 
 import ./buckets { Buckets, max_buckets }
+import ./buffers { Buffer }
 import ./networks { lanes, row }
-import ./splat { Buffer, Splat }
+import ./splat { Splat }
 
 pub const block_size = 128
 

@@ -8,7 +8,8 @@ import ./order {
   has_same_ties, is_behind, is_in_order, is_stable_sort, moves_past_other_keys, sort_splits,
   sorts_join, ties_have_same_splats, ties_join, with_key,
 }
-import ./splat { Splat, each_unrolled, prefetch_distance, prefetch_lines }
+import ./prefetching { each_unrolled, prefetch_distance, prefetch_lines }
+import ./splat { Splat }
 
 // A digit has up to this many bits, so that its counts fit in a core's fastest cache.
 const max_digit_bits = 13

@@ -3,13 +3,13 @@
 import masks { Lane16, bitmask_x16 }
 import ./keying { key_of, keyed, keyed_joins, none_are_keyed }
 import ./networks { Row, lanes, row }
+import ./prefetching { prefetch_distance }
 import ./scenes { SceneSplat, Vector, View, is_inside, max_splats }
 import ./splat { Splat }
 import ./view_model { Placed, placed_splats }
 
-// How many splats ahead the loop asks for the memory that it will read.
-const prefetch_distance = 256
-const splats_per_cache_line = 4
+// A SceneSplat is 16 bytes, which is twice a Splat.
+const scene_splats_per_cache_line = 4
 
 // Puts the visible splats at the front of `out` with their keys, and returns how many there are.
 // The splats are numbered from `first`, and `offset` is their tile's.
@@ -32,8 +32,8 @@ pub simd fn examine(
   while at + lanes <= splats.size {
     invariant out[..count] == keyed(placed[..at], view, first)
 
-    for line in 0..lanes / splats_per_cache_line {
-      splats.prefetch(at + prefetch_distance + line * splats_per_cache_line)
+    for line in 0..lanes / scene_splats_per_cache_line {
+      splats.prefetch(at + prefetch_distance + line * scene_splats_per_cache_line)
     }
 
     edit room = out[count..count + lanes]

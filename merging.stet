@@ -9,8 +9,9 @@ import ./merge_model {
 }
 import ./networks { can_tag, merge_windows, share_top_bits, window }
 import ./order { is_in_order, is_stable_sort }
+import ./prefetching { prefetch_distance, prefetch_lines }
 import ./slices { Cut, Pair, bounds, cut_at, is_on_path, pair_cuts_at }
-import ./splat { Splat, prefetch_distance, prefetch_lines }
+import ./splat { Splat }
 
 // A merge of four runs writes this many splats between looks at its two queues, and refills a queue
 // with this many. Both queues then stay in a core's fastest cache.

@@ -5,6 +5,7 @@ part proofs/runs
 
 import ./blocks { Chain, are_dealt, block_size, deal }
 import ./buckets { Buckets, Span, every_key, max_buckets, span_is_bucket, span_is_narrower }
+import ./buffers { Buffer }
 import ./cached {
   Digit, are_enough_counts, count, counts_needed, counts_to_starts, digit_leaves_enough,
   digit_suits_all, distribute, distributed_is_ready, key_width, less_needs_fewer,
@@ -15,7 +16,7 @@ import ./order {
   has_same_ties, is_behind, is_in_order, is_stable_sort, sorts_join, ties_have_same_splats,
   with_key, with_key_joins,
 }
-import ./splat { Buffer, Splat }
+import ./splat { Splat }
 
 // Up to this size, a run and its scratch space stay in a core's cache.
 const max_cached_size = 1 << 16

@@ -12,6 +12,7 @@ pub module
 part drawing, proofs/rounds
 
 import parallel
+import ./buffers { Buffer }
 import ./culling { all_ranks_are_keyed, examine_shares, join_shares, joined_is_keyed }
 import ./keying { keyed, sorting_gives_drawing_order }
 import ./merge_model { merge_is_stable, plain_merge }
@@ -22,7 +23,7 @@ import ./runs { Workspace, sort_run }
 import ./scenes { max_splats, splat_count }
 import ./sections { Sections }
 import ./slices { Pair, bounds, is_equal_share }
-import ./splat { Buffer }
+import ./splat
 import ./view_model {
   is_drawing_order, is_in_tiles, only_picked_are_drawn, picked_size, placed_scene,
 }
