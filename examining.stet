@@ -1,19 +1,163 @@
-// Picks out the visible splats of one tile, a vector of them at a time.
+// Finds a scene's visible splats, and gives each its key.
+//
+// A picked splat's rank is how many picked splats have a lower number. They're cut into equal
+// shares by rank, wherever that falls among the tiles. Each thread packs what it finds at the front
+// of its share of a buffer. So they're found in order of number, which the sort then keeps for
+// ties.
+
+part proofs/examining
 
 import masks { Lane16, bitmask_x16 }
+import parallel
 import ./keying { key_of, keyed, keyed_joins, none_are_keyed }
 import ./networks { Row, lanes, row }
 import ./prefetching { prefetch_distance }
-import ./scenes { SceneSplat, Vector, View, is_inside, max_splats }
+import ./scenes { SceneSplat, Tile, Vector, View, is_inside, max_splats }
+import ./sections { Sections, sizes_rise }
+import ./slices { is_equal_share }
 import ./splat { Splat }
-import ./view_model { Placed, placed_splats }
+import ./view_model {
+  Placed, is_picked, picked_size, placed_scene, placed_splats, placed_tile, plain_offset,
+}
 
 // A SceneSplat is 16 bytes, which is twice a Splat.
 const scene_splats_per_cache_line = 4
 
-// Puts the visible splats at the front of `out` with their keys, and returns how many there are.
-// The splats are numbered from `first`, and `offset` is their tile's.
-pub simd fn examine(
+// Examines each share on a thread of its own, and returns how many visible splats each has.
+pub fn examine_shares(
+  scene: [Tile],
+  sections: Sections,
+  view: View,
+  shares: [Int],
+  edit found: [Splat],
+) -> List<Size> {
+  proved require sections.are_of(scene)
+  proved require every k in 1..shares.size { 0 <= shares[k - 1] <= shares[k] <= found.size }
+  proved require found.size == picked_size(scene, sections.picked.pick),
+    scene.sum(tile => tile.splats.size) <= max_splats,
+    are_equal_shares(shares, found.size)
+
+  claim have_found(found, shares, result, scene, sections.picked.pick, view)
+  claim never panics
+  claim terminates
+
+  parallel.map_parts(edit found, shares, (k, edit share) => {
+    // The earlier shares keep what they found. An importer's proof needs to be told this.
+    invariant are_filled(found, shares, scene, sections.picked.pick, view, k)
+
+    examine_share(scene, sections, view, shares[k], edit share, shares.size - 1)
+  })
+}
+
+// Examines `share.size` of the picked splats, from rank `start` on. Puts the visible ones at the
+// front of `share`, and returns how many there are.
+fn examine_share(
+  scene: [Tile],
+  sections: Sections,
+  view: View,
+  start: Size,
+  edit share: [Splat],
+  threads: Size,
+) -> Size {
+  spec size = picked_size(scene, sections.picked.pick)
+  proved require start + share.size <= size, scene.sum(tile => tile.splats.size) <= max_splats
+  proved require is_equal_share(share.size, size, threads), sections.are_of(scene)
+
+  spec visible = keyed_between(scene, sections.picked.pick, view, start, start + (old share).size)
+  claim result == visible.size and result <= share.size
+  claim share[..result] == visible
+  claim never panics
+  claim terminates
+  claim never allocates
+
+  end = start + share.size
+  first = sections.first_after(start)
+  spec pick = sections.picked.pick
+  proof none_are_between(scene[..sections.starts[first]], pick, view, start, end)
+
+  var count: Size = 0
+  for s in first..sections.count() {
+    invariant count <= sections.before[s].picked.clamp(start, end) - start
+    invariant share[..count] == keyed_between(scene[..sections.starts[s]], pick, view, start, end)
+    invariant s == first or start < sections.before[s].picked
+
+    rank = sections.before[s].picked
+    if rank >= end {
+      proof later_tiles_add_nothing(scene, pick, view, start, end, sections.starts[s])
+      break
+    }
+
+    if rank < sections.before[s + 1].picked {
+      count += examine_section(scene, sections, s, view, start, end, edit share[count..])
+    } else {
+      spec so_far = scene[..sections.starts[s + 1]]
+      proof later_tiles_add_nothing(so_far, pick, view, start, end, sections.starts[s])
+    }
+  }
+
+  count
+}
+
+// Examines the splats of section `s` that have ranks from `start` up to `end`. Puts the visible
+// ones at the front of `out`, and returns how many there are.
+fn examine_section(
+  scene: [Tile],
+  sections: Sections,
+  s: Size,
+  view: View,
+  start: Size,
+  end: Size,
+  edit out: [Splat],
+) -> Size {
+  proved require sections.are_of(scene), s < sections.count(), start <= end
+  proved require scene.sum(tile => tile.splats.size) <= max_splats
+
+  // A thread goes through no section that's outside its share, or that has no picked splat.
+  spec first_rank = sections.before[s].picked
+  spec end_rank = sections.before[s + 1].picked
+  proved require first_rank < end, start < end_rank, first_rank < end_rank
+
+  spec own = min(end_rank, end) - max(first_rank, start)
+  proved require own <= out.size
+
+  spec pick = sections.picked.pick
+  spec earlier = keyed_between(scene[..sections.starts[s]], pick, view, start, end)
+  claim result <= own
+  claim earlier + out[..result]
+    == keyed_between(scene[..sections.starts[s + 1]], pick, view, start, end)
+  claim never panics
+  claim terminates
+
+  // The number and the rank are those of the tile's first splat.
+  var number = sections.before[s].all, rank = sections.before[s].picked, count: Size = 0
+  for t in sections.starts[s]..sections.starts[s + 1] {
+    invariant number == scene[..t].sum(tile => tile.splats.size)
+    invariant rank == picked_size(scene[..t], pick)
+    invariant count <= rank.clamp(start, end) - max(first_rank, start)
+    invariant earlier + out[..count] == keyed_between(scene[..t], pick, view, start, end)
+
+    proof sizes_rise(scene, pick, t + 1, sections.starts[s + 1])  // So `out` has room.
+    tile = scene[t]
+    if sections.picked.has(t) {
+      (low, high) = (max(start - rank, 0), min(end - rank, tile.splats.size))
+      if low < high {
+        offset = tile.offset(view.eye)
+        count += examine(tile.splats[low..high], offset, view, number + low, edit out[count..])
+      }
+
+      rank += tile.splats.size
+    }
+
+    number += tile.splats.size
+  }
+
+  count
+}
+
+// Examines splats of one tile, a vector of them at a time. Puts the visible ones at the front of
+// `out` with their keys, and returns how many there are. The splats are numbered from `first`, and
+// `offset` is their tile's.
+simd fn examine(
   splats: [SceneSplat],
   offset: Vector,
   view: View,

@@ -13,7 +13,8 @@ part drawing, proofs/rounds
 
 import parallel
 import ./buffers { Buffer }
-import ./culling { all_ranks_are_keyed, examine_shares, join_shares, joined_is_keyed }
+import ./examining { all_ranks_are_keyed, examine_shares }
+import ./joining { join_shares, joined_is_keyed }
 import ./keying { keyed, sorting_gives_drawing_order }
 import ./merge_model { merge_is_stable, plain_merge }
 import ./merging { merge_shared }

@@ -1,6 +1,6 @@
-// Why the shares, once they're joined, hold the whole scene's visible splats.
+// Why each share ends up with the visible splats in its range of ranks.
 
-part of culling
+part of examining
 
 pub spec fn are_equal_shares(shares: [Int], size: Int) -> Bool {
   count = shares.size - 1
@@ -45,7 +45,13 @@ spec fn are_filled(
 }
 
 // The visible splats with ranks from `start` up to `end`.
-spec fn keyed_between(scene: [Tile], pick: [Int]?, view: View, start: Int, end: Int) -> [Splat] {
+pub spec fn keyed_between(
+  scene: [Tile],
+  pick: [Int]?,
+  view: View,
+  start: Int,
+  end: Int,
+) -> [Splat] {
   decreases scene.size
 
   if scene.size == 0 { return [] }
@@ -66,7 +72,7 @@ spec fn keyed_in_tile(tile: Tile, view: View, number: Int, start: Int, end: Int)
 }
 
 // No splat has a rank in an empty range, or in one that starts past the last picked splat.
-proof fn none_are_between(scene: [Tile], pick: [Int]?, view: View, start: Int, end: Int) {
+pub proof fn none_are_between(scene: [Tile], pick: [Int]?, view: View, start: Int, end: Int) {
   require start >= min(end, picked_size(scene, pick))
   decreases scene.size
 
@@ -106,7 +112,7 @@ proof fn ranges_join_in_tile(tile: Tile, view: View, number: Int, start: Int, cu
     == keyed_in_tile(tile, view, number, start, cut) + keyed_in_tile(tile, view, number, cut, end)
 }
 
-proof fn ranges_join(scene: [Tile], pick: [Int]?, view: View, start: Int, cut: Int, end: Int) {
+pub proof fn ranges_join(scene: [Tile], pick: [Int]?, view: View, start: Int, cut: Int, end: Int) {
   require start <= cut <= end
   decreases scene.size
 
@@ -139,57 +145,5 @@ pub proof fn all_ranks_are_keyed(scene: [Tile], pick: [Int]?, view: View, end: I
     all_ranks_are_keyed(scene[..last], pick, view, end)
     keyed_joins(placed, earlier, own, view, 0)
     if not is_picked(last, pick) { none_are_keyed(own, view, earlier.size) }
-  }
-}
-
-pub spec fn are_inside(found: [Splat], shares: [Int], counts: [Size]) -> Bool {
-  counts.size <= shares.size
-    and every k in 0..counts.size { 0 <= shares[k] <= found.size - counts[k] }
-}
-
-// What the first `n` shares found.
-pub spec fn joined(found: [Splat], shares: [Int], counts: [Size], n: Int) -> [Splat] {
-  require are_inside(found, shares, counts), 0 <= n <= counts.size
-  decreases n
-
-  claim result.size == counts[..n].sum()
-
-  if n == 0 { return [] }
-  joined(found, shares, counts, n - 1) + found[shares[n - 1]..shares[n - 1] + counts[n - 1]]
-}
-
-proof fn share_is_in_joined(found: [Splat], shares: [Int], counts: [Size], k: Int, n: Int) {
-  require are_inside(found, shares, counts), 0 <= k < n <= counts.size
-  decreases n
-
-  spec whole = joined(found, shares, counts, n)
-  spec first = counts[..k].sum()
-  claim 0 <= first <= whole.size - counts[k]
-  claim whole[first..first + counts[k]] == found[shares[k]..shares[k] + counts[k]]
-
-  if k < n - 1 { share_is_in_joined(found, shares, counts, k, n - 1) }
-}
-
-pub proof fn joined_is_keyed(
-  found: [Splat],
-  shares: [Int],
-  counts: [Size],
-  scene: [Tile],
-  pick: [Int]?,
-  view: View,
-  n: Int,
-) {
-  require have_found(found, shares, counts, scene, pick, view), shares[0] == 0
-  require 0 <= n <= counts.size
-  decreases n
-
-  claim are_inside(found, shares, counts) and 0 <= counts[..n].sum() <= shares[n] <= found.size
-  claim joined(found, shares, counts, n) == keyed_between(scene, pick, view, 0, shares[n])
-
-  if n == 0 {
-    none_are_between(scene, pick, view, 0, 0)
-  } else {
-    joined_is_keyed(found, shares, counts, scene, pick, view, n - 1)
-    ranges_join(scene, pick, view, 0, shares[n - 1], shares[n])
   }
 }
