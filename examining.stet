@@ -14,7 +14,7 @@ import ./networks { Row, lanes, row }
 import ./prefetching { prefetch_distance }
 import ./scenes { SceneSplat, Tile, Vector, View, is_inside, max_splats }
 import ./sections { Sections, sizes_rise }
-import ./slices { is_equal_share }
+import ./shares { are_equal_shares, is_equal_share }
 import ./splat { Splat }
 import ./view_model {
   Placed, is_picked, picked_size, placed_scene, placed_splats, placed_tile, plain_offset,

@@ -1,7 +1,7 @@
 import random
 import ./joining { join_shares }
 import ./scene_helpers { plain_visible, random_pick, random_scene, random_view }
-import ./slices { bounds }
+import ./shares { bounds }
 import ./test_support/sample_scenes { plain_view, tile_on_axis }
 
 type Threads = Int where 1 <= it <= 40

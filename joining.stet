@@ -5,7 +5,7 @@ part proofs/joining
 import parallel
 import ./examining { have_found, keyed_between, none_are_between, ranges_join }
 import ./scenes { Tile, View }
-import ./slices { bounds, is_equal_share }
+import ./shares { bounds, is_equal_share }
 import ./splat { Splat }
 
 // Joins what the shares found into `out`. One share may have found all of it, so the copying is cut

@@ -10,7 +10,8 @@ import ./merge_model {
 import ./networks { can_tag, merge_windows, share_top_bits, window }
 import ./order { is_in_order, is_stable_sort }
 import ./prefetching { prefetch_distance, prefetch_lines }
-import ./slices { Cut, Pair, bounds, cut_at, is_on_path, pair_cuts_at }
+import ./shares { bounds, is_equal_share }
+import ./slices { Cut, Pair, cut_at, is_on_path, pair_cuts_at }
 import ./splat { Splat }
 
 // A merge of four runs writes this many splats between looks at its two queues, and refills a queue
@@ -47,8 +48,7 @@ fn fill_slice(left: Pair, right: Pair, start: Int, edit slice: [Splat], threads:
   proved require left.is_sorted(), right.is_sorted()
 
   // No thread is left with more than its share, or with less.
-  spec share = (left.size() + right.size()) / threads
-  proved require share <= slice.size <= share + 1
+  proved require is_equal_share(slice.size, left.size() + right.size(), threads)
 
   claim slice == merge_of_pairs(left, right)[start..start + slice.size]
   claim never panics

@@ -9,7 +9,7 @@ part proofs/sections
 import parallel
 import ./picking { Picked, is_pick_of }
 import ./scenes { Tile, max_splats }
-import ./slices { bounds, is_equal_share }
+import ./shares { bounds, is_equal_share }
 import ./view_model { picked_size }
 
 // This limits the memory, however many tiles there are. Two threads both go through the section

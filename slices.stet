@@ -22,23 +22,6 @@ pub spec fn is_on_path(left: [Splat], right: [Splat], i: Int, j: Int) -> Bool {
     and (j == 0 or i == left.size or right[j - 1].key < left[i].key)
 }
 
-// Returns where each of `count` slices of `size` items starts, followed by where the last one ends.
-pub fn bounds(size: Size, count: Size) -> List<Int> {
-  require count >= 1
-
-  claim result.size == count + 1 and result[0] == 0 and result[count] == size
-  claim every k in 0..count { 0 <= result[k] <= result[k + 1] <= size }
-  claim every k in 0..count {
-    size / count <= result[k + 1] - result[k] <= size / count + 1
-  }
-
-  List.filled_by(count + 1, k => k * (size / count) + min(k, size % count))
-}
-
-pub spec fn is_equal_share(share: Int, size: Int, count: Int) -> Bool {
-  count >= 1 and size / count <= share <= size / count + 1
-}
-
 // Returns the point that a stable merge has reached when it has written `diagonal` splats.
 pub fn cut_at(left: [Splat], right: [Splat], diagonal: Int) -> Cut {
   require 0 <= diagonal <= left.size + right.size

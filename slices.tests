@@ -1,8 +1,5 @@
 import ./helpers { FewKeys, four_runs, plain_sorted, two_runs }
-
-expect bounds(10, 4) == [0, 3, 6, 8, 10]
-expect bounds(2, 4) == [0, 1, 2, 2, 2]
-expect bounds(0, 1) == [0, 0]
+import ./shares { bounds }
 
 test "a cut counts what a plain sort takes from each run" (a: List<FewKeys>, b: List<FewKeys>) {
   (left, right) = two_runs(a.map(key => u32(key)), b.map(key => u32(key)))

@@ -23,7 +23,8 @@ import ./picking { is_pick_of }
 import ./runs { Workspace, sort_run }
 import ./scenes { max_splats, splat_count }
 import ./sections { Sections }
-import ./slices { Pair, bounds, is_equal_share }
+import ./shares { bounds, is_equal_share }
+import ./slices { Pair }
 import ./splat
 import ./view_model {
   is_drawing_order, is_in_tiles, only_picked_are_drawn, picked_size, placed_scene,

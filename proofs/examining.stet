@@ -2,14 +2,6 @@
 
 part of examining
 
-pub spec fn are_equal_shares(shares: [Int], size: Int) -> Bool {
-  count = shares.size - 1
-  count >= 1
-    and shares[0] == 0
-    and shares[count] == size
-    and every k in 0..count { is_equal_share(shares[k + 1] - shares[k], size, count) }
-}
-
 // Says that each share has its own visible splats at its front.
 pub spec fn have_found(
   found: [Splat],
