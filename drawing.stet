@@ -89,7 +89,7 @@ fn work_out(
   edit numbers: List<u32>,
 ) -> Size {
   require threads >= 1, scratch.size == splats.size
-  proved require scene.sum(tile => tile.splats.size) <= max_splats, is_pick_of(pick, scene)
+  proved require scene_size(scene) <= max_splats, is_pick_of(pick, scene)
 
   spec placed = placed_scene(scene, view.eye, pick)
   claim numbers.size == max((old numbers).size, result)
@@ -137,7 +137,7 @@ fn sort_visible(
   require threads >= 1, scratch.size == splats.size
   spec size = picked_size(scene, sections.picked.pick)
   proved require sections.are_of(scene)
-  proved require splats.size == size, scene.sum(tile => tile.splats.size) <= max_splats
+  proved require splats.size == size, scene_size(scene) <= max_splats
 
   spec placed = placed_scene(scene, view.eye, sections.picked.pick)
   claim result <= splats.size and size == splats.size

@@ -18,6 +18,7 @@ import ./shares { are_equal_shares, is_equal_share }
 import ./splat { Splat }
 import ./view_model {
   Placed, is_picked, picked_size, placed_scene, placed_splats, placed_tile, plain_offset,
+  scene_size,
 }
 
 // A SceneSplat is 16 bytes, which is twice a Splat.
@@ -34,7 +35,7 @@ pub fn examine_shares(
   proved require sections.are_of(scene)
   proved require every k in 1..shares.size { 0 <= shares[k - 1] <= shares[k] <= found.size }
   proved require found.size == picked_size(scene, sections.picked.pick),
-    scene.sum(tile => tile.splats.size) <= max_splats,
+    scene_size(scene) <= max_splats,
     are_equal_shares(shares, found.size)
 
   claim have_found(found, shares, result, scene, sections.picked.pick, view)
@@ -60,7 +61,7 @@ fn examine_share(
   threads: Size,
 ) -> Size {
   spec size = picked_size(scene, sections.picked.pick)
-  proved require start + share.size <= size, scene.sum(tile => tile.splats.size) <= max_splats
+  proved require start + share.size <= size, scene_size(scene) <= max_splats
   proved require is_equal_share(share.size, size, threads), sections.are_of(scene)
 
   spec visible = keyed_between(scene, sections.picked.pick, view, start, start + (old share).size)
@@ -110,7 +111,7 @@ fn examine_section(
   edit out: [Splat],
 ) -> Size {
   proved require sections.are_of(scene), s < sections.count(), start <= end
-  proved require scene.sum(tile => tile.splats.size) <= max_splats
+  proved require scene_size(scene) <= max_splats
 
   // A thread goes through no section that's outside its share, or that has no picked splat.
   spec first_rank = sections.before[s].picked
@@ -131,7 +132,7 @@ fn examine_section(
   // The number and the rank are those of the tile's first splat.
   var number = sections.before[s].all, rank = sections.before[s].picked, count: Size = 0
   for t in sections.starts[s]..sections.starts[s + 1] {
-    invariant number == scene[..t].sum(tile => tile.splats.size)
+    invariant number == scene_size(scene[..t])
     invariant rank == picked_size(scene[..t], pick)
     invariant count <= rank.clamp(start, end) - max(first_rank, start)
     invariant earlier + out[..count] == keyed_between(scene[..t], pick, view, start, end)

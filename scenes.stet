@@ -1,6 +1,8 @@
 // A scene, a camera's view of it, and the arithmetic that decides what's drawn. A picture has to be
 // reproducible, so no product here may be fused with a sum, and no sum may be reordered.
 
+import ./view_model { scene_size }
+
 // A point in the world. It takes 64 bits to tell close points apart at a planet's radius.
 pub data Position { x: F64, y: F64, z: F64 }
 
@@ -16,7 +18,7 @@ pub const max_splats = 1 << 32
 
 // The count is wide enough that no scene can overflow it.
 pub fn splat_count(scene: [Tile]) -> i128 {
-  claim result == scene.sum(tile => tile.splats.size) and result >= 0
+  claim result == scene_size(scene) and result >= 0
   claim never panics
 
   var count: i128 = 0

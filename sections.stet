@@ -10,7 +10,7 @@ import parallel
 import ./picking { Picked, is_pick_of }
 import ./scenes { Tile, max_splats }
 import ./shares { bounds, is_equal_share }
-import ./view_model { picked_size }
+import ./view_model { picked_size, scene_size }
 
 // This limits the memory, however many tiles there are. Two threads both go through the section
 // where their shares meet, so it's also well above the 1,024 threads that a scene can use.
@@ -34,7 +34,7 @@ pub fn Sections.new(
   at_most: Size = max_sections,
 ) -> Sections {
   require threads >= 1, at_most >= 1
-  proved require scene.sum(tile => tile.splats.size) <= max_splats, is_pick_of(pick, scene)
+  proved require scene_size(scene) <= max_splats, is_pick_of(pick, scene)
 
   claim identical(result.picked.pick, pick) and result.are_of(scene)
   claim result.count() == scene.size.clamp(1, at_most)
@@ -89,7 +89,7 @@ fn tally_sections(
 ) {
   require threads >= 1
   proved require are_starts(starts, scene), tallies.size == starts.size - 1
-  proved require scene.sum(tile => tile.splats.size) <= max_splats
+  proved require scene_size(scene) <= max_splats
 
   claim every s in 0..tallies.size {
     is_tally(tallies[s], scene, picked.pick, starts[s], starts[s + 1])
@@ -114,7 +114,7 @@ fn tally_share(
   threads: Size,
 ) {
   proved require are_starts(starts, scene), first + share.size < starts.size
-  proved require scene.sum(tile => tile.splats.size) <= max_splats
+  proved require scene_size(scene) <= max_splats
   proved require is_equal_share(share.size, starts.size - 1, threads)
 
   claim every i in 0..share.size {
@@ -131,7 +131,7 @@ fn tally_share(
 }
 
 fn tally_tiles(scene: [Tile], picked: Picked, start: Int, end: Int) -> Tally {
-  proved require 0 <= start <= end <= scene.size, scene.sum(tile => tile.splats.size) <= max_splats
+  proved require 0 <= start <= end <= scene.size, scene_size(scene) <= max_splats
 
   claim is_tally(result, scene, picked.pick, start, end)
   claim never panics

@@ -27,7 +27,7 @@ import ./shares { bounds, is_equal_share }
 import ./slices { Pair }
 import ./splat
 import ./view_model {
-  is_drawing_order, is_in_tiles, only_picked_are_drawn, picked_size, placed_scene,
+  is_drawing_order, is_in_tiles, only_picked_are_drawn, picked_size, placed_scene, scene_size,
 }
 
 // A depth key and a splat's number, in eight bytes. Make one with `Splat.at_depth(depth, number)`,

@@ -29,22 +29,26 @@ pub spec fn placed_tile(tile: Tile, eye: Position, is_in_pick: Bool) -> [Placed]
   if is_in_pick { splats } else { splats.map(splat => Placed { ..splat, is_picked: false }) }
 }
 
+// How many splats a scene has, picked or not. Code that runs gets this from `splat_count`.
+pub spec fn scene_size(scene: [Tile]) -> Int { scene.sum(tile => tile.splats.size) }
+
 // All of a scene's splats, picked or not, so that each one's index is its number.
 pub spec fn placed_scene(scene: [Tile], eye: Position, pick: [Int]?) -> [Placed] {
   decreases scene.size
 
-  claim result.size == scene.sum(tile => tile.splats.size)
+  claim result.size == scene_size(scene)
 
   if scene.size == 0 { return [] }
   last = scene.size - 1
   placed_scene(scene[..last], eye, pick) + placed_tile(scene[last], eye, is_picked(last, pick))
 }
 
+// How many of a scene's splats are in the picked tiles.
 pub spec fn picked_size(scene: [Tile], pick: [Int]?) -> Int {
   decreases scene.size
 
-  claim 0 <= result <= scene.sum(tile => tile.splats.size)
-  claim if pick is none { result == scene.sum(tile => tile.splats.size) }
+  claim 0 <= result <= scene_size(scene)
+  claim if pick is none { result == scene_size(scene) }
 
   if scene.size == 0 { return 0 }
   last = scene.size - 1
@@ -120,7 +124,7 @@ proof fn orders_agree(a: [u32], b: [u32], splats: [Placed], view: View, n: Int) 
 // Says that the splat with this number is in one of these tiles. It goes only by the tiles' sizes.
 pub spec fn is_in_tiles(number: Int, scene: [Tile], tiles: [Int]) -> Bool {
   any t in 0..scene.size {
-    first = scene[..t].sum(tile => tile.splats.size)
+    first = scene_size(scene[..t])
     tiles.has(t) and first <= number < first + scene[t].splats.size
   }
 }

@@ -51,7 +51,7 @@ pub spec fn keyed_between(
   earlier = keyed_between(scene[..last], pick, view, start, end)
   if not is_picked(last, pick) { return earlier }
 
-  (number, rank) = (scene[..last].sum(tile => tile.splats.size), picked_size(scene[..last], pick))
+  (number, rank) = (scene_size(scene[..last]), picked_size(scene[..last], pick))
   earlier + keyed_in_tile(scene[last], view, number, start - rank, end - rank)
 }
 
@@ -113,7 +113,7 @@ pub proof fn ranges_join(scene: [Tile], pick: [Int]?, view: View, start: Int, cu
 
   if scene.size > 0 {
     last = scene.size - 1
-    (number, rank) = (scene[..last].sum(tile => tile.splats.size), picked_size(scene[..last], pick))
+    (number, rank) = (scene_size(scene[..last]), picked_size(scene[..last], pick))
     ranges_join(scene[..last], pick, view, start, cut, end)
     ranges_join_in_tile(scene[last], view, number, start - rank, cut - rank, end - rank)
 

@@ -17,8 +17,7 @@ spec fn are_starts(starts: [Int], scene: [Tile]) -> Bool {
 // Says that this is the tally of the tiles from `start` up to `end`.
 spec fn is_tally(tally: Tally, scene: [Tile], pick: [Int]?, start: Int, end: Int) -> Bool {
   0 <= start <= end <= scene.size
-    and tally.all
-      == scene[..end].sum(tile => tile.splats.size) - scene[..start].sum(tile => tile.splats.size)
+    and tally.all == scene_size(scene[..end]) - scene_size(scene[..start])
     and tally.picked == picked_size(scene[..end], pick) - picked_size(scene[..start], pick)
 }
 
@@ -26,7 +25,7 @@ pub proof fn sizes_rise(scene: [Tile], pick: [Int]?, start: Int, end: Int) {
   require 0 <= start <= end <= scene.size
   decreases end
 
-  claim scene[..start].sum(tile => tile.splats.size) <= scene[..end].sum(tile => tile.splats.size)
+  claim scene_size(scene[..start]) <= scene_size(scene[..end])
   claim picked_size(scene[..start], pick) <= picked_size(scene[..end], pick)
 
   if start < end { sizes_rise(scene, pick, start, end - 1) }
