@@ -107,7 +107,7 @@ pub spec fn Buckets.lowest(self) -> u32 { @starts[0] }
 pub fn Buckets.count(self) -> Int { range_count << @bits }
 
 // The splats that belong in a bucket, in the order that they have.
-pub spec fn Buckets.pick(self, splats: [Splat], bucket: Int) -> [Splat] {
+pub spec fn Buckets.splats_in(self, splats: [Splat], bucket: Int) -> [Splat] {
   splats.filter(splat => @of(splat.key) == bucket)
 }
 

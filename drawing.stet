@@ -110,7 +110,7 @@ fn work_out(
   }
 
   sections = Sections(scene, pick, useful_threads(scene.size, threads))
-  size = sections.picked_splats()
+  size = sections.picked_size()
   if splats.size < size { (splats, scratch) = (new_scratch(size), new_scratch(size)) }
   count = sort_visible(scene, sections, view, edit splats[..size], edit scratch[..size], threads)
   if numbers.size < count {
@@ -135,11 +135,11 @@ fn sort_visible(
   threads: Int,
 ) -> Size {
   require threads >= 1, scratch.size == splats.size
-  spec size = picked_size(scene, sections.picked.pick)
+  spec size = picked_size(scene, sections.pick())
   proved require sections.are_of(scene)
   proved require splats.size == size, scene_size(scene) <= max_splats
 
-  spec placed = placed_scene(scene, view.eye, sections.picked.pick)
+  spec placed = placed_scene(scene, view.eye, sections.pick())
   claim result <= splats.size and size == splats.size
   claim is_stable_sort(splats[..result], keyed(placed, view, 0))
   claim never panics except ["deep recursion"]
@@ -153,8 +153,8 @@ fn sort_visible(
 
   shares = bounds(scratch.size, useful_threads(scratch.size, threads))
   counts = examine_shares(scene, sections, view, shares, edit scratch)
-  proof joined_is_keyed(scratch, shares, counts, scene, sections.picked.pick, view, counts.size)
-  proof all_ranks_are_keyed(scene, sections.picked.pick, view, size)
+  proof joined_is_keyed(scratch, shares, counts, scene, sections.pick(), view, counts.size)
+  proof all_ranks_are_keyed(scene, sections.pick(), view, size)
   count = counts.sum()
   join_shares(scratch, shares, counts, edit splats[..count], useful_threads(count, threads))
   sort_with_scratch(edit splats[..count], edit scratch, threads)

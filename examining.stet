@@ -34,17 +34,17 @@ pub fn examine_shares(
 ) -> List<Size> {
   proved require sections.are_of(scene)
   proved require every k in 1..shares.size { 0 <= shares[k - 1] <= shares[k] <= found.size }
-  proved require found.size == picked_size(scene, sections.picked.pick),
+  proved require found.size == picked_size(scene, sections.pick()),
     scene_size(scene) <= max_splats,
     are_equal_shares(shares, found.size)
 
-  claim have_found(found, shares, result, scene, sections.picked.pick, view)
+  claim have_found(found, shares, result, scene, sections.pick(), view)
   claim never panics
   claim terminates
 
   parallel.map_parts(edit found, shares, (k, edit share) => {
     // The earlier shares keep what they found. An importer's proof needs to be told this.
-    invariant are_filled(found, shares, scene, sections.picked.pick, view, k)
+    invariant are_filled(found, shares, scene, sections.pick(), view, k)
 
     examine_share(scene, sections, view, shares[k], edit share, shares.size - 1)
   })
@@ -60,11 +60,11 @@ fn examine_share(
   edit share: [Splat],
   threads: Size,
 ) -> Size {
-  spec size = picked_size(scene, sections.picked.pick)
+  spec size = picked_size(scene, sections.pick())
   proved require start + share.size <= size, scene_size(scene) <= max_splats
   proved require is_equal_share(share.size, size, threads), sections.are_of(scene)
 
-  spec visible = keyed_between(scene, sections.picked.pick, view, start, start + (old share).size)
+  spec visible = keyed_between(scene, sections.pick(), view, start, start + (old share).size)
   claim result == visible.size and result <= share.size
   claim share[..result] == visible
   claim never panics
@@ -73,22 +73,22 @@ fn examine_share(
 
   end = start + share.size
   first = sections.first_after(start)
-  spec pick = sections.picked.pick
+  spec pick = sections.pick()
   proof none_are_between(scene[..sections.starts[first]], pick, view, start, end)
 
   var count: Size = 0
   for s in first..sections.count() {
-    invariant count <= sections.before[s].picked.clamp(start, end) - start
+    invariant count <= sections.before[s].picked_size.clamp(start, end) - start
     invariant share[..count] == keyed_between(scene[..sections.starts[s]], pick, view, start, end)
-    invariant s == first or start < sections.before[s].picked
+    invariant s == first or start < sections.before[s].picked_size
 
-    rank = sections.before[s].picked
+    rank = sections.before[s].picked_size
     if rank >= end {
       proof later_tiles_add_nothing(scene, pick, view, start, end, sections.starts[s])
       break
     }
 
-    if rank < sections.before[s + 1].picked {
+    if rank < sections.before[s + 1].picked_size {
       count += examine_section(scene, sections, s, view, start, end, edit share[count..])
     } else {
       spec so_far = scene[..sections.starts[s + 1]]
@@ -114,14 +114,14 @@ fn examine_section(
   proved require scene_size(scene) <= max_splats
 
   // A thread goes through no section that's outside its share, or that has no picked splat.
-  spec first_rank = sections.before[s].picked
-  spec end_rank = sections.before[s + 1].picked
+  spec first_rank = sections.before[s].picked_size
+  spec end_rank = sections.before[s + 1].picked_size
   proved require first_rank < end, start < end_rank, first_rank < end_rank
 
   spec own = min(end_rank, end) - max(first_rank, start)
   proved require own <= out.size
 
-  spec pick = sections.picked.pick
+  spec pick = sections.pick()
   spec earlier = keyed_between(scene[..sections.starts[s]], pick, view, start, end)
   claim result <= own
   claim earlier + out[..result]
@@ -130,7 +130,7 @@ fn examine_section(
   claim terminates
 
   // The number and the rank are those of the tile's first splat.
-  var number = sections.before[s].all, rank = sections.before[s].picked, count: Size = 0
+  var number = sections.before[s].size, rank = sections.before[s].picked_size, count: Size = 0
   for t in sections.starts[s]..sections.starts[s + 1] {
     invariant number == scene_size(scene[..t])
     invariant rank == picked_size(scene[..t], pick)
@@ -139,7 +139,7 @@ fn examine_section(
 
     proof sizes_rise(scene, pick, t + 1, sections.starts[s + 1])  // So `out` has room.
     tile = scene[t]
-    if sections.picked.has(t) {
+    if sections.picked_tiles.has(t) {
       (low, high) = (max(start - rank, 0), min(end - rank, tile.splats.size))
       if low < high {
         offset = tile.offset(view.eye)

@@ -19,7 +19,7 @@ fn visible_on(
 ) -> List<Splat> {
   stale = Splat { key: 7, number: 7 }
   sections = Sections(scene, pick, examining, most_sections)
-  var found = List.filled(sections.picked_splats(), stale)
+  var found = List.filled(sections.picked_size(), stale)
   shares = bounds(found.size, examining)
   counts = examine_shares(scene, sections, view, shares, edit found)
   var joined = List.filled(counts.sum(), stale)

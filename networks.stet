@@ -63,8 +63,8 @@ pub inline fn merge_windows(left: [Splat], right: [Splat], edit out: [Splat]) ->
 
   (lefts, rights) = (numbers_of(left), numbers_of(right))
   neighbor = left[0].key
-  put(low, neighbor, pick_either(low, lefts, rights), edit out[..lanes])
-  put(high, neighbor, pick_either(high, lefts, rights), edit out[lanes..])
+  put(low, neighbor, numbers_at_either(low, lefts, rights), edit out[..lanes])
+  put(high, neighbor, numbers_at_either(high, lefts, rights), edit out[lanes..])
   prove if can_merge {
     is_stable_sort(out, left[..from_left] + right[..window - from_left])
   } by {
@@ -87,8 +87,8 @@ pub inline fn sort_window(splats: [Splat], edit out: [Splat]) {
 
   numbers = numbers_of(splats)
   neighbor = splats[0].key
-  put(low, neighbor, pick(low, numbers), edit out[..lanes])
-  put(high, neighbor, pick(high, numbers), edit out[lanes..])
+  put(low, neighbor, numbers_at(low, numbers), edit out[..lanes])
+  put(high, neighbor, numbers_at(high, numbers), edit out[lanes..])
   prove if share_top_bits(splats) { is_stable_sort(out, splats) } by {
     tags_sort_window(splats, unsorted, joined(low, high), out)
   }
@@ -185,16 +185,16 @@ inline fn numbers_of(splats: [Splat]) -> [u32; window] {
 }
 
 // Returns the number that's at each tag's place in a window.
-inline fn pick(tags: Row, numbers: [u32; window]) -> Row {
+inline fn numbers_at(tags: Row, numbers: [u32; window]) -> Row {
   row(k => numbers[Int(tags[k] & (window - 1))])
 }
 
-inline fn pick_either(tags: Row, lefts: [u32; window], rights: [u32; window]) -> Row {
+inline fn numbers_at_either(tags: Row, lefts: [u32; window], rights: [u32; window]) -> Row {
   claim every k in 0..lanes {
     result[k] == (if tags[k] & window == 0 { lefts } else { rights })[Int(tags[k] & (window - 1))]
   }
 
-  (a, b) = (pick(tags, lefts), pick(tags, rights))
+  (a, b) = (numbers_at(tags, lefts), numbers_at(tags, rights))
   row(k => if tags[k] & window == 0 { a[k] } else { b[k] })
 }
 

@@ -1,4 +1,4 @@
-// Which of a scene's tiles a frame draws.
+// Which of a scene's tiles a frame draws. A pick is the caller's own list of their indexes.
 
 import bitset { BitSet }
 import ./scenes { Tile }
@@ -12,12 +12,12 @@ pub fn is_pick_of(pick: [Int]?, scene: [Tile]) -> Bool {
 // A pick may name its tiles in any order, and more than once. A bit for each tile settles both,
 // where a sorted copy of a long pick would break the limit on memory. With no pick, every tile
 // counts as picked.
-pub type Picked { pub readonly pick: [Int]?, marks: BitSet }
+pub type PickedTiles { pub readonly pick: [Int]?, marks: BitSet }
   claim if @pick is some(tiles) {
     every t: Int { @marks.has(t) == tiles.has(t) }
   }
 
-pub fn Picked.new(pick: [Int]?) -> Picked {
+pub fn PickedTiles.new(pick: [Int]?) -> PickedTiles {
   claim identical(result.pick, pick)
 
   var marks = BitSet()
@@ -29,10 +29,10 @@ pub fn Picked.new(pick: [Int]?) -> Picked {
     }
   }
 
-  Picked { pick, marks }
+  PickedTiles { pick, marks }
 }
 
-pub inline fn Picked.has(self, t: Int) -> Bool {
+pub inline fn PickedTiles.has(self, t: Int) -> Bool {
   claim result == is_picked(t, @pick)
 
   @pick is none or @marks.has(t)

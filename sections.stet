@@ -7,7 +7,7 @@
 part proofs/sections
 
 import parallel
-import ./picking { Picked, is_pick_of }
+import ./picking { PickedTiles, is_pick_of }
 import ./scenes { Tile, max_splats }
 import ./shares { bounds, is_equal_share }
 import ./view_model { picked_size, scene_size }
@@ -17,12 +17,12 @@ import ./view_model { picked_size, scene_size }
 const max_sections = 4096
 
 // How many splats some tiles have, and how many of those are picked.
-pub data Tally { all: Size, picked: Size }
+pub data Tally { size: Size, picked_size: Size }
 
 // Section s has the tiles from `starts[s]` up to `starts[s + 1]`, and `before[s]` counts the splats
 // that come before it. Both lists have a last item for the end of the scene.
 pub type Sections {
-  pub readonly picked: Picked,
+  pub readonly picked_tiles: PickedTiles,
   pub readonly starts: List<Int>,
   pub readonly before: List<Tally>,
 } where starts.size >= 2 and before.size == starts.size
@@ -36,7 +36,7 @@ pub fn Sections.new(
   require threads >= 1, at_most >= 1
   proved require scene_size(scene) <= max_splats, is_pick_of(pick, scene)
 
-  claim identical(result.picked.pick, pick) and result.are_of(scene)
+  claim identical(result.pick(), pick) and result.are_of(scene)
   claim result.count() == scene.size.clamp(1, at_most)
   claim every s in 0..result.count() {
     is_equal_share(result.starts[s + 1] - result.starts[s], scene.size, result.count())
@@ -46,12 +46,12 @@ pub fn Sections.new(
   claim terminates
   claim before tally_sections(threads: passed) { passed == threads }
 
-  picked = Picked(pick)
+  picked_tiles = PickedTiles(pick)
   starts = bounds(scene.size, scene.size.clamp(1, at_most))
 
   // Each section's own tally goes in the next one's place, and then they're added up.
-  var before = List.filled(starts.size, Tally { all: 0, picked: 0 })
-  tally_sections(scene, picked, starts, edit before[1..], threads)
+  var before = List.filled(starts.size, Tally { size: 0, picked_size: 0 })
+  tally_sections(scene, picked_tiles, starts, edit before[1..], threads)
   for s in 1..before.size {
     invariant every i in 0..s { is_tally(before[i], scene, pick, 0, starts[i]) }
     invariant every i in s..before.size {
@@ -59,30 +59,32 @@ pub fn Sections.new(
     }
 
     proof sizes_rise(scene, pick, starts[s], scene.size)
-    before[s].all += before[s - 1].all
-    before[s].picked += before[s - 1].picked
+    before[s].size += before[s - 1].size
+    before[s].picked_size += before[s - 1].picked_size
   }
 
-  Sections { picked, starts, before }
+  Sections { picked_tiles, starts, before }
 }
 
 pub fn Sections.count(self) -> Size { @starts.size - 1 }
 
-pub fn Sections.picked_splats(self) -> Size { @before[@count()].picked }
+pub spec fn Sections.pick(self) -> [Int]? { @picked_tiles.pick }
+
+pub fn Sections.picked_size(self) -> Size { @before[@count()].picked_size }
 
 // Returns the first section that has a picked splat besides the scene's first `skipped` ones, or
 // else the number of sections.
 pub fn Sections.first_after(self, skipped: Size) -> Size {
   claim result <= @count()
-  claim result == 0 or @before[result].picked <= skipped
-  claim result == @count() or @before[result + 1].picked > skipped
+  claim result == 0 or @before[result].picked_size <= skipped
+  claim result == @count() or @before[result + 1].picked_size > skipped
 
-  @before[1..].partition_point(tally => tally.picked <= skipped)
+  @before[1..].partition_point(tally => tally.picked_size <= skipped)
 }
 
 fn tally_sections(
   scene: [Tile],
-  picked: Picked,
+  picked_tiles: PickedTiles,
   starts: [Int],
   edit tallies: [Tally],
   threads: Size,
@@ -92,7 +94,7 @@ fn tally_sections(
   proved require scene_size(scene) <= max_splats
 
   claim every s in 0..tallies.size {
-    is_tally(tallies[s], scene, picked.pick, starts[s], starts[s + 1])
+    is_tally(tallies[s], scene, picked_tiles.pick, starts[s], starts[s + 1])
   }
 
   claim never panics
@@ -100,14 +102,14 @@ fn tally_sections(
 
   shares = bounds(tallies.size, threads)
   parallel.parts(edit tallies, shares, (k, edit share) => {
-    tally_share(scene, picked, starts, shares[k], edit share, threads)
+    tally_share(scene, picked_tiles, starts, shares[k], edit share, threads)
   })
 }
 
 // Tallies `share.size` sections, from section `first` on.
 fn tally_share(
   scene: [Tile],
-  picked: Picked,
+  picked_tiles: PickedTiles,
   starts: [Int],
   first: Size,
   edit share: [Tally],
@@ -118,7 +120,7 @@ fn tally_share(
   proved require is_equal_share(share.size, starts.size - 1, threads)
 
   claim every i in 0..share.size {
-    is_tally(share[i], scene, picked.pick, starts[first + i], starts[first + i + 1])
+    is_tally(share[i], scene, picked_tiles.pick, starts[first + i], starts[first + i + 1])
   }
 
   claim never panics
@@ -126,22 +128,22 @@ fn tally_share(
   claim never allocates
 
   for i in 0..share.size {
-    share[i] = tally_tiles(scene, picked, starts[first + i], starts[first + i + 1])
+    share[i] = tally_tiles(scene, picked_tiles, starts[first + i], starts[first + i + 1])
   }
 }
 
-fn tally_tiles(scene: [Tile], picked: Picked, start: Int, end: Int) -> Tally {
+fn tally_tiles(scene: [Tile], picked_tiles: PickedTiles, start: Int, end: Int) -> Tally {
   proved require 0 <= start <= end <= scene.size, scene_size(scene) <= max_splats
 
-  claim is_tally(result, scene, picked.pick, start, end)
+  claim is_tally(result, scene, picked_tiles.pick, start, end)
   claim never panics
 
-  var tally = Tally { all: 0, picked: 0 }
+  var tally = Tally { size: 0, picked_size: 0 }
   for t in start..end {
-    invariant is_tally(tally, scene, picked.pick, start, t)
+    invariant is_tally(tally, scene, picked_tiles.pick, start, t)
 
-    tally.all += scene[t].splats.size
-    if picked.has(t) { tally.picked += scene[t].splats.size }
+    tally.size += scene[t].splats.size
+    if picked_tiles.has(t) { tally.picked_size += scene[t].splats.size }
   }
 
   tally

@@ -4,16 +4,16 @@ import ./test_support/sample_scenes { small_scene, tile_on_axis }
 
 type Few = Int where 1 <= it <= 12
 
-fn picked_splats_of_small(pick: [Int]?) -> Size {
-  Sections(small_scene(), pick, threads: 1).picked_splats()
+fn picked_size_of_small(pick: [Int]?) -> Size {
+  Sections(small_scene(), pick, threads: 1).picked_size()
 }
 
 test "no pick takes every tile, and an empty one takes none" {
-  expect picked_splats_of_small(none) == 8
-  expect picked_splats_of_small([]) == 0
+  expect picked_size_of_small(none) == 8
+  expect picked_size_of_small([]) == 0
 }
 
-test "a tile that's picked twice counts once" { expect picked_splats_of_small([3, 0, 2, 3]) == 5 }
+test "a tile that's picked twice counts once" { expect picked_size_of_small([3, 0, 2, 3]) == 5 }
 
 test "any sections count the splats before them" (
   sizes: List<Few>,
@@ -27,9 +27,9 @@ test "any sections count the splats before them" (
   sections = Sections(scene, pick, threads, at_most)
   expect sections.starts[0] == 0 and sections.starts.last() == scene.size
   for s, start in sections.starts {
-    all = scene[..start].sum(tile => tile.splats.size)
+    size = scene[..start].sum(tile => tile.splats.size)
     picked = Set.of(pick).keys().filter(t => t < start).sum(t => scene[t].splats.size)
-    expect sections.before[s] == Tally { all, picked }
+    expect sections.before[s] == Tally { size, picked_size: picked }
   }
 }
 

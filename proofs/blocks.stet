@@ -32,7 +32,7 @@ pub spec fn are_dealt(
   links: [Size],
 ) -> Bool {
   buckets.count() <= chains.size and every b in 0..buckets.count() {
-    chains[b].is_stored(store, links) and chains[b].splats == buckets.pick(whole, b)
+    chains[b].is_stored(store, links) and chains[b].splats == buckets.splats_in(whole, b)
   }
 }
 
@@ -69,7 +69,8 @@ spec fn Progress.has_dealt(self, dealt: Int, next: [u32], open: [Splat], full: I
     and every b in 0..count {
       b * block_size <= next[b] <= (b + 1) * block_size
         and (next[b] == (b + 1) * block_size) == (full == b)
-        and @chains[b].splats + open[b * block_size..next[b]] == @buckets.pick(@whole[..dealt], b)
+        and @chains[b].splats + open[b * block_size..next[b]]
+          == @buckets.splats_in(@whole[..dealt], b)
     }
 }
 

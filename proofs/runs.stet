@@ -8,7 +8,7 @@ spec fn below(splats: [Splat], limit: Int) -> [Splat] { splats.filter(splat => s
 spec data Layout { buckets: Buckets, keys: Span, whole: [Splat], room: Int }
 
 // The splats in a key's bucket.
-spec fn Layout.share(self, key: u32) -> [Splat] { @buckets.pick(@whole, @buckets.of(key)) }
+spec fn Layout.share(self, key: u32) -> [Splat] { @buckets.splats_in(@whole, @buckets.of(key)) }
 
 // Says that `next` is a bucket's lowest key or is past them all, and that `start` splats are below
 // it.

@@ -4,7 +4,7 @@ part of sections
 
 pub spec fn Sections.are_of(self, scene: [Tile]) -> Bool {
   are_starts(@starts, scene)
-    and every s in 0..@starts.size { is_tally(@before[s], scene, @picked.pick, 0, @starts[s]) }
+    and every s in 0..@starts.size { is_tally(@before[s], scene, @pick(), 0, @starts[s]) }
 }
 
 spec fn are_starts(starts: [Int], scene: [Tile]) -> Bool {
@@ -17,8 +17,8 @@ spec fn are_starts(starts: [Int], scene: [Tile]) -> Bool {
 // Says that this is the tally of the tiles from `start` up to `end`.
 spec fn is_tally(tally: Tally, scene: [Tile], pick: [Int]?, start: Int, end: Int) -> Bool {
   0 <= start <= end <= scene.size
-    and tally.all == scene_size(scene[..end]) - scene_size(scene[..start])
-    and tally.picked == picked_size(scene[..end], pick) - picked_size(scene[..start], pick)
+    and tally.size == scene_size(scene[..end]) - scene_size(scene[..start])
+    and tally.picked_size == picked_size(scene[..end], pick) - picked_size(scene[..start], pick)
 }
 
 pub proof fn sizes_rise(scene: [Tile], pick: [Int]?, start: Int, end: Int) {
