@@ -39,18 +39,3 @@ pub spec fn follows_path(left: [Splat], right: [Splat], out: [Splat], from: Int,
 spec fn is_left_next(left: [Splat], right: [Splat], i: Int, j: Int) -> Bool {
   0 <= i < left.size and 0 <= j and (j >= right.size or left[i].key <= right[j].key)
 }
-
-// From any point of the path onward, following it gives the textbook merge of what remains.
-pub proof fn path_gives_plain_merge(left: [Splat], right: [Splat], out: [Splat], i: Int, j: Int) {
-  require is_in_order(left), is_in_order(right)
-  require follows_path(left, right, out, 0, out.size), is_on_path(left, right, i, j)
-  decreases out.size - i - j
-
-  claim out[i + j..] == plain_merge(left[i..], right[j..])
-
-  if is_left_next(left, right, i, j) {
-    path_gives_plain_merge(left, right, out, i + 1, j)
-  } else if j < right.size {
-    path_gives_plain_merge(left, right, out, i, j + 1)
-  }
-}

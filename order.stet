@@ -32,18 +32,3 @@ pub proof fn stable_sort_is_standard(sorted: [Splat], original: [Splat]) {
   standard_sort_is_stable(original)
   only_one_stable_sort(sorted, original.sorted_by(splat => splat.key))
 }
-
-pub spec fn has_rising_numbers(splats: [Splat]) -> Bool {
-  every i in 0..splats.size, j in i + 1..splats.size { splats[i].number < splats[j].number }
-}
-
-pub proof fn ties_go_by_number(sorted: [Splat], original: [Splat]) {
-  require is_stable_sort(sorted, original), has_rising_numbers(original)
-
-  claim every i in 0..sorted.size, j in i + 1..sorted.size {
-    if sorted[i].key == sorted[j].key { sorted[i].number < sorted[j].number }
-  }
-
-  ranking_sorts(original)
-  only_one_stable_sort(sorted, places_in_order(original).map(place => original[place]))
-}

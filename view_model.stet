@@ -1,6 +1,8 @@
 // What a drawing order is. Only claims and proofs use this file, and it uses none of the package's
 // arithmetic, so that a slip there can't change both.
 
+part proofs/view_model
+
 import ./scenes { Position, SceneSplat, Tile, Vector, View }
 
 // A splat as the eye finds it.
@@ -89,6 +91,16 @@ pub spec fn is_drawing_order(numbers: [u32], splats: [Placed], view: View) -> Bo
     }
 }
 
+// Says that the splat with this number is in one of these tiles. It goes only by the tiles' sizes.
+pub spec fn is_in_tiles(number: Int, scene: [Tile], tiles: [Int]) -> Bool {
+  any t in 0..scene.size {
+    first = scene_size(scene[..t])
+    tiles.has(t) and first <= number < first + scene[t].splats.size
+  }
+}
+
+// The rest of this file is what those definitions promise.
+
 pub proof fn nothing_is_drawn_twice(numbers: [u32], splats: [Placed], view: View) {
   require is_drawing_order(numbers, splats, view)
 
@@ -106,39 +118,6 @@ pub proof fn only_one_drawing_order(a: [u32], b: [u32], splats: [Placed], view: 
   orders_agree(b, a, splats, view, b.size)  // and a begins with b.
 }
 
-// Where two orders first differed, each one's number would have to be drawn before the other's.
-proof fn orders_agree(a: [u32], b: [u32], splats: [Placed], view: View, n: Int) {
-  require is_drawing_order(a, splats, view), is_drawing_order(b, splats, view), 0 <= n <= a.size
-  decreases n
-
-  claim n <= b.size and every i in 0..n { a[i] == b[i] }
-
-  if n > 0 {
-    orders_agree(a, b, splats, view, n - 1)
-    prove b.has(a[n - 1])
-    prove n <= b.size
-    prove a.has(b[n - 1])
-  }
-}
-
-// Says that the splat with this number is in one of these tiles. It goes only by the tiles' sizes.
-pub spec fn is_in_tiles(number: Int, scene: [Tile], tiles: [Int]) -> Bool {
-  any t in 0..scene.size {
-    first = scene_size(scene[..t])
-    tiles.has(t) and first <= number < first + scene[t].splats.size
-  }
-}
-
-pub proof fn only_picked_are_drawn(numbers: [u32], scene: [Tile], pick: [Int]?, view: View) {
-  require is_drawing_order(numbers, placed_scene(scene, view.eye, pick), view)
-
-  claim if pick is some(tiles) {
-    every number in numbers { is_in_tiles(number, scene, tiles) }
-  }
-
-  if pick is some(tiles) { pick_moves_nothing(scene, view.eye, tiles) }
-}
-
 // A pick only leaves splats out, so each of the others has the number and the turn that it has with
 // no pick.
 pub proof fn pick_only_leaves_out(
@@ -153,20 +132,5 @@ pub proof fn pick_only_leaves_out(
 
   claim drawn == whole.filter(number => is_in_tiles(number, scene, pick))
 
-  splats = placed_scene(scene, view.eye, pick)
-  kept = whole.filter(number => is_in_tiles(number, scene, pick))
-  pick_moves_nothing(scene, view.eye, pick)
-  prove is_drawing_order(kept, splats, view)
-  only_one_drawing_order(drawn, kept, splats, view)
-}
-
-proof fn pick_moves_nothing(scene: [Tile], eye: Position, pick: [Int]) {
-  decreases scene.size
-
-  spec splats = placed_scene(scene, eye, pick)
-  spec whole = placed_scene(scene, eye, none)
-  claim every n in 0..splats.size { splats[n].is_picked == is_in_tiles(n, scene, pick) }
-  claim every n in 0..splats.size { identical(whole[n], Placed { ..splats[n], is_picked: true }) }
-
-  if scene.size > 0 { pick_moves_nothing(scene[..scene.size - 1], eye, pick) }
+  filtering_agrees(drawn, whole, scene, pick, view)
 }

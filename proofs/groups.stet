@@ -239,7 +239,7 @@ proof fn last_window_can_be_tagged(
 
   sorted_is_behind_rest(digit, grouped, ends, done)
   prove every i in 0..window, j in i..window { top_bits(last[i].key) <= top_bits(last[j].key) } by {
-    if first + i < done.size {} else { groups_rise(digit, grouped, ends, first + i, first + j) }
+    if first + i >= done.size { groups_rise(digit, grouped, ends, first + i, first + j) }
   }
 }
 

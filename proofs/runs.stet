@@ -137,7 +137,7 @@ proof fn bucket_is_placed(layout: Layout, next: Int, done: [Splat], part: [Splat
       layout.is_placed(key, done + part)
     }
   } by {
-    if key < next {} else { span_is_bucket(layout.buckets, layout.keys, u32(next), key) }
+    if key >= next { span_is_bucket(layout.buckets, layout.keys, u32(next), key) }
   }
 }
 
