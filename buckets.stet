@@ -13,6 +13,18 @@ const range_count = 32
 pub const max_bucket_bits = 5
 pub const max_buckets = range_count << max_bucket_bits
 
+// A key's range is the last that starts at or before it, which a binary search of the `range_count`
+// starts finds. The search tries the middle range, and then moves up by a step or stays, with the
+// step halving at each level until it's 1. A step is a single bit, so `|` adds it.
+const middle_range = range_count / 2
+const first_step = range_count / 4
+const search_levels = 4
+
+// These masks change no value. They show the compiler that an index or a shift needs no guard,
+// which would keep a row off the vectors.
+const range_mask = range_count - 1
+const shift_mask = 31
+
 pub type Bucket = Int where 0 <= it < max_buckets
 
 // The keys from `lowest` to `highest`, and both of those.
@@ -117,48 +129,50 @@ fn Buckets.range(self, r: Int) -> Span? {
   if @starts[r + 1] == lowest { none } else { Span { lowest, highest: @starts[r + 1] - 1 } }
 }
 
-// Returns the bucket of each of a row of keys. A range's buckets are numbered by the key's own
-// bits, so they may start in the middle and go around.
+// Returns the bucket of each of a row of keys, with a binary search for its range in every lane. A
+// range's buckets are numbered by the key's own bits, so they may start in the middle and go
+// around.
 pub inline fn Buckets.of_row(self, keys: Row) -> Row {
   claim every k in 0..lanes { result[k] == @of(keys[k]) }
 
   (starts, shifts) = (@starts, @shifts)
-  var ranges = row(k => if starts[16] <= keys[k] { u32(16) } else { 0 })
-  for level in 0..4 {
+  var ranges = row(k => if starts[middle_range] <= keys[k] { u32(middle_range) } else { 0 })
+  for level in 0..search_levels {
     invariant every k in 0..lanes { ranges[k] == @searched(keys[k], level) }
 
-    tried = row(k => ranges[k] | (u32(8) >> level))
-    tried_starts = row(k => starts[Int(tried[k] & 31)])
+    tried = row(k => ranges[k] | (u32(first_step) >> level))
+    tried_starts = row(k => starts[Int(tried[k] & range_mask)])
     ranges = row(k => if tried_starts[k] <= keys[k] { tried[k] } else { ranges[k] })
   }
 
-  shift = row(k => shifts[Int(ranges[k] & 31)])
-  row(
-    k => ((ranges[k] & 31) << @bits) | ((keys[k] >> Int(shift[k] & 31)) & ((u32(1) << @bits) - 1))
-  )
+  shift = row(k => shifts[Int(ranges[k] & range_mask)])
+  row(k => {
+    in_range = (keys[k] >> Int(shift[k] & shift_mask)) & ((u32(1) << @bits) - 1)
+    ((ranges[k] & range_mask) << @bits) | in_range
+  })
 }
 
-// Returns a key's bucket, and all the keys that share it.
+// Returns a key's bucket, and all the keys that share it. It does `of_row`'s search for one key.
 pub fn Buckets.around(self, key: u32) -> (Bucket, Span) {
   proved require @lowest() <= key
 
   claim result.0 == @of(key) and result.1 == @span_of(key)
   claim never panics
 
-  var r: u32 = if @starts[16] <= key { 16 } else { 0 }
-  for level in 0..4 {
+  var r: u32 = if @starts[middle_range] <= key { middle_range } else { 0 }
+  for level in 0..search_levels {
     invariant r == @searched(key, level)
 
-    tried = r | (u32(8) >> level)
-    if @starts[Int(tried & 31)] <= key { r = tried }
+    tried = r | (u32(first_step) >> level)
+    if @starts[Int(tried & range_mask)] <= key { r = tried }
   }
 
-  proof search_narrows(self, key, 4)
-  range =
-    @range(Int(r & 31)) else panic("the last range that starts at or before a key isn't empty")
-  shift = Int(@shifts[Int(r & 31)] & 31)
+  proof search_narrows(self, key, search_levels)
+  range = @range(Int(r & range_mask))
+    else panic("the last range that starts at or before a key isn't empty")
+  shift = Int(@shifts[Int(r & range_mask)] & shift_mask)
   (
-    ((r & 31) << @bits) | ((key >> shift) & ((u32(1) << @bits) - 1)),
+    ((r & range_mask) << @bits) | ((key >> shift) & ((u32(1) << @bits) - 1)),
     block_around(key, shift, range),
   )
 }

@@ -45,14 +45,17 @@ pub fn Digit.groups(self) -> Int { Int(@mask) + 1 }
 fn Digit.of(self, splat: Splat) -> Int { (splat.key >> @shift) & @mask }
 
 // Returns how many counts it takes to sort up to `size` splats. A large group is sorted by a digit
-// of its own, and all such digits have 32 bits between them.
+// of its own while the outer digits' counts are still in use, and all those digits have at most 32
+// bits between them. A digit of b bits takes 2^b counts, so the widest takes the most for each bit.
+// The worst case is then as many of the widest digit as it takes to cover 32 bits.
 pub fn counts_needed(size: Size) -> Size {
   claim result <= 3 << max_digit_bits
   claim size < window or are_enough_counts(result, size, 32)
   claim never panics
 
-  if size < window { return 0 }
+  if size < window { return 0 }  // The insertion sort counts nothing.
 
+  // `Digit.new` takes the bits that it wants, or those that a tag drops if they're more.
   widest = max(wanted_bits(size), 32 - tag_key_bits)
   Int(32).ceil_div(widest) << widest
 }

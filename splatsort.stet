@@ -123,6 +123,9 @@ fn sort_on(edit splats: [Splat], edit scratch: [Splat], threads: Size) {
   if splats.is_empty() { return }
   run_size = splats.size.ceil_div(threads)
   run_count = splats.size.ceil_div(run_size)
+
+  // Merging in twos would take log2 of `run_count` rounds, rounded up, which is the bit width of
+  // one less. A round of fours does the work of two of those.
   rounds = (run_count - 1).bit_width().ceil_div(2)
 
   // Each round moves the splats to the other buffer, and the last has to leave them in `splats`.
