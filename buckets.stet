@@ -147,8 +147,8 @@ pub inline fn Buckets.of_row(self, keys: Row) -> Row {
 
   shift = row(k => shifts[Int(ranges[k] & range_mask)])
   row(k => {
-    in_range = (keys[k] >> Int(shift[k] & shift_mask)) & ((u32(1) << @bits) - 1)
-    ((ranges[k] & range_mask) << @bits) | in_range
+    first_bucket = (ranges[k] & range_mask) << @bits
+    first_bucket | ((keys[k] >> Int(shift[k] & shift_mask)) & ((u32(1) << @bits) - 1))
   })
 }
 
