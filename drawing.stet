@@ -1,4 +1,9 @@
-// A camera's drawing order, straight from the scene.
+// A camera's drawing order, straight from the scene. The threads share each of its steps equally.
+// 1. The tiles are cut into sections, whose splats and picked splats are counted (sections.stet).
+// 2. Each thread examines a range of the picked splats, and keeps the visible ones with their keys
+//    (examining.stet).
+// 3. What the threads found is joined in the other buffer (joining.stet), and sorted.
+// 4. The numbers are copied out.
 
 part of splatsort
 

@@ -6,6 +6,19 @@
 // It can also start from a scene, and give the numbers of the splats that a camera sees.
 //
 //     numbers = splatsort.drawing_order(scene, view, threads: cores.count())
+//
+// A sort goes like this, and drawing.stet puts its own steps around one.
+// 1. Each thread sorts one run (runs.stet). A sample of its keys divides it into buckets that fit
+//    in the cache (buckets.stet), and one pass deals the splats into them (blocks.stet). A counting
+//    pass cuts each bucket into small groups (cached.stet), which a sorting network finishes
+//    (networks.stet).
+// 2. Neighboring runs are merged four at a time, in rounds, back and forth between two buffers.
+// 3. Every merge is cut into one equal slice for each thread. A binary search finds where a slice
+//    starts in each run (slices.stet), and its thread then fills it alone (merging.stet).
+//
+// The run sort's two recursions each drop a bit of the key at every level, so neither is more than
+// 33 levels deep. Stet doesn't take that as a limit on the stack, which is why the claims allow a
+// panic for "deep recursion".
 
 pub module
 

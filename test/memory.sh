@@ -11,8 +11,8 @@ number_bytes=4
 index_bytes=8
 little_else=1000000
 
-# The call $1 has to return $2. It has to hold $3 bytes, or the count has missed something, and it may
-# hold only a little more.
+# The call $1 has to return $2. It has to hold $3 bytes, or the count has missed something, and it
+# may hold only a little more.
 holds() {
   peak=$(peak_bytes "$1" "$2")
   echo "$1: $((peak - $3)) bytes more than it has to hold"

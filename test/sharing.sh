@@ -2,6 +2,10 @@
 # Checks that jobs hand their runs and slices to parallel loops (test_support/sharing/main.stet). No
 # claim can name such a loop, and its passes can't report anything. So this builds a copy of the
 # package with stand-ins for the loops, which record what they're handed.
+#
+# Two kinds of slip get past this, no_way_around.sh and parallel_loops.sh. One touches only jobs
+# that aren't tried, and adds no call outside a loop, as when one pass does several runs. The other
+# is in Stet's runtime, which decides what thread takes each pass.
 set -e
 folder=$(mktemp -d)
 trap 'rm -rf "$folder"' EXIT

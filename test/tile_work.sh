@@ -5,7 +5,8 @@ set -e
 . test_support/cost.sh
 status=0
 
-# Prints the work of drawing the pick $3 from tiles of the sizes $1, on $2 threads. It has $4 splats.
+# Prints the work of drawing the pick $3 from tiles of the sizes $1, on $2 threads. It has to draw
+# $4 splats.
 tiles_work() {
   frame_work "Drawing { scene: repeating_scene($1), threads: $2, pick: $3 }" $4
 }

@@ -1,6 +1,6 @@
-# Functions for the scripts that count what a call of workloads.stet costs. `stet eval` runs one pass
-# of a parallel loop at a time, so it counts all the threads together, and gets the same numbers on
-# any machine.
+# Functions for the scripts that count what a call of workloads.stet costs. `stet eval` runs one
+# pass of a parallel loop at a time, so it counts all the threads together, and gets the same
+# numbers on any machine.
 
 # Prints the costs of the call $1, and fails unless it returns $2.
 costs() {
