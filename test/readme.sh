@@ -1,6 +1,6 @@
 #!/bin/sh
-# README.md's example of drawing one frame while the next is worked out has to build in a user's
-# program, and print what README.md says.
+# Every example in README.md has to build in a user's program with no warning of a slow guard, and
+# print what README.md says.
 set -e
 package=$PWD
 folder=$(mktemp -d)
@@ -10,16 +10,23 @@ stet new renderer tool empty >/dev/null
 cd renderer
 stet add "$package" render/splatsort >/dev/null
 
-# Prints that section's block in the language $1.
+# Prints the block in the language $1 that belongs to example number $2.
 block() {
-  sed -n '/^## Drawing one frame while/,/^## /p' "$package/README.md" |
-    sed -n "/^\`\`\`$1\$/,/^\`\`\`\$/p" | grep -v '^```'
+  awk -v fence="\`\`\`$1" -v wanted=$2 '
+    $0 == "```stet" { example += 1 }
+    /^```/ { is_inside = $0 == fence && example == wanted; next }
+    is_inside
+  ' "$package/README.md"
 }
 
-block stet >src/main.stet
-block text >expected
-stet build -o tmp/main
-for cores in 1 4; do
-  STET_CORES=$cores tmp/main >printed
-  diff expected printed
+examples=$(grep -c '^```stet$' "$package/README.md")
+for example in $(seq $examples); do
+  block stet $example >src/main.stet
+  block text $example >expected
+  stet build -o tmp/main >report 2>&1 || { cat report; exit 1; }
+  if grep slow-guard report; then exit 1; fi
+  for cores in 1 4; do
+    STET_CORES=$cores tmp/main >printed
+    diff expected printed
+  done
 done
