@@ -11,9 +11,9 @@ proof fn orders_agree(a: [u32], b: [u32], splats: [Placed], view: View, n: Int) 
 
   if n > 0 {
     orders_agree(a, b, splats, view, n - 1)
-    prove b.has(a[n - 1])
-    prove n <= b.size
-    prove a.has(b[n - 1])
+    prove b.has(a[n - 1])  // That splat is visible,
+    prove n <= b.size      // and isn't among the earlier ones, so b goes on.
+    prove a.has(b[n - 1])  // The splat that b has there is visible too.
   }
 }
 
